@@ -1,0 +1,19 @@
+# Notes
+
+## Open questions about the spec
+1. **What's in an image file?** The spec names no format. For now a file is one check: a few lines of text with its four fields, a blank line, and then the image. A scanner that writes TIFF tags or X9 files needs another reader.
+2. **Is the amount part of the key?** It's taken to be. So a check that comes back with an altered or misread amount is a new item, and passes.
+3. **Does "three times in all" outlast the retention window?** A check's whole history counts for as long as any presentment of it, even a flagged one, is within the window. After a whole window with none, it's forgotten, and passes as new. The spec gives no length, so it's 180 days unless the clerk says otherwise.
+4. **When did a return "come"?** At the time that its line gives, and a check passes at the time that its batch is compared. So a return from before this program first saw the check allows nothing.
+5. **"Each one extends that item's allowance", but only "between each pair of passes".** The stricter reading wins: two returns after one pass allow one more pass, not two.
+6. **Is the returns file added to, or replaced each day?** It's taken to be added to. A return counts only while it's in the file.
+7. **What's a batch?** The files that are ready together at one look at the incoming folder.
+
+## Rules that must always hold
+1. No check is paid twice, unless it was returned for insufficient funds in between. One return allows one more payment.
+2. No check is paid more than three times.
+3. A check that's new, or that lawfully comes back, is never held up.
+4. A check whose routing number fails its check digit is rejected, and never compared.
+5. Two workers, or two runs, never both pass the same check.
+6. Every file gets one verdict, and a crash neither loses a file nor forgets a payment.
+7. Every flagged check is on the review list, with the earlier presentments that it matches.
