@@ -1,0 +1,79 @@
+// The rule that says whether a presentment passes, given the earlier ones of the same check.
+
+const max_passes = 3
+
+pub type ReturnReason = insufficient_funds | other
+pub data ReturnNotice { reason: ReturnReason, at: Moment }
+
+pub type Verdict = passed | flagged(FlagReason)
+
+pub table FlagReason | message: Str {
+  not_returned       | "not returned for insufficient funds since it last passed"
+  limit_reached      | "already passed three times"
+}
+
+// Which file of which batch showed the check, and when that batch was compared.
+pub data Sighting { batch: Int, file: Text, at: Moment }
+pub data Presentment { sighting: Sighting, verdict: Verdict }
+
+pub fn Presentment.has_passed(self) -> Bool { @verdict is :passed }
+
+// The presentments of one check, in the order that they were recorded.
+pub type History { pub readonly presentments: List<Presentment> }
+  // No check is paid more than three times.
+  claim @presentments.count(each => each.verdict is :passed) <= 3
+
+pub fn History.new() -> History { History { presentments: [] } }
+
+// Judges a new presentment of this check, and records it. `notices` are the check's own, in any
+// order.
+pub fn History.present(edit self, take sighting: Sighting, notices: [ReturnNotice]) -> Verdict {
+  claim @presentments
+    == old @presentments + [Presentment { sighting: old sighting, verdict: result }]
+  claim (result is :passed) == may_pass(old @presentments, notices, old sighting.at)
+
+  // No check is paid twice without a return in between.
+  claim if is_lawful(old @presentments, notices) { is_lawful(@presentments, notices) }
+
+  verdict = @judge(notices, sighting.at)
+  @presentments.push(Presentment { sighting, verdict })
+  verdict
+}
+
+fn History.judge(self, notices: [ReturnNotice], now: Moment) -> Verdict {
+  if @presentments.is_empty() { return :passed }
+  passes = @presentments.filter(each => each.has_passed())
+  if passes.size >= max_passes { return :flagged(:limit_reached) }
+
+  // A return is used up by the next pass, since it's then no longer later than all of them.
+  is_returned = notices.any(notice => {
+    notice.reason is :insufficient_funds
+      and notice.at <= now
+      and passes.all(pass => pass.sighting.at < notice.at)
+  })
+
+  if is_returned { :passed } else { :flagged(:not_returned) }
+}
+
+spec fn may_pass(earlier: [Presentment], notices: [ReturnNotice], now: Moment) -> Bool {
+  earlier.size == 0
+    or (earlier.count(each => each.verdict is :passed) < 3 and any notice in notices {
+      notice.reason is :insufficient_funds and notice.at <= now and every each in earlier {
+        if each.verdict is :passed { each.sighting.at < notice.at }
+      }
+    })
+}
+
+// Whether a return for insufficient funds came between each pair of passes.
+spec fn is_lawful(presentments: [Presentment], notices: [ReturnNotice]) -> Bool {
+  every j in 0..presentments.size {
+    every i in 0..j {
+      if presentments[i].verdict is :passed and presentments[j].verdict is :passed {
+        any notice in notices {
+          notice.reason is :insufficient_funds
+            and presentments[i].sighting.at < notice.at <= presentments[j].sighting.at
+        }
+      }
+    }
+  }
+}
