@@ -1,0 +1,53 @@
+// The history of every check that's within the retention window, which the workers share.
+import ./checks { Key }
+import ./history { History, ReturnNotice, Sighting, Verdict }
+
+pub shared port Ledger = Histories { look_up, record, forget_before }
+
+pub type Histories { by_key: Map<Key, History> }
+
+pub fn Histories.new() -> Histories { Histories { by_key: Map() } }
+
+pub fn Histories.look_up(self, key: Key) -> History {
+  claim if @by_key.get(key) is some(known) {
+    result == known
+  } else {
+    result.presentments.size == 0
+  }
+
+  @by_key.get(key) else History.new()
+}
+
+pub fn Histories.record(edit self, take key: Key, take updated: History) {
+  claim @by_key.get(old key) == old updated
+  claim every other: Key {
+    other == old key or @by_key.get(other) == (old @by_key).get(other)
+  }
+
+  @by_key[key] = updated
+}
+
+// A history is kept or forgotten whole. If its passes expired one by one, a check that kept coming
+// back could pass a fourth time.
+pub fn Histories.forget_before(edit self, cutoff: Moment) {
+  claim every key, known in old @by_key {
+    if known.presentments.any(each => each.sighting.at >= cutoff) {
+      @by_key.get(key) == known
+    } else {
+      not @by_key.has(key)
+    }
+  }
+
+  @by_key.retain((_, known) => known.presentments.any(each => each.sighting.at >= cutoff))
+}
+
+// Looks up the key and records its new presentment as one step, so that no other worker can act on
+// the same history.
+pub fn present(key: Key, sighting: Sighting, notices: [ReturnNotice]) -> Verdict {
+  atomic Ledger {
+    var known = Ledger.look_up(key)
+    verdict = known.present(sighting, notices)
+    Ledger.record(key, known)
+    verdict
+  }
+}
