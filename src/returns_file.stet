@@ -1,0 +1,72 @@
+// The returns file: a CSV with a line for each time that a check was returned unpaid.
+import csv
+import system
+import time
+import ./checks { Key }
+import ./history { ReturnNotice, ReturnReason }
+
+const columns = "routing,account,serial,amount,reason,returned_at"
+
+// A line that can't be read is skipped, and the rest still count. That can only hold a check for
+// review, and never pass one.
+pub type Returns { by_key: Map<Key, List<ReturnNotice>>, pub readonly skipped: List<SkippedLine> }
+pub data SkippedLine { number: Int, problem: Text }
+
+pub data BadColumns {}
+
+pub BadColumns is Shown {
+  fn text(self) -> LogLine {
+    "the returns file's first line has to name the columns {system.unquoted_line(columns)}"
+  }
+}
+
+data BadLine { problem: Text }
+
+pub fn parse(contents: [u8]) -> Returns {
+  lines = contents.utf8_lossy().lines()
+  names = cells(lines.first() else "") catch _ { fail BadColumns {} }
+  positions = columns.split(',').list().map(column => {
+    names.find_where(name => name.equals_no_case_ascii(column)) else fail BadColumns {}
+  })
+
+  var parsed = Returns { by_key: Map(), skipped: [] }
+  for index in 1..lines.size {
+    parsed.add(lines[index], positions, names.size) catch BadLine(bad) {
+      parsed.skipped.push(SkippedLine { number: index + 1, problem: bad.problem })
+    }
+  }
+
+  parsed
+}
+
+pub fn Returns.of(self, key: Key) -> List<ReturnNotice> { @by_key.get(key) else [] }
+
+// `positions` says where each of `columns` is in the line.
+fn Returns.add(edit self, line: Str, positions: [Int], width: Int) {
+  row = cells(line)
+  if row.all(cell => cell.is_empty()) { return }
+  if row.size != width {
+    fail BadLine { problem: "it has {row.size} cells, and not {width}" }
+  }
+
+  [routing, account, serial, amount, reason, returned_at] =
+    positions.map(at => row[at]) else panic("there are six columns")
+  key = Key.parse(routing, account, serial, amount) catch bad {
+    fail BadLine { problem: bad.message }
+  }
+
+  at = time.parse(returned_at)
+    else fail BadLine { problem: "returned_at isn't a time such as 2027-01-07T09:30:00Z" }
+  @by_key.get_or_insert(key, []).push(ReturnNotice { reason: parse_reason(reason), at })
+}
+
+// Each line is parsed by itself, so that an unclosed quote can't swallow the returns after it.
+fn cells(line: Str) -> List<Text> {
+  var reader = csv.reader(line, ',')
+  _ = reader.next() catch e { fail BadLine { problem: "{e.kind.message()}" } }
+  reader.row.map(cell => copy cell.trim())
+}
+
+fn parse_reason(text: Str) -> ReturnReason {
+  if text.lower_ascii() is "nsf" | "insufficient funds" { :insufficient_funds } else { :other }
+}

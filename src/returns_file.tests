@@ -1,0 +1,49 @@
+const rent = Key { routing: "021000021", account: "12345", serial: "70", amount: 950.00 }
+const bounce = "021000021,12345,70,950.00,NSF,1970-01-01T09:00:00Z"
+const notice = ReturnNotice { reason: :insufficient_funds, at: Moment.epoch() + 9h }
+
+test "a return is found by its own check's key" {
+  parsed = parse("{columns}\n{bounce}\n\n,,,,,\n")
+  expect parsed.of(rent) == [notice] and parsed.skipped.is_empty()
+  expect parsed.of(Key { ..rent, serial: "71" }).is_empty()
+}
+
+test "columns are found by name, and fields are read as an image's are" {
+  names = "\u{feff}Returned_At,note,reason, amount,serial,account,routing"
+  line = `1970-01-01T04:00:00-05:00,"late, again",nsf, 950.0,0070,12-345,021000021`
+  expect parse("{names}\r\n{line}\r\n").of(rent) == [notice]
+}
+
+test "only NSF and its full name mean insufficient funds" {
+  (word, reason) = each(
+    ("Insufficient Funds", ReturnReason.insufficient_funds),
+    ("stop payment", ReturnReason.other),
+    ("not NSF", ReturnReason.other),
+    ("", ReturnReason.other),
+  )
+  expect parse("{columns}\n{bounce.replace("NSF", word)}").of(rent)
+    == [ReturnNotice { ..notice, reason }]
+}
+
+test "a bad line is skipped and named, and the next still counts" {
+  (line, problem) = each(
+    (bounce.replace("021,", "022,"), "the routing number fails its check digit"),
+    (bounce.replace("T09:00:00Z", ""), "returned_at isn't a time such as 2027-01-07T09:30:00Z"),
+    (bounce.replace("950", "1,950"), "it has 7 cells, and not 6"),
+    (bounce.replace("NSF", `"NSF`), "a quote isn't closed"),
+  )
+  parsed = parse("{columns}\n{line}\n{bounce}\n")
+  expect parsed.skipped == [SkippedLine { number: 2, problem }] and parsed.of(rent) == [notice]
+}
+
+test "a line that's half written allows nothing" {
+  expect parse("{columns}\n{bounce[..each(0..bounce.size)]}").of(rent).is_empty()
+}
+
+test "a file without its column names is refused" {
+  expect parse(each("", bounce, "routing,account,serial,amount,reason\n")) fails BadColumns {}
+}
+
+test "any bytes after the column names can be read" (rest: List<u8>) {
+  expect parse(concat(["{columns}\n{bounce}\n", rest])).of(rent).first() == notice
+}
