@@ -46,7 +46,7 @@ fn Returns.add(edit self, line: Str, positions: [Int], width: Int) {
   row = cells(line)
   if row.all(cell => cell.is_empty()) { return }
   if row.size != width {
-    fail BadLine { problem: "it has {row.size} cells, and not {width}" }
+    fail BadLine { problem: "it has {row.size.with_noun("cell", "cells")}, and not {width}" }
   }
 
   [routing, account, serial, amount, reason, returned_at] =
