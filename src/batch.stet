@@ -1,8 +1,11 @@
 // What was decided about one batch of files.
+import json { Json }
+import time
 import ./checks { Key }
 import ./history { History, Presentment }
 
 pub data Batch { number: Int, at: Moment, compared: List<Compared>, rejected: List<Rejection> }
+pub Batch is Json { is_saved = true }
 
 // A check that the batch presented at least once, and its whole history after that.
 pub data Compared { key: Key, history: History }
@@ -11,6 +14,11 @@ pub data Rejection { file: Text, reason: Text }
 pub type Outcome = passed | flagged | rejected
 pub data Item { file: Text, outcome: Outcome }
 pub data Counts { read_in: Int, passed: Int, flagged: Int, rejected: Int }
+
+// As in 2027-01-07_000012. It names the batch's record, and the folders that its files go to.
+pub fn name(number: Int, at: Moment) -> Text { "{time.date(at)}_{number.zero_pad(6)}" }
+
+pub fn Batch.name(self) -> Text { name(@number, @at) }
 
 pub fn outcome_of(presentment: Presentment) -> Outcome {
   if presentment.has_passed() { :passed } else { :flagged }

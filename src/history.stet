@@ -1,4 +1,5 @@
 // The rule that says whether a presentment passes, given the earlier ones of the same check.
+import json { Json }
 
 const max_passes = 3
 
@@ -22,6 +23,8 @@ pub fn Presentment.has_passed(self) -> Bool { @verdict is :passed }
 pub type History { pub readonly presentments: List<Presentment> }
   // No check is paid more than three times.
   claim @presentments.count(each => each.verdict is :passed) <= 3
+
+pub History is Json
 
 pub fn History.new() -> History { History { presentments: [] } }
 

@@ -1,4 +1,4 @@
-// checkwatch INCOMING --returns FILE [--workers N]
+// checkwatch INCOMING --returns FILE --records FOLDER [--workers N]
 import cli
 import io
 import ./runner { Config }
@@ -7,10 +7,13 @@ import ./runner { Config }
 data Options {
   incoming: cli.File,
   returns_path: cli.File,  // the CSV file of returned checks
+  records: cli.File,       // where to keep the sorted files and the history
   workers: Positive = 4,   // how many files to read at once
 }
 
-Options is cli.Cli { incoming as "INCOMING", returns_path as "--returns FILE" }
+Options is cli.Cli {
+  incoming as "INCOMING", returns_path as "--returns FILE", records as "--records FOLDER"
+}
 
 type Positive = Int where it >= 1
 
@@ -19,6 +22,7 @@ fn main() -> u8 {
   config = Config {
     incoming: options.incoming.path(),
     returns_path: options.returns_path.path(),
+    records: options.records.path(),
     worker_count: options.workers,
   }
 

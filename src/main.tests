@@ -1,6 +1,8 @@
 // These tests run the real main on a simulated machine.
-import server/scenarios { CommandResult, main_host, remove_file, run_command, write_file }
-import ./office { image, no_returns, run_once, scan }
+import server/scenarios {
+  CommandResult, main_host, read_file, remove_file, run_command, write_file,
+}
+import ./office { image, no_returns, names_in, paths_in, run_once, scan, send_back }
 
 fn in_office(scene: fn()) {
   scenarios.run(main, autostart: false, () => {
@@ -47,5 +49,65 @@ test "a wrong command line exits with 2" with scenarios {
   in_office(() => {
     expect run_command("in").exit_code == 2
     expect run_once("--workers 0").exit_code == 2
+  })
+}
+
+test "each file is moved, unchanged, to the folder for its verdict" with scenarios {
+  in_office(() => {
+    for name in ["a", "b"] { scan(name, 70) }
+    write_file("in/c", "junk")
+    _ = run_once("--workers 1")
+    expect names_in("in") == "" and names_in("out/working") == ""
+    expect ["passed", "flagged", "rejected"].map(kind => names_in("out/{kind}")) == ["a", "b", "c"]
+    expect read_file(paths_in("out/passed")[0]) == image(70)
+  })
+}
+
+test "a later run remembers a check, even under the same file name" with scenarios {
+  in_office(() => {
+    for _ in 0..3 {
+      scan("a", 70)
+      _ = run_once()
+    }
+
+    expect names_in("out/passed") == "a" and names_in("out/flagged") == "a a"
+  })
+}
+
+test "a check returned for insufficient funds passes twice more" with scenarios {
+  in_office(() => {
+    for name in ["a", "b", "c", "d"] {
+      scan("{name}70", 70)
+      scan("{name}71", 71)
+      _ = run_once()
+      send_back(70)
+      send_back(71, "stop payment")
+    }
+
+    expect names_in("out/passed") == "a70 a71 b70 c70"
+    expect names_in("out/flagged") == "b71 c71 d70 d71"
+  })
+}
+
+test "a damaged or missing record stops the run before anything passes" with scenarios {
+  in_office(() => {
+    for serial in 70..73 {
+      scan("a", serial)
+      _ = run_once()
+    }
+
+    scan("again", 71)
+    record = paths_in("out/journal")[1]
+    write_file(record, "\{")
+    damaged = run_once()
+    expect damaged.exit_code == 1 and damaged.stderr.contains("_000002.json is damaged")
+
+    remove_file(record)
+    expect run_once() == CommandResult {
+      exit_code: 1,
+      stderr: "checkwatch: the journal has no record of batch 2\n",
+    }
+
+    expect names_in("in") == "again"
   })
 }

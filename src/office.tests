@@ -1,8 +1,9 @@
 // Helpers for the tests that run the real main on a simulated machine.
 import io
+import time
 import server/scenarios { CommandResult, main_host, read_file, run_command, wait, write_file }
 
-pub const arguments = "in --returns returns.csv"
+pub const arguments = "in --returns returns.csv --records out"
 pub const no_returns = "routing,account,serial,amount,reason,returned_at\n"
 
 // Every check in these tests is the same but for its serial number.
@@ -18,3 +19,22 @@ pub fn set_up() {
 }
 
 pub fn run_once(more: Str = "") -> CommandResult { run_command("{arguments} {more}".trim()) }
+
+// Adds a return of this check, an hour from now, and waits another hour.
+pub fn send_back(serial: Int, reason: Str = "NSF") {
+  wait(1h)
+  line = "021000021,12345,{serial},950.00,{reason},{time.format(Clock.now())}\n"
+  write_file("returns.csv", ((read_file("returns.csv") else panic("set_up made it")).bytes) + line)
+  wait(1h)
+}
+
+// Returns the paths of the files below a folder, in order.
+pub fn paths_in(folder: Str) -> List<Text> {
+  paths = main_host().edit_disk(disk => disk.files.keys())
+  paths.filter(path => path.starts_with("{folder}/")).sorted()
+}
+
+// Returns just their names, as in "a b".
+pub fn names_in(folder: Str) -> Text {
+  paths_in(folder).map(path => copy (path.cut_last('/').1 else panic("it has a slash"))).join(" ")
+}

@@ -15,5 +15,5 @@ echo routing,account,serial,amount,reason,returned_at > returns.csv
 scan a 021000021 70
 scan b 021000021 70
 scan c 021000022 70
-"$PROGRAM" in --returns returns.csv 2> log
+"$PROGRAM" in --returns returns.csv --records out 2> log
 expect_text log 'read=3 passed=1 flagged=1 rejected=1'

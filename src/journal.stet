@@ -1,0 +1,50 @@
+// The journal: a JSON file for each batch, from which a new run rebuilds the ledger.
+import io
+import json
+import system
+import ./batch { Batch }
+
+// Going on without a batch's record could pay its checks again, so that stops the run.
+pub type Damage = unreadable(file: Text, why: Text) | missing(number: Int)
+
+pub Damage is Shown {
+  fn text(self) -> LogLine {
+    match self {
+      :unreadable(file, why) => "the record {file} is damaged: {system.unquoted_line(why)}"
+      :missing(number) => "the journal has no record of batch {number}"
+    }
+  }
+}
+
+data Entry { file: Text, number: Int }
+
+pub fn save(path: Path, decided: Batch) { io.save(path, json.encode(decided)) }
+
+pub fn load(path: Path) -> Batch {
+  json.decode_saved<Batch>(io.read(path)) catch json.Error(e) {
+    fail Damage.unreadable("{path.display()}", "{e}")
+  }
+}
+
+pub fn path_of(folder: Path, decided: Batch) -> Path { "{folder}/{decided.name()}.json" }
+
+// Passes the batches to `restore`, oldest first, and returns the number for the next one.
+pub fn replay(folder: Path, restore: fn(take Batch)) -> Int {
+  entries =
+    io.list_names(folder).filter_map(name => parse_name(name)).sorted_by(each => each.number)
+  for index, entry in entries {
+    if entries.get(index + 1) is some(next) and next.number > entry.number + 1 {
+      fail Damage.missing(entry.number + 1)
+    }
+
+    restore(load("{folder}/{entry.file}"))
+  }
+
+  (entries.last()?.number else 0) + 1
+}
+
+// Returns none for a file that isn't a batch's, such as an editor's backup.
+fn parse_name(file: Str) -> Entry? {
+  (_, some(digits)) = (try file.strip_suffix(".json")).cut('_') else return none
+  Entry { file, number: try digits.to_int() }
+}

@@ -1,0 +1,93 @@
+// The records folder, and the steps that take a batch through it:
+//
+// 1. `take_in` moves the files to working/.
+// 2. `commit` saves their verdicts as pending.json. Until then, a crash leaves them undecided.
+// 3. `finish` sorts the files, and moves pending.json into the journal. It can be repeated.
+import io
+import ./batch { Batch, Outcome }
+import ./journal
+
+// The lock keeps out a second run, which wouldn't see this one's ledger.
+pub type Records { top: Path, lock: io.Lock }
+
+pub data InUse {}
+
+pub InUse is Shown {
+  fn text(self) -> LogLine { "another run is using the records folder" }
+}
+
+pub fn Records.open(top: Path) -> Records {
+  io.make_folders(top)
+  lock = io.lock("{top}/lock", 0s) catch io.Error { reason: :busy, .. } { fail InUse {} }
+  opened = Records { top, lock }
+  io.make_folders(opened.working())
+  io.make_folders(opened.journal())
+
+  // A run that was killed may have left names that aren't on the disk yet.
+  io.sync_all([opened.journal(), top])
+  opened
+}
+
+pub fn Records.working(self) -> Path { "{@top}/working" }
+pub fn Records.journal(self) -> Path { "{@top}/journal" }
+fn Records.pending(self) -> Path { "{@top}/pending.json" }
+
+// Moves these files to working/, which has to be empty, and returns those that were still there.
+pub fn Records.take_in(self, incoming: Path, names: [Text]) -> List<Text> {
+  moved = names.filter(name => @move_in(incoming, name))
+  io.sync_all([@working(), incoming])
+  moved
+}
+
+// Returns the files that an interrupted run took in, and didn't commit.
+pub fn Records.undecided(self, incoming: Path) -> List<Text> {
+  io.sync_all([@working(), incoming])
+  io.list_names(@working())
+}
+
+// Returns false if someone has removed the file since it was listed.
+fn Records.move_in(self, incoming: Path, name: Str) -> Bool {
+  io.rename(
+    "{incoming}/{name}",
+    "{@working()}/{name}",
+    durable: false,
+  ) catch io.Error { reason: :missing, .. } {
+    return false
+  }
+
+  true
+}
+
+pub fn Records.commit(self, decided: Batch) {
+  // A check that's on record as paid mustn't lose its image in a power cut.
+  passed = decided.items().filter(item => item.outcome is :passed)
+  images: List<Path> = passed.map(item => "{@working()}/{item.file}")
+  io.sync_all(images)
+  journal.save(@pending(), decided)
+}
+
+// Returns the batch that was committed and not finished, if there is one.
+pub fn Records.unfinished(self) -> Batch? {
+  if io.exists(@pending()) { journal.load(@pending()) } else { none }
+}
+
+pub fn Records.finish(self, decided: Batch) {
+  items = decided.items()
+  unsorted = Set.of(io.list_names(@working()))
+  for outcome in Outcome.all {
+    files = items.filter(item => item.outcome == outcome).map(item => item.file)
+    if files.is_empty() { continue }
+    folder: Path = "{@top}/{outcome.name}/{decided.name()}"
+    io.make_folders(folder)
+    for file in files {
+      if unsorted.has(file) {
+        io.rename("{@working()}/{file}", "{folder}/{file}", durable: false)
+      }
+    }
+
+    io.sync(folder)
+  }
+
+  io.sync(@working())
+  io.rename_new(@pending(), journal.path_of(@journal(), decided))
+}
