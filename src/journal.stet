@@ -2,6 +2,7 @@
 import io
 import json
 import system
+import time
 import ./batch { Batch }
 
 // Going on without a batch's record could pay its checks again, so that stops the run.
@@ -16,7 +17,7 @@ pub Damage is Shown {
   }
 }
 
-data Entry { file: Text, number: Int }
+data Entry { file: Text, number: Int, date: time.Date }
 
 pub fn save(path: Path, decided: Batch) { io.save(path, json.encode(decided)) }
 
@@ -28,11 +29,14 @@ pub fn load(path: Path) -> Batch {
 
 pub fn path_of(folder: Path, decided: Batch) -> Path { "{folder}/{decided.name()}.json" }
 
-// Passes the batches to `restore`, oldest first, and returns the number for the next one.
-pub fn replay(folder: Path, restore: fn(take Batch)) -> Int {
+// Passes the batches from `since` on to `restore`, oldest first, and returns the number for the
+// next one. Older batches aren't needed, because a batch has the whole history of each of its
+// checks.
+pub fn replay(folder: Path, since: time.Date, restore: fn(take Batch)) -> Int {
   entries =
     io.list_names(folder).filter_map(name => parse_name(name)).sorted_by(each => each.number)
   for index, entry in entries {
+    if entry.date < since { continue }
     if entries.get(index + 1) is some(next) and next.number > entry.number + 1 {
       fail Damage.missing(entry.number + 1)
     }
@@ -45,6 +49,6 @@ pub fn replay(folder: Path, restore: fn(take Batch)) -> Int {
 
 // Returns none for a file that isn't a batch's, such as an editor's backup.
 fn parse_name(file: Str) -> Entry? {
-  (_, some(digits)) = (try file.strip_suffix(".json")).cut('_') else return none
-  Entry { file, number: try digits.to_int() }
+  (date, some(digits)) = (try file.strip_suffix(".json")).cut('_') else return none
+  Entry { file, number: try digits.to_int(), date: try time.Date.parse(date) }
 }

@@ -2,7 +2,7 @@
 import ./checks { Key }
 import ./history { History, ReturnNotice, Sighting, Verdict }
 
-pub shared port Ledger = Histories { look_up, record, forget_before }
+pub shared port Ledger = Histories { look_up, record, forget_before, clear }
 
 pub type Histories { by_key: Map<Key, History> }
 
@@ -40,6 +40,8 @@ pub fn Histories.forget_before(edit self, cutoff: Moment) {
 
   @by_key.retain((_, known) => known.presentments.any(each => each.sighting.at >= cutoff))
 }
+
+pub fn Histories.clear(edit self) { @by_key.clear() }
 
 // Looks up the key and records its new presentment as one step, so that no other worker can act on
 // the same history.

@@ -1,4 +1,4 @@
-// checkwatch INCOMING --returns FILE --records FOLDER [--workers N]
+// checkwatch INCOMING --returns FILE --records FOLDER [--retention-days N] [--workers N]
 import cli
 import io
 import ./runner { Config }
@@ -6,15 +6,18 @@ import ./runner { Config }
 // Flags the checks in a folder that have been presented before.
 data Options {
   incoming: cli.File,
-  returns_path: cli.File,  // the CSV file of returned checks
-  records: cli.File,       // where to keep the sorted files and the history
-  workers: Positive = 4,   // how many files to read at once
+  returns_path: cli.File,      // the CSV file of returned checks
+  records: cli.File,           // where to keep the sorted files and the history
+  retention_days: Days = 180,  // how long a check is remembered after it was last seen
+  workers: Positive = 4,       // how many files to read at once
 }
 
 Options is cli.Cli {
   incoming as "INCOMING", returns_path as "--returns FILE", records as "--records FOLDER"
 }
 
+// A century is as good as forever, and keeps the start of the window within the calendar.
+type Days = Int where 1 <= it <= 36_500
 type Positive = Int where it >= 1
 
 fn main() -> u8 {
@@ -23,6 +26,7 @@ fn main() -> u8 {
     incoming: options.incoming.path(),
     returns_path: options.returns_path.path(),
     records: options.records.path(),
+    retention: 24h * options.retention_days,
     worker_count: options.workers,
   }
 

@@ -1,6 +1,6 @@
 // These tests run the real main on a simulated machine.
 import server/scenarios {
-  CommandResult, main_host, read_file, remove_file, run_command, write_file,
+  CommandResult, main_host, read_file, remove_file, run_command, write_file, wait, move_clock,
 }
 import ./office { image, no_returns, names_in, paths_in, run_once, scan, send_back }
 
@@ -48,6 +48,7 @@ test "nothing is compared without the returns file" with scenarios {
 test "a wrong command line exits with 2" with scenarios {
   in_office(() => {
     expect run_command("in").exit_code == 2
+    expect run_once("--retention-days 0").exit_code == 2
     expect run_once("--workers 0").exit_code == 2
   })
 }
@@ -109,5 +110,32 @@ test "a damaged or missing record stops the run before anything passes" with sce
     }
 
     expect names_in("in") == "again"
+  })
+}
+
+test "a check is forgotten once it has gone unseen for the whole window" with scenarios {
+  in_office(() => {
+    (option, window) = each(("", 24h * 180), ("--retention-days 2", 48h))
+    for (name, pause) in [("a", window - 1m), ("b", window - 1m), ("c", window + 1m), ("d", 0s)] {
+      scan(name, 70)
+      _ = run_once(option)
+      move_clock(pause)
+    }
+
+    expect names_in("out/passed") == "a d" and names_in("out/flagged") == "b c"
+  })
+}
+
+test "records from before the window can be archived, and their passes still count" with scenarios {
+  in_office(() => {
+    for name in ["a", "b", "c", "d"] {
+      scan(name, 70)
+      expect run_once("--retention-days 10").exit_code == 0
+      send_back(70)
+      if name == "c" { remove_file(paths_in("out/journal")[0]) }
+      move_clock(24h * 8)
+    }
+
+    expect names_in("out/passed") == "a b c" and names_in("out/flagged") == "d"
   })
 }

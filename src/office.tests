@@ -20,7 +20,7 @@ pub fn set_up() {
 
 pub fn run_once(more: Str = "") -> CommandResult { run_command("{arguments} {more}".trim()) }
 
-// Adds a return of this check, an hour from now, and waits another hour.
+// Adds a return of this check, with an hour before and after it.
 pub fn send_back(serial: Int, reason: Str = "NSF") {
   wait(1h)
   line = "021000021,12345,{serial},950.00,{reason},{time.format(Clock.now())}\n"

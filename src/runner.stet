@@ -1,6 +1,7 @@
 // Takes the files in the incoming folder through a batch.
 import io
 import logging
+import time
 import ./batch { Batch }
 import ./journal
 import ./ledger { Histories, Ledger }
@@ -8,9 +9,21 @@ import ./records { Records }
 import ./returns_file { Returns }
 import ./workers { Job }
 
-pub data Config { incoming: Path, returns_path: Path, records: Path, worker_count: Int }
+pub data Config {
+  incoming: Path,
+  returns_path: Path,
+  records: Path,
+  retention: Duration,
+  worker_count: Int,
+}
 
-type Runner { config: Config, records: Records, next_number: Int = 1 }
+type Runner {
+  config: Config,
+  records: Records,
+  next_number: Int = 1,
+  // The start of the window that the ledger holds, once it has been loaded.
+  cutoff: Moment? = none,
+}
 
 pub fn run(config: Config) {
   returned = read_returns(config.returns_path)
@@ -28,12 +41,23 @@ pub fn run(config: Config) {
 // Picks up where the last run stopped.
 fn Runner.resume(edit self, returned: Returns) {
   if @records.unfinished() is some(decided) { @finish(decided) }
-  @load_ledger()
+  @move_window(Clock.now())
   @run_batch(@records.undecided(@config.incoming), returned)
 }
 
-fn Runner.load_ledger(edit self) {
-  @next_number = journal.replay(@records.journal(), earlier => {
+// Makes the ledger hold the checks that were seen within the window before `now`.
+fn Runner.move_window(edit self, now: Moment) {
+  cutoff = now - @config.retention
+
+  // If the clock has been put back, checks that were forgotten are within the window again.
+  if @cutoff is not some(previous) or cutoff < previous { @load_ledger(time.date(cutoff)) }
+  Ledger.forget_before(cutoff)
+  @cutoff = cutoff
+}
+
+fn Runner.load_ledger(edit self, since: time.Date) {
+  Ledger.clear()
+  @next_number = journal.replay(@records.journal(), since, earlier => {
     for check in earlier.compared { Ledger.record(check.key, check.history) }
   })
 }
@@ -41,7 +65,9 @@ fn Runner.load_ledger(edit self) {
 // A failure ends the run, because the ledger then holds presentments that weren't saved.
 fn Runner.run_batch(edit self, files: [Text], returned: Returns) {
   if files.is_empty() { return }
-  job = Job { number: @next_number, at: Clock.now(), folder: @records.working(), files }
+  now = Clock.now()
+  @move_window(now)
+  job = Job { number: @next_number, at: now, folder: @records.working(), files }
   decided = workers.compare(job, returned, @config.worker_count)
   @records.commit(decided)
   @next_number += 1
