@@ -2,7 +2,7 @@
 import server/scenarios {
   CommandResult, main_host, read_file, remove_file, run_command, write_file, wait, move_clock,
 }
-import ./office { image, no_returns, names_in, paths_in, run_once, scan, send_back }
+import ./office { column, image, no_returns, names_in, paths_in, run_once, scan, send_back }
 
 fn in_office(scene: fn()) {
   scenarios.run(main, autostart: false, () => {
@@ -137,5 +137,24 @@ test "records from before the window can be archived, and their passes still cou
     }
 
     expect names_in("out/passed") == "a b c" and names_in("out/flagged") == "d"
+  })
+}
+
+test "the reports list each batch, and lead to the images" with scenarios {
+  in_office(() => {
+    scan("a", 70)
+    _ = run_once()
+    expect names_in("out/reports") == "batches.csv"
+
+    scan("b", 70)
+    scan("c", 71)
+    write_file("in/d", image(70, routing: "021000022"))
+    _ = run_once()
+    expect column("batches", "read") == ["1", "3"] and column("batches", "flagged") == ["0", "1"]
+    expect column("review", "status") == ["passed earlier", "REVIEW"]
+    expect column("review", "file").map(file => "out/{file}")
+      == [paths_in("out/passed")[0], paths_in("out/flagged")[0]]
+    expect column("rejected", "reason") == ["the routing number fails its check digit"]
+    expect column("rejected", "file").map(file => "out/{file}") == paths_in("out/rejected")
   })
 }

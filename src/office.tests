@@ -1,4 +1,5 @@
 // Helpers for the tests that run the real main on a simulated machine.
+import csv
 import io
 import time
 import server/scenarios { CommandResult, main_host, read_file, run_command, wait, write_file }
@@ -37,4 +38,18 @@ pub fn paths_in(folder: Str) -> List<Text> {
 // Returns just their names, as in "a b".
 pub fn names_in(folder: Str) -> Text {
   paths_in(folder).map(path => copy (path.cut_last('/').1 else panic("it has a slash"))).join(" ")
+}
+
+// Returns one column of a report, over all days.
+pub fn column(report: Str, name: Str) -> List<Text> {
+  var cells = List<Text>()
+  for path in paths_in("out/reports").filter(each => each.ends_with("/{report}.csv")) {
+    contents = read_file(path) else panic("it was listed")
+    var rows = csv.named_reader(contents, ',')
+    while rows.next() {
+      cells.push(rows.get(name) else panic("there's no column {name}"))
+    }
+  }
+
+  cells
 }

@@ -2,10 +2,13 @@
 //
 // 1. `take_in` moves the files to working/.
 // 2. `commit` saves their verdicts as pending.json. Until then, a crash leaves them undecided.
-// 3. `finish` sorts the files, and moves pending.json into the journal. It can be repeated.
+// 3. `finish` sorts the files, adds to the reports, and moves pending.json into the journal. It can
+//    be repeated.
 import io
+import time
 import ./batch { Batch, Outcome }
 import ./journal
+import ./reports { Report }
 
 // The lock keeps out a second run, which wouldn't see this one's ledger.
 pub type Records { top: Path, lock: io.Lock }
@@ -72,6 +75,12 @@ pub fn Records.unfinished(self) -> Batch? {
 }
 
 pub fn Records.finish(self, decided: Batch) {
+  @sort_files(decided)
+  @add_to_reports(decided)
+  io.rename_new(@pending(), journal.path_of(@journal(), decided))
+}
+
+fn Records.sort_files(self, decided: Batch) {
   items = decided.items()
   unsorted = Set.of(io.list_names(@working()))
   for outcome in Outcome.all {
@@ -89,5 +98,16 @@ pub fn Records.finish(self, decided: Batch) {
   }
 
   io.sync(@working())
-  io.rename_new(@pending(), journal.path_of(@journal(), decided))
+}
+
+// Each file is replaced whole, so that nobody sees half a row. A folder for each day keeps them
+// small enough for that.
+fn Records.add_to_reports(self, decided: Batch) {
+  folder: Path = "{@top}/reports/{time.date(decided.at)}"
+  io.make_folders(folder)
+  for report in Report.all {
+    rows = report.rows(decided)
+    if rows.is_empty() { continue }
+    io.update("{folder}/{report.name}.csv", existing => report.with_rows(existing else [], rows))
+  }
 }
