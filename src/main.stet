@@ -1,6 +1,7 @@
 // checkwatch INCOMING --returns FILE --records FOLDER [--retention-days N] [--workers N]
 import cli
 import io
+import ./incoming
 import ./runner { Config }
 
 // Flags the checks in a folder that have been presented before.
@@ -30,7 +31,14 @@ fn main() -> u8 {
     worker_count: options.workers,
   }
 
-  runner.run(config) catch e { return io.report(1, "checkwatch: {e}") }
+  run(config) catch e { io.report(1, "checkwatch: {e}") }
+}
 
+fn run(config: Config) -> u8 {
+  if incoming.overlaps(config.incoming, config.records, config.returns_path) {
+    return io.report(2, "checkwatch: keep INCOMING apart from the records and the returns file")
+  }
+
+  runner.run(config)
   0
 }

@@ -1,6 +1,7 @@
 // These tests run the real main on a simulated machine.
 import server/scenarios {
-  CommandResult, main_host, read_file, remove_file, run_command, write_file, wait, move_clock,
+  CommandResult, main_host, read_file, remove_file, run_command, start_command, write_file, wait,
+  move_clock,
 }
 import ./office { column, image, no_returns, names_in, paths_in, run_once, scan, send_back }
 
@@ -156,5 +157,51 @@ test "the reports list each batch, and lead to the images" with scenarios {
       == [paths_in("out/passed")[0], paths_in("out/flagged")[0]]
     expect column("rejected", "reason") == ["the routing number fails its check digit"]
     expect column("rejected", "file").map(file => "out/{file}") == paths_in("out/rejected")
+  })
+}
+
+test "temporary files and folders are left where they are" with scenarios {
+  in_office(() => {
+    for name in [".a", "b.part", "c.tmp", "d~", "e/f", "g"] { scan(name, 70) }
+    _ = run_once()
+    expect names_in("in") == ".a b.part c.tmp d~ f" and names_in("out/passed") == "g"
+  })
+}
+
+test "a file that's still growing is left for later" with scenarios {
+  in_office(() => {
+    write_file("in/a", "routing: 021")
+    process = start_command(office.arguments)
+    wait(500ms)
+    scan("a", 70)
+    expect process.wait_for_exit(1m) == 0 and names_in("in") == "a"
+  })
+}
+
+test "files are taken up in the order that they landed" with scenarios {
+  in_office(() => {
+    for name in ["b", "a"] {
+      scan(name, 70)
+      wait(1s)
+    }
+
+    _ = run_once("--workers 1")
+    expect names_in("out/passed") == "b"
+  })
+}
+
+test "the incoming folder can't hold the records or the returns, or be among them" with scenarios {
+  in_office(() => {
+    write_file("in/returns.csv", no_returns)
+    refused = run_command(
+      each(
+        "in --returns in/returns.csv --records out",
+        "in --returns returns.csv --records in",
+        "in --returns returns.csv --records in/out",
+        "in --returns returns.csv --records .",
+      )
+    )
+    expect refused.exit_code == 2 and refused.stderr.contains("keep INCOMING apart")
+    expect names_in("in") == "returns.csv"
   })
 }

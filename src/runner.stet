@@ -3,6 +3,7 @@ import io
 import logging
 import time
 import ./batch { Batch }
+import ./incoming
 import ./journal
 import ./ledger { Histories, Ledger }
 import ./records { Records }
@@ -30,11 +31,8 @@ pub fn run(config: Config) {
   var runner = Runner { config, records: Records.open(config.records) }
   with Ledger = Histories.new() {
     runner.resume(returned)
-    entries = io.list(config.incoming).filter(entry => entry.stat.kind is :file)
-    runner.run_batch(
-      runner.records.take_in(config.incoming, entries.map(entry => entry.name)),
-      returned,
-    )
+    names = incoming.ready_files(config.incoming)
+    runner.run_batch(runner.records.take_in(config.incoming, names), returned)
   }
 }
 

@@ -1,0 +1,34 @@
+// The incoming folder, where a scanner may still be writing some of the files.
+import io
+import tasks
+
+// How long a file has to stay as it is. Files that land within this time make one batch.
+const settle_time = 1s
+
+// Returns the names of the files that are complete, oldest first.
+pub fn ready_files(folder: Path) -> List<Text> {
+  before = Map.of(candidates(folder), entry => (entry.name, entry.stat))
+  if before.is_empty() or tasks.sleep(settle_time) is not :woke { return [] }
+
+  // The system can't always say whether a file is open, as when another user owns it.
+  ready = candidates(folder).filter(entry => {
+    before.get(entry.name) == entry.stat and io.is_open_for_writing("{folder}/{entry.name}") != true
+  })
+
+  ready.sorted_by(entry => entry.stat.modified).map(entry => entry.name)
+}
+
+fn candidates(folder: Path) -> List<io.Entry> {
+  io.list(folder).filter(entry => entry.stat.kind is :file and not is_temporary(entry.name))
+}
+
+fn is_temporary(name: Str) -> Bool {
+  name.starts_with(".") or ["~", ".tmp", ".part"].any(ending => name.ends_with(ending))
+}
+
+// Whether a run would take its own records, or the returns file, for checks.
+pub fn overlaps(folder: Path, records: Path, returns_path: Path) -> Bool {
+  io.is_within(folder, records)
+    or io.is_within(records, folder)
+    or io.is_within(returns_path, folder)
+}
