@@ -1,7 +1,8 @@
 // These tests run the real main on a simulated machine.
+import io
 import server/scenarios {
-  CommandResult, main_host, read_file, remove_file, run_command, start_command, write_file, wait,
-  move_clock,
+  CommandResult, HostProcess, main_host, read_file, remove_file, run_command, start_command,
+  write_file, wait, move_clock,
 }
 import ./office { column, image, no_returns, names_in, paths_in, run_once, scan, send_back }
 
@@ -171,7 +172,7 @@ test "temporary files and folders are left where they are" with scenarios {
 test "a file that's still growing is left for later" with scenarios {
   in_office(() => {
     write_file("in/a", "routing: 021")
-    process = start_command(office.arguments)
+    process = start_command("{office.arguments} --once")
     wait(500ms)
     scan("a", 70)
     expect process.wait_for_exit(1m) == 0 and names_in("in") == "a"
@@ -203,5 +204,89 @@ test "the incoming folder can't hold the records or the returns, or be among the
     )
     expect refused.exit_code == 2 and refused.stderr.contains("keep INCOMING apart")
     expect names_in("in") == "returns.csv"
+  })
+}
+
+// Runs the scene while the command is watching, and then stops it.
+fn while_watching(scene: fn(HostProcess)) {
+  in_office(() => {
+    process = start_command(office.arguments)
+    wait(5s)
+    scene(process)
+    process.signal(:term)
+    expect process.wait_for_exit(1s) == 143
+  })
+}
+
+// This is far less than the time between polls, so only the watch can have noticed the file.
+fn scan_and_wait(name: Str, serial: Int) {
+  scan(name, serial)
+  wait(3s)
+}
+
+test "files are compared as they land, with the latest returns" with scenarios {
+  while_watching(process => {
+    scan_and_wait("a", 70)
+    scan_and_wait("b", 70)
+    send_back(70)
+    scan_and_wait("c", 70)
+    expect names_in("out/passed") == "a c" and names_in("out/flagged") == "b"
+    expect process.stderr().lines() == [
+      "info: batch done batch=1 read=1 passed=1 flagged=0 rejected=0",
+      "info: batch done batch=2 read=1 passed=0 flagged=1 rejected=0",
+      "info: batch done batch=3 read=1 passed=1 flagged=0 rejected=0",
+    ]
+  })
+}
+
+test "files wait while the returns file is being replaced" with scenarios {
+  while_watching(process => {
+    write_file("returns.csv", "")
+    scan_and_wait("a", 70)
+    expect names_in("in") == "a" and process.stderr().contains("waiting for the returns file")
+
+    write_file("returns.csv", no_returns)
+    wait(1m)
+    expect names_in("out/passed") == "a"
+  })
+}
+
+test "a second run on the same records is refused" with scenarios {
+  while_watching(_ => {
+    expect run_once() == CommandResult {
+      exit_code: 1,
+      stderr: "checkwatch: another run is using the records folder\n",
+    }
+  })
+}
+
+test "the window moves while the command runs" with scenarios {
+  while_watching(_ => {
+    scan_and_wait("a", 70)
+    move_clock(24h * 181)
+    scan_and_wait("b", 70)
+    expect names_in("out/passed") == "a b"
+  })
+}
+
+test "a clock that was wrong for a while doesn't erase the history" with scenarios {
+  while_watching(_ => {
+    scan_and_wait("a", 70)
+    move_clock(24h * 1000)
+    scan_and_wait("b", 71)
+    move_clock(24h * -1000)
+    scan_and_wait("c", 70)
+    scan_and_wait("d", 71)
+    expect names_in("out/flagged") == "c d"
+  })
+}
+
+test "the run ends if the incoming folder goes away" with scenarios {
+  in_office(() => {
+    process = start_command(office.arguments)
+    wait(5s)
+    main_host().run_function(() => io.rename("in", "gone") catch e { panic("not moved: {e}") })
+    expect process.wait_for_exit(1m) == 1
+    expect process.stderr() == "checkwatch: \"in\": no such file or folder\n"
   })
 }

@@ -19,7 +19,7 @@ pub fn set_up() {
   main_host().run_function(() => io.make_folders("in") catch e { panic("no folder: {e}") })
 }
 
-pub fn run_once(more: Str = "") -> CommandResult { run_command("{arguments} {more}".trim()) }
+pub fn run_once(more: Str = "") -> CommandResult { run_command("{arguments} --once {more}".trim()) }
 
 // Adds a return of this check, with an hour before and after it.
 pub fn send_back(serial: Int, reason: Str = "NSF") {

@@ -1,6 +1,9 @@
-// Takes the files in the incoming folder through a batch.
+// The main loop, which takes the files that land in the incoming folder through one batch at a
+// time.
+import file_watch
 import io
 import logging
+import tasks
 import time
 import ./batch { Batch }
 import ./incoming
@@ -10,37 +13,92 @@ import ./records { Records }
 import ./returns_file { Returns }
 import ./workers { Job }
 
+// A network share doesn't report what other machines write, so the folder is also listed this
+// often.
+const poll_interval = 30s
+
 pub data Config {
   incoming: Path,
   returns_path: Path,
   records: Path,
   retention: Duration,
   worker_count: Int,
+  once: Bool,
 }
 
 type Runner {
   config: Config,
   records: Records,
+  returned: Returns,
   next_number: Int = 1,
   // The start of the window that the ledger holds, once it has been loaded.
   cutoff: Moment? = none,
 }
 
+// Runs until the task is canceled, or with `once`, for the files that are there now.
 pub fn run(config: Config) {
-  returned = read_returns(config.returns_path)
-  var runner = Runner { config, records: Records.open(config.records) }
+  // The watch begins before the first listing, so that no file can land unseen between the two.
+  var watch = file_watch.watch_tree(config.incoming, [])
+  returned = returns_file.parse(io.read(config.returns_path))
+  log_skipped(returned)
+  var runner = Runner { config, records: Records.open(config.records), returned }
   with Ledger = Histories.new() {
-    runner.resume(returned)
-    names = incoming.ready_files(config.incoming)
-    runner.run_batch(runner.records.take_in(config.incoming, names), returned)
+    tasks.uncanceled(forever, () => runner.resume())
+    while not tasks.is_canceled() {
+      runner.work_on_ready_files()
+      if config.once { return }
+
+      // Whatever changed, the next round lists the folder, so lost events do no harm.
+      changes = tasks.limit_waits(poll_interval, () => watch.next()) else []
+      if changes.any(change => change.kind is :watch_ended) {
+        fail io.error(config.incoming, :missing)
+      }
+    }
   }
 }
 
 // Picks up where the last run stopped.
-fn Runner.resume(edit self, returned: Returns) {
+fn Runner.resume(edit self) {
   if @records.unfinished() is some(decided) { @finish(decided) }
   @move_window(Clock.now())
-  @run_batch(@records.undecided(@config.incoming), returned)
+  @run_batch(@records.undecided(@config.incoming))
+}
+
+fn Runner.work_on_ready_files(edit self) {
+  names = incoming.ready_files(@config.incoming)
+  if names.is_empty() { return }
+
+  // The file may be in the middle of being replaced. Going on without it would flag lawful checks.
+  @refresh_returns() catch e {
+    if @config.once or tasks.is_canceled() { fail e }
+    return logging.warn("waiting for the returns file", [("problem", "{e}")])
+  }
+
+  // A signal lets a batch finish, so that its files don't wait in working/ for the next run.
+  tasks.uncanceled(forever, () => @run_batch(@records.take_in(@config.incoming, names)))
+}
+
+fn Runner.refresh_returns(edit self) {
+  latest = returns_file.parse(io.read(@config.returns_path))
+  if latest.skipped != @returned.skipped { log_skipped(latest) }
+  @returned = latest
+}
+
+// A failure ends the run, because the ledger then holds presentments that weren't saved.
+fn Runner.run_batch(edit self, files: [Text]) {
+  if files.is_empty() { return }
+  now = Clock.now()
+  @move_window(now)
+  job = Job { number: @next_number, at: now, folder: @records.working(), files }
+  decided = workers.compare(job, @returned, @config.worker_count)
+  @records.commit(decided)
+  @next_number += 1
+  @finish(decided)
+}
+
+fn Runner.finish(self, decided: Batch) {
+  @records.finish(decided)
+  log_counts(decided)
 }
 
 // Makes the ledger hold the checks that were seen within the window before `now`.
@@ -60,30 +118,10 @@ fn Runner.load_ledger(edit self, since: time.Date) {
   })
 }
 
-// A failure ends the run, because the ledger then holds presentments that weren't saved.
-fn Runner.run_batch(edit self, files: [Text], returned: Returns) {
-  if files.is_empty() { return }
-  now = Clock.now()
-  @move_window(now)
-  job = Job { number: @next_number, at: now, folder: @records.working(), files }
-  decided = workers.compare(job, returned, @config.worker_count)
-  @records.commit(decided)
-  @next_number += 1
-  @finish(decided)
-}
-
-fn Runner.finish(self, decided: Batch) {
-  @records.finish(decided)
-  log_counts(decided)
-}
-
-fn read_returns(path: Path) -> Returns {
-  returned = returns_file.parse(io.read(path))
+fn log_skipped(returned: Returns) {
   for line in returned.skipped {
     logging.log(:warn, "skipped a return", [("problem", "{line.problem}")], [("line", line.number)])
   }
-
-  returned
 }
 
 fn log_counts(done: Batch) {

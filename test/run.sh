@@ -1,19 +1,56 @@
 #!/bin/sh
-# Runs the built program, $PROGRAM, on real files. It starts in an empty folder.
+# Runs the built program, $PROGRAM, with a real watch and real signals. It starts in an empty folder.
 set -eu
 
-scan() {
-  printf 'routing: %s\naccount: 12345\nserial: %s\namount: 950.00\n\nII*' "$2" "$3" > "in/$1"
+image() {
+  printf 'routing: %s\naccount: 12345\nserial: %s\namount: 950.00\n\nII*' "$1" "$2"
 }
 
-expect_text() {
-  grep -qF -- "$2" "$1" || { echo "expected '$2' in $1, but got: $(cat "$1")"; exit 1; }
+# Waits for a file to get its verdict, for less time than the program takes to poll.
+await() {
+  for _ in $(seq 200); do
+    if [ -e out/"$1"/*/"$2" ]; then return; fi
+    sleep 0.1
+  done
+  echo "$2 wasn't $1: $(cat log)"
+  exit 1
 }
 
 mkdir in
 echo routing,account,serial,amount,reason,returned_at > returns.csv
-scan a 021000021 70
-scan b 021000021 70
-scan c 021000022 70
-"$PROGRAM" in --returns returns.csv --records out 2> log
-expect_text log 'read=3 passed=1 flagged=1 rejected=1'
+image 021000021 70 > in/first
+timeout 100 "$PROGRAM" in --returns returns.csv --records out 2> log &
+watcher=$!
+trap 'kill $watcher 2> /dev/null || true' EXIT
+await passed first
+
+# A file that's still open isn't taken, even when others are.
+exec 3> in/slow
+printf 'routing: 021000021\n' >&3
+mkfifo in/pipe
+odd_name=$(printf 'co,py "\377\n=1')
+image 021000021 70 > "in/$odd_name"
+image 021000022 70 > in/misread
+await flagged "$odd_name"
+await rejected misread
+test -e in/slow
+printf 'account: 12345\nserial: 71\namount: 950.00\n\n' >&3
+exec 3>&-
+await passed slow
+
+echo "021000021,12345,70,950.00,NSF,$(date -u +%FT%TZ)" >> returns.csv
+image 021000021 70 > in/.again
+mv in/.again in/again
+await passed again
+
+kill $watcher
+code=0
+wait $watcher || code=$?
+test $code = 143
+
+# The next run remembers all of that.
+image 021000021 70 > in/fourth
+"$PROGRAM" in --returns returns.csv --records out --once 2> log
+grep -q 'read=1 passed=0 flagged=1 rejected=0' log
+test "$(cat out/reports/*/review.csv | grep -c REVIEW)" = 2
+test "$(ls -A in)" = pipe
