@@ -44,8 +44,18 @@ pub fn Records.take_in(self, incoming: Path, names: [Text]) -> List<Text> {
 
 // Returns the files that an interrupted run took in, and didn't commit.
 pub fn Records.undecided(self, incoming: Path) -> List<Text> {
+  files = io.list_names(@working())
+  for file in files { finish_move("{incoming}/{file}", "{@working()}/{file}") }
   io.sync_all([@working(), incoming])
-  io.list_names(@working())
+  files
+}
+
+// A power cut in the middle of a move can leave a file with both names. The old one has to go, or
+// the file would be dealt with twice, and a check flagged as a copy of itself.
+fn finish_move(from: Path, to: Path) {
+  if not io.is_same_file(from, to) { return }
+  io.sync_parent(to)
+  io.remove(from)
 }
 
 // Returns false if someone has removed the file since it was listed.
@@ -71,7 +81,20 @@ pub fn Records.commit(self, decided: Batch) {
 
 // Returns the batch that was committed and not finished, if there is one.
 pub fn Records.unfinished(self) -> Batch? {
-  if io.exists(@pending()) { journal.load(@pending()) } else { none }
+  if not io.exists(@pending()) { return none }
+  decided = journal.load(@pending())
+  finish_move(@pending(), journal.path_of(@journal(), decided))
+  if not io.exists(@pending()) { return none }
+
+  for item in decided.items() {
+    finish_move("{@working()}/{item.file}", "{@folder_for(decided, item.outcome)}/{item.file}")
+  }
+
+  decided
+}
+
+fn Records.folder_for(self, decided: Batch, outcome: Outcome) -> Path {
+  "{@top}/{outcome.name}/{decided.name()}"
 }
 
 pub fn Records.finish(self, decided: Batch) {
@@ -86,7 +109,7 @@ fn Records.sort_files(self, decided: Batch) {
   for outcome in Outcome.all {
     files = items.filter(item => item.outcome == outcome).map(item => item.file)
     if files.is_empty() { continue }
-    folder: Path = "{@top}/{outcome.name}/{decided.name()}"
+    folder = @folder_for(decided, outcome)
     io.make_folders(folder)
     for file in files {
       if unsorted.has(file) {

@@ -1,0 +1,93 @@
+// These tests run the real main, and crash it or fail its disk at each step of a batch.
+import tasks
+import server/scenarios { CommandResult, power_loss, start_command, wait, write_file }
+import ./main
+import ./office { column, image, names_in, paths_in, run_once, scan }
+
+// One check has passed. A copy of it, two copies of another and a misread one are waiting.
+fn with_files_waiting(scene: fn()) {
+  scenarios.run(main.main, autostart: false, () => {
+    office.set_up()
+    scan("a70", 70)
+    _ = run_once()
+    for (name, serial) in [("b70", 70), ("c71", 71), ("d71", 71)] { scan(name, serial) }
+    write_file("in/e", image(72, routing: "021000022"))
+    scene()
+  })
+}
+
+fn total(name: Str) -> Int {
+  column("batches", name).sum(cell => cell.to_int() else panic("a count"))
+}
+
+// Presents both checks again, and checks every file and report.
+fn expect_each_paid_once() {
+  scan("f70", 70)
+  scan("g71", 71)
+  expect run_once().exit_code == 0
+
+  expect names_in("in") == "" and names_in("out/working") == ""
+  expect (names_in("out/passed"), names_in("out/flagged").words().list().sorted().join(" ")) is (
+    "a70 c71",
+    "b70 d71 f70 g71",
+  ) | ("a70 d71", "b70 c71 f70 g71")
+  expect names_in("out/rejected") == "e" and column("rejected", "file").size == 1
+  expect ["read", "passed", "flagged", "rejected"].map(name => total(name)) == [7, 2, 4, 1]
+
+  statuses = column("review", "status")
+  var listed = List<Text>()
+  for index, file in column("review", "file") {
+    if statuses[index] == "REVIEW" { listed.push("out/{file}") }
+  }
+
+  expect listed.sorted() == paths_in("out/flagged")
+}
+
+test "whatever fails, each file gets one verdict and each check passes once" with scenarios {
+  set_time_limit(120s)
+  with_files_waiting(() => {
+    _ = simulate(() => run_once())
+    expect run_once().exit_code == 0
+    power_loss()
+    expect_each_paid_once()
+  })
+}
+
+test "a file that has been passed stays passed, whatever fails next" with scenarios {
+  set_time_limit(120s)
+  with_files_waiting(() => {
+    _ = simulate(() => run_once())
+    paid = paths_in("out/passed")
+    power_loss()
+    expect run_once().exit_code == 0
+    expect paid.all(path => paths_in("out/passed").has(path))
+    expect_each_paid_once()
+  })
+}
+
+test "a signal at any time leaves no batch half done" (delay_ms: u8) with scenarios {
+  with_files_waiting(() => {
+    process = start_command(office.arguments)
+    wait(1s + 1ms * Int(delay_ms))
+    process.signal(:term)
+    expect process.wait_for_exit(1m) == 143 and names_in("out/working") == ""
+    expect run_once().exit_code == 0
+    expect_each_paid_once()
+  })
+}
+
+test "two runs that start together don't both pass a check" with scenarios {
+  refused = CommandResult {
+    exit_code: 1,
+    stderr: "checkwatch: another run is using the records folder\n",
+  }
+
+  with_files_waiting(() => {
+    results = simulate(only: [], () => tasks.map_index(2, _ => run_once()))
+
+    // One does the batch. The other is refused, unless it's so late that the first has ended.
+    expect results.count(each => each.exit_code == 0 and each.stderr.contains("read=4")) == 1
+    expect results.count(each => each == refused or each == CommandResult {}) == 1
+    expect_each_paid_once()
+  })
+}
