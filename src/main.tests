@@ -290,3 +290,52 @@ test "the run ends if the incoming folder goes away" with scenarios {
     expect process.stderr() == "checkwatch: \"in\": no such file or folder\n"
   })
 }
+
+type Serial = Int where 0 <= it <= 1
+type Copies = Int where 1 <= it <= 2
+type Step = present(Serial, Copies) | bounce(Serial) | stop_payment(Serial) | four_days_pass
+type Steps = List<Step> where it.size <= 16
+
+// The spec's rule for one check, kept as a count and a flag, with no times of passes or returns.
+data ModelCheck { passes: Int = 0, is_returned: Bool = false, days_unseen: Int = 0 }
+
+fn ModelCheck.present(edit self, window_days: Int) -> Bool {
+  if @days_unseen > window_days { self = ModelCheck {} }
+  @days_unseen = 0
+  if @passes == 3 or (@passes > 0 and not @is_returned) { return false }
+  (@passes, @is_returned) = (@passes + 1, false)
+  true
+}
+
+test "any story of presentments and returns matches a simple model" (steps: Steps) with scenarios {
+  set_time_limit(120s)
+  in_office(() => {
+    var model = [ModelCheck {}; 2], passed = List<Text>(), flagged = List<Text>()
+    for step in steps {
+      match step {
+        :present(serial, copies) => {
+          var passes = 0
+          for number in 0..copies {
+            scan("copy{number}", serial)
+            if model[serial].present(6) { passes += 1 }
+          }
+
+          expect run_once("--retention-days 6").exit_code == 0
+          passed.push("{passes}")
+          flagged.push("{copies - passes}")
+        }
+        :bounce(serial) => {
+          send_back(serial)
+          model[serial].is_returned = true
+        }
+        :stop_payment(serial) => send_back(serial, "stop payment")
+        :four_days_pass => {
+          move_clock(24h * 4)
+          for edit check in model { check.days_unseen += 4 }
+        }
+      }
+    }
+
+    expect column("batches", "passed") == passed and column("batches", "flagged") == flagged
+  })
+}
