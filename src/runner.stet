@@ -86,6 +86,9 @@ fn Runner.refresh_returns(edit self) {
 
 // A failure ends the run, because the ledger then holds presentments that weren't saved.
 fn Runner.run_batch(edit self, files: [Text]) {
+  // No file is handed over for payment until its verdict has been saved.
+  claim before Records.finish(_, sorted) { Records.commit(_, sorted) returned _ }
+
   if files.is_empty() { return }
   now = Clock.now()
   @move_window(now)
