@@ -18,6 +18,8 @@ pub fn ready_files(folder: Path) -> List<Text> {
   ready.sorted_by(entry => entry.stat.modified).map(entry => entry.name)
 }
 
+pub fn waiting_count(folder: Path) -> Int { candidates(folder).size }
+
 fn candidates(folder: Path) -> List<io.Entry> {
   io.list(folder).filter(entry => entry.stat.kind is :file and not is_temporary(entry.name))
 }

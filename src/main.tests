@@ -176,6 +176,7 @@ test "a file that's still growing is left for later" with scenarios {
     wait(500ms)
     scan("a", 70)
     expect process.wait_for_exit(1m) == 0 and names_in("in") == "a"
+    expect process.stderr() == "warn: files weren't ready yet left=1\n"
   })
 }
 

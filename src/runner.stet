@@ -46,7 +46,7 @@ pub fn run(config: Config) {
     tasks.uncanceled(forever, () => runner.resume())
     while not tasks.is_canceled() {
       runner.work_on_ready_files()
-      if config.once { return }
+      if config.once { return log_files_left(config.incoming) }
 
       // Whatever changed, the next round lists the folder, so lost events do no harm.
       changes = tasks.limit_waits(poll_interval, () => watch.next()) else []
@@ -119,6 +119,13 @@ fn Runner.load_ledger(edit self, since: time.Date) {
   @next_number = journal.replay(@records.journal(), since, earlier => {
     for check in earlier.compared { Ledger.record(check.key, check.history) }
   })
+}
+
+fn log_files_left(folder: Path) {
+  count = incoming.waiting_count(folder)
+  if count > 0 {
+    logging.log(:warn, "files weren't ready yet", numbers: [("left", count)])
+  }
 }
 
 fn log_skipped(returned: Returns) {
