@@ -17,3 +17,19 @@
 5. Two workers, or two runs, never both pass the same check.
 6. Every file gets one verdict, and a crash neither loses a file nor forgets a payment.
 7. Every flagged check is on the review list, with the earlier presentments that it matches.
+
+## Other rules
+- Spaces, dashes and leading zeros in an account or a serial number are ignored. Both are required, and are otherwise digits.
+- A header has to end within 4,096 bytes. Its lines may be in any order and any case, and unknown ones are ignored. The image itself is never looked at.
+- A file with a missing, repeated or unreadable field is rejected, and so is one that the program may not read.
+- A file is taken once it has been unchanged for a second and, where the system can tell, nobody has it open for writing. A scanner that may stall for longer should write under a temporary name, and then rename the file.
+- Names that begin with a dot or end in `~`, `.tmp` or `.part` are temporary. They're left in the incoming folder, and so are folders, links and pipes.
+- The folder is also listed every 30 seconds, for a network share that reports no changes.
+- Files are handed to the workers oldest first. Of two copies in one batch, the one that's read first passes.
+- A return has to be later than the check's last pass, and counts only once its time has come.
+- A line of the returns file that can't be read is skipped, with a warning. If the whole file can't be read, the command won't start, and one that's already watching leaves new files waiting until it can.
+- A damaged journal file within the window, or a gap after one, stops the command. Restore the file from a backup.
+- The incoming folder can't hold the returns file or the records folder, or be inside the records folder.
+- A signal gives the current batch 30 seconds to finish.
+- A power cut can undo a move to passed/, which the next run then repeats, to the same path. So whatever pays the checks should pay each path once.
+- Dates and times in the records are in UTC. The review list puts a `'` before a number that a spreadsheet would change.
