@@ -35,6 +35,16 @@ pub fn History.present(edit self, take sighting: Sighting, notices: [ReturnNotic
     == old @presentments + [Presentment { sighting: old sighting, verdict: result }]
   claim (result is :passed) == may_pass(old @presentments, notices, old sighting.at)
 
+  // A new check is never held up, and one that never bounced is never paid again.
+  claim if (old @presentments).size == 0 { result is :passed }
+  claim if (old @presentments).size > 0 and notices.all(notice => notice.reason is :other) {
+    result is :flagged(_)
+  }
+
+  // The clerk is told of the limit exactly when it has been reached.
+  claim (result is :flagged(:limit_reached))
+    == ((old @presentments).count(each => each.verdict is :passed) == 3)
+
   // No check is paid twice without a return in between.
   claim if is_lawful(old @presentments, notices) { is_lawful(@presentments, notices) }
 
@@ -58,7 +68,7 @@ fn History.judge(self, notices: [ReturnNotice], now: Moment) -> Verdict {
   if is_returned { :passed } else { :flagged(:not_returned) }
 }
 
-spec fn may_pass(earlier: [Presentment], notices: [ReturnNotice], now: Moment) -> Bool {
+pub spec fn may_pass(earlier: [Presentment], notices: [ReturnNotice], now: Moment) -> Bool {
   earlier.size == 0
     or (earlier.count(each => each.verdict is :passed) < 3 and any notice in notices {
       notice.reason is :insufficient_funds and notice.at <= now and every each in earlier {
@@ -68,7 +78,7 @@ spec fn may_pass(earlier: [Presentment], notices: [ReturnNotice], now: Moment) -
 }
 
 // Whether a return for insufficient funds came between each pair of passes.
-spec fn is_lawful(presentments: [Presentment], notices: [ReturnNotice]) -> Bool {
+pub spec fn is_lawful(presentments: [Presentment], notices: [ReturnNotice]) -> Bool {
   every j in 0..presentments.size {
     every i in 0..j {
       if presentments[i].verdict is :passed and presentments[j].verdict is :passed {

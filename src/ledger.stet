@@ -1,6 +1,6 @@
 // The history of every check that's within the retention window, which the workers share.
 import ./checks { Key }
-import ./history { History, ReturnNotice, Sighting, Verdict }
+import ./history { History, Presentment, ReturnNotice, Sighting, Verdict, is_lawful, may_pass }
 
 pub shared port Ledger = Histories { look_up, record, forget_before, clear }
 
@@ -38,6 +38,8 @@ pub fn Histories.forget_before(edit self, cutoff: Moment) {
     }
   }
 
+  claim every key, _ in @by_key { (old @by_key).has(key) }
+
   @by_key.retain((_, known) => known.presentments.any(each => each.sighting.at >= cutoff))
 }
 
@@ -45,7 +47,30 @@ pub fn Histories.clear(edit self) { @by_key.clear() }
 
 // Looks up the key and records its new presentment as one step, so that no other worker can act on
 // the same history.
-pub fn present(key: Key, sighting: Sighting, notices: [ReturnNotice]) -> Verdict {
+pub fn present(key: Key, sighting: Sighting, notices: [ReturnNotice]) -> Verdict uses Ledger {
+  claim never uses Ledger except [Ledger.look_up, Ledger.record]
+  claim Ledger.look_up.calls.size == 1 and Ledger.record.calls.size == 1
+
+  // It judges by this check's own history.
+  claim any Ledger.look_up(asked) returned known {
+    asked == key and (result is :passed) == may_pass(known.presentments, notices, sighting.at)
+  }
+
+  // It keeps that history under the same key, with the verdict that it returns added at the end.
+  claim any Ledger.record(saved, updated) returned _ {
+    saved == key
+      and any Ledger.look_up(_) returned known {
+        updated.presentments == known.presentments + [Presentment { sighting, verdict: result }]
+      }
+  }
+
+  // What it keeps never has a check paid twice without a return in between.
+  claim before Ledger.record(_, updated) {
+    any Ledger.look_up(_) returned known {
+      if is_lawful(known.presentments, notices) { is_lawful(updated.presentments, notices) }
+    }
+  }
+
   atomic Ledger {
     var known = Ledger.look_up(key)
     verdict = known.present(sighting, notices)

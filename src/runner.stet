@@ -37,6 +37,9 @@ type Runner {
 
 // Runs until the task is canceled, or with `once`, for the files that are there now.
 pub fn run(config: Config) {
+  // A history changes only by a presentment, or when the window moves.
+  claim never uses Ledger except [Ledger.look_up, ledger.present, Runner.move_window]
+
   // The watch begins before the first listing, so that no file can land unseen between the two.
   var watch = file_watch.watch_tree(config.incoming, [])
   returned = returns_file.parse(io.read(config.returns_path))
