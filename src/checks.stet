@@ -1,4 +1,5 @@
 // What identifies a check: the four fields of its bottom line.
+part checks_lemmas
 
 // A Key can only hold one of these, so an item with a wrong check digit can't be compared.
 pub type Routing = Text where is_routing_number(it)
@@ -18,8 +19,19 @@ pub table BadField | message: Str {
 
 // Makes the key from the fields as they were written, so that two scans of one check get the same.
 pub fn Key.parse(routing: Str, account: Str, serial: Str, amount: Str) -> Key {
+  // Every well-formed check is accepted, and no other is.
   claim if not is_routing_number(routing) { fails }
-  claim if succeeds { result.routing == routing }
+  claim if is_routing_number(routing) {
+    succeeds == (is_number(account) and is_number(serial) and is_amount(amount))
+  }
+
+  // The key has the numbers that were written, whatever their spelling.
+  claim if succeeds {
+    result.routing == routing
+      and result.account == decimal(number_in(account))
+      and result.serial == decimal(number_in(serial))
+      and result.amount.units == cents_in(amount)
+  }
 
   if not is_nine_digits(routing) { fail BadField.routing }
   if not is_routing_number(routing) { fail BadField.check_digit }
@@ -35,7 +47,7 @@ fn is_nine_digits(text: Str) -> Bool { text.size == 9 and text.bytes.all(byte =>
 
 pub fn is_routing_number(text: Str) -> Bool {
   // The last digit is the one that the first eight call for.
-  claim result == (is_nine_digits(text) and digit(text, 8) == check_digit(text))
+  claim result == (text.size == 9 and is_digits(text) and digit(text, 8) == check_digit(text))
 
   if not is_nine_digits(text) { return false }
   (3 * column_sum(text, 0) + 7 * column_sum(text, 1) + column_sum(text, 2)) % 10 == 0
@@ -48,17 +60,61 @@ fn column_sum(digits: Str, first: Int) -> Int {
 
 // Scanners differ in the spaces, dashes and leading zeros that they keep.
 fn significant_digits(field: Str) -> Text? {
+  claim (result is not none) == is_number(field)
+  claim if result is some(written) { written == decimal(number_in(field)) }
+
   digits = field.replace(" ", "").replace("-", "")
+  proof only_digits_are_left(field, digits)
   if digits.is_empty() or not digits.bytes.all(byte => byte.is_digit()) { return none }
+  proof without_leading_zeros(digits)
   first = digits.bytes.find_where(byte => byte != '0') else return "0"
   digits[first..]
 }
 
 // The point is required, because the bottom line's own "0000025000" would pass for $25,000.
 fn parse_amount(field: Str) -> Amount? {
-  (dollars, some(cents)) = field.cut('.') else return none
-  if dollars.parse_digits(10) is none or cents.parse_digits(10) is none { return none }
-  Amount.of(try Dollars.read(field))
+  claim (result is not none) == is_amount(field)
+  claim if result is some(amount) { amount.units == cents_in(field) }
+
+  (whole, some(fraction)) = field.cut('.') else return none
+  dollars = try whole.parse_digits(10)
+  cents = try parse_cents(fraction)
+  Amount.of(Dollars.units(try Int.of(i128(dollars) * 100 + cents)))
+}
+
+// Reads what follows the point. A part of a cent is refused, and never rounded.
+fn parse_cents(fraction: [u8]) -> Int? {
+  if fraction.is_empty() or not fraction.all(byte => byte.is_digit()) { return none }
+  if fraction.size == 1 { return 10 * Int(fraction[0] - '0') }
+  if fraction[2..].any(byte => byte != '0') { return none }
+  10 * Int(fraction[0] - '0') + Int(fraction[1] - '0')
+}
+
+// At least one digit, and otherwise only spaces and dashes.
+spec fn is_number(field: [u8]) -> Bool {
+  field.any(byte => byte is '0'..='9') and field.all(byte => byte is '0'..='9' | ' ' | '-')
+}
+
+spec fn number_in(field: [u8]) -> Int {
+  value_of_digits(field.filter(byte => byte is '0'..='9'), 10)
+}
+
+spec fn is_digits(text: [u8]) -> Bool { text.size > 0 and text.all(byte => byte is '0'..='9') }
+
+// Digits, a point and more digits, which come to a whole number of cents that an Int can hold.
+spec fn is_amount(field: [u8]) -> Bool {
+  (dollars, some(fraction)) = field.cut('.') else return false
+  is_digits(dollars)
+    and is_digits(fraction)
+    and (every i in 2..fraction.size { fraction[i] == '0' })
+    and cents_in(field) <= Int.max_value()
+}
+
+spec fn cents_in(field: [u8]) -> Int {
+  (dollars, some(fraction)) = field.cut('.') else return 0
+  100 * value_of_digits(dollars, 10)
+    + 10 * digit_of(fraction.get(0) else '0')
+    + digit_of(fraction.get(1) else '0')
 }
 
 spec fn digit(text: Str, at: Int) -> Int { Int(text.get(at) else '0') - Int('0') }
@@ -76,4 +132,24 @@ pub proof fn one_misread_digit_is_caught(real: Str, scanned: Str, at: Int) {
   require is_routing_number(real), scanned.size == 9, 0 <= at < 9
   require every i in 0..9 { (real[i] == scanned[i]) == (i != at) }
   claim not is_routing_number(scanned)
+}
+
+// The four fields, as a scanner wrote them.
+pub data Scan { routing: Text, account: Text, serial: Text, amount: Text }
+
+// No spelling makes a copy look new, and no two different checks are taken for copies.
+pub proof fn keys_match_when_the_numbers_do(a: Scan, b: Scan) {
+  claim if Key.parse(a.routing, a.account, a.serial, a.amount) returns first
+      and Key.parse(b.routing, b.account, b.serial, b.amount) returns second {
+    (first == second)
+      == (a.routing == b.routing
+        and number_in(a.account) == number_in(b.account)
+        and number_in(a.serial) == number_in(b.serial)
+        and cents_in(a.amount) == cents_in(b.amount))
+  }
+
+  decimal_back(number_in(a.account))
+  decimal_back(number_in(b.account))
+  decimal_back(number_in(a.serial))
+  decimal_back(number_in(b.serial))
 }

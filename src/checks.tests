@@ -35,3 +35,19 @@ test "an amount is dollars and cents" {
   amount = each("", "250", "-1.00", "1.001", "1.0e3", "1,000.00", "1.", "99999999999999999.00")
   expect Key.parse(bank, "1", "1", amount) fails BadField.amount
 }
+
+test "an amount is read as the standard library reads it" (dollars: u64, cents: u8) {
+  amount = "{dollars}.{each("", "0")}{cents}{each("", "00")}"
+  expect parse_amount(amount) == Dollars.read(amount)
+}
+
+test "the largest amount is accepted, and one cent more isn't" {
+  expect Key.parse(bank, "1", "1", "92233720368547758.07").amount.units == Int.max_value()
+  expect Key.parse(bank, "1", "1", "92233720368547758.08") fails BadField.amount
+}
+
+test "numbers that are too long for an Int keep every digit" {
+  long = "1234567890".repeat(4)
+  key = Key.parse(bank, "00{long}", "{long}-0", "1.00")
+  expect key.account == long and key.serial == "{long}0"
+}
