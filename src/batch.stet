@@ -30,9 +30,19 @@ pub fn Batch.includes(self, presentment: Presentment) -> Bool {
 
 // Returns each of the batch's files, with what became of it.
 pub fn Batch.items(self) -> List<Item> {
+  claim result == rejected_items(@rejected) + @presented().map(each => item_for(each))
+
   var items = @rejected.map(each => Item { file: each.file, outcome: :rejected })
-  for check in @compared {
-    for each in check.history.presentments {
+  for done, check in @compared {
+    invariant items
+      == rejected_items(@rejected)
+        + presented_in(@number, @compared[..done]).map(each => item_for(each))
+
+    spec before = items
+    for at, each in check.history.presentments {
+      invariant items
+        == before + from_batch(@number, check.history.presentments[..at]).map(one => item_for(one))
+
       if @includes(each) {
         items.push(Item { file: each.sighting.file, outcome: outcome_of(each) })
       }
@@ -44,6 +54,9 @@ pub fn Batch.items(self) -> List<Item> {
 
 pub fn Batch.counts(self) -> Counts {
   claim result.read_in == result.passed + result.flagged + result.rejected
+  claim result.passed == @presented().count(each => each.verdict is :passed)
+  claim result.flagged == @presented().count(each => each.verdict is :flagged(_))
+  claim result.rejected == @rejected.size
 
   items = @items()
   Counts {
@@ -51,5 +64,27 @@ pub fn Batch.counts(self) -> Counts {
     passed: items.count(item => item.outcome is :passed),
     flagged: items.count(item => item.outcome is :flagged),
     rejected: items.count(item => item.outcome is :rejected),
+  }
+}
+
+// The presentments that this batch made, without the earlier ones in its histories.
+pub spec fn Batch.presented(self) -> [Presentment] { presented_in(@number, @compared) }
+
+pub spec fn presented_in(number: Int, compared: [Compared]) -> [Presentment] {
+  compared.flat_map(check => from_batch(number, check.history.presentments))
+}
+
+spec fn from_batch(number: Int, presentments: [Presentment]) -> [Presentment] {
+  presentments.filter(each => each.sighting.batch == number)
+}
+
+spec fn rejected_items(rejected: [Rejection]) -> [Item] {
+  rejected.map(each => Item { file: each.file, outcome: :rejected })
+}
+
+spec fn item_for(presentment: Presentment) -> Item {
+  Item {
+    file: presentment.sighting.file,
+    outcome: if presentment.verdict is :passed { :passed } else { :flagged },
   }
 }
