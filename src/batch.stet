@@ -52,6 +52,15 @@ pub fn Batch.items(self) -> List<Item> {
   items
 }
 
+// Whether the batch has one verdict for each of these files, and none for any other.
+pub fn Batch.covers(self, files: [Text]) -> Bool {
+  claim result == is_permutation(@judged_files(), files)
+
+  judged = @items().map(item => item.file)
+  prove judged == @judged_files()
+  judged.sorted() == files.sorted()
+}
+
 pub fn Batch.counts(self) -> Counts {
   claim result.read_in == result.passed + result.flagged + result.rejected
   claim result.passed == @presented().count(each => each.verdict is :passed)
@@ -65,6 +74,11 @@ pub fn Batch.counts(self) -> Counts {
     flagged: items.count(item => item.outcome is :flagged),
     rejected: items.count(item => item.outcome is :rejected),
   }
+}
+
+// Has a file once for each verdict that the batch gives it.
+pub spec fn Batch.judged_files(self) -> [Text] {
+  @rejected.map(each => each.file) + @presented().map(each => each.sighting.file)
 }
 
 // The presentments that this batch made, without the earlier ones in its histories.

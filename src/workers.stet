@@ -13,15 +13,37 @@ pub data Job { number: Int, at: Moment, folder: Path, files: List<Text> }
 
 type Reading = check(Key) | rejected(Rejection)
 
-pub fn compare(job: Job, returned: Returns, worker_count: Int) -> Batch {
-  readings = tasks.map(job.files, max_tasks: worker_count, file => {
-    reading = read_file(job.folder, file)
-    if reading is :check(key) {
-      _ = ledger.present(key, Sighting { batch: job.number, file, at: job.at }, returned.of(key))
-    }
+pub data Miscounted { number: Int }
 
-    reading
-  })
+pub Miscounted is Shown {
+  fn text(self) -> LogLine {
+    "batch {@number} wouldn't give each of its files one verdict"
+  }
+}
+
+pub fn compare(job: Job, returned: Returns, worker_count: Int) -> Batch {
+  claim if succeeds { result.number == job.number and result.at == job.at }
+
+  // Each file is handed to a worker, once.
+  claim before judge_file(given, _, given_returns) {
+    identical(given, job) and identical(given_returns, returned)
+  }
+
+  claim if succeeds { judge_file.calls.size == job.files.size }
+  claim if succeeds {
+    every name in job.files { judge_file(file: name) called }
+  }
+
+  // Each file has one verdict, and is counted once. This rests on the test at the end.
+  claim if succeeds { is_permutation(result.judged_files(), job.files) }
+  claim if succeeds { result.counts().read_in == job.files.size }
+
+  // Each check is saved with the history that the ledger has for it.
+  claim if succeeds {
+    every check in result.compared { Ledger.look_up(check.key) returned check.history }
+  }
+
+  readings = tasks.map(job.files, max_tasks: worker_count, file => judge_file(job, file, returned))
 
   var keys = Set<Key>(), rejected = List<Rejection>()
   for reading in take readings {
@@ -32,13 +54,47 @@ pub fn compare(job: Job, returned: Returns, worker_count: Int) -> Batch {
   }
 
   compared = keys.map(key => Compared { key, history: Ledger.look_up(key) })
-  Batch { number: job.number, at: job.at, compared, rejected }
+  decided = Batch { number: job.number, at: job.at, compared, rejected }
+
+  // The verdicts come back through the ledger, where a proof can't follow them between tasks.
+  if not decided.covers(job.files) { fail Miscounted { number: job.number } }
+  decided
+}
+
+fn judge_file(job: Job, file: Str, returned: Returns) -> Reading {
+  // A file that's rejected is never compared, and any other is compared once.
+  claim if succeeds {
+    match result {
+      :rejected(rejection) => rejection.file == file and ledger.present never called
+      :check(_) => ledger.present.calls.size == 1
+    }
+  }
+
+  // It's presented under the key in its own header, with that check's returns.
+  claim before read_start(folder, name) { folder == job.folder and name == file }
+  claim before image_header.parse(start) { read_start returned start }
+  claim before ledger.present(key, sighting, notices) {
+    image_header.parse returned key
+      and sighting.batch == job.number
+      and sighting.file == file
+      and sighting.at == job.at
+      and notices == returned.of(key)
+  }
+
+  claim if succeeds and result is :check(key) { ledger.present(key) called }
+
+  reading = read_file(job.folder, file)
+  if reading is :check(key) {
+    _ = ledger.present(key, Sighting { batch: job.number, file, at: job.at }, returned.of(key))
+  }
+
+  reading
 }
 
 // A fault of the file's own rejects it. A fault of the disk's is a failure, so that a good check is
 // tried again.
 fn read_file(folder: Path, file: Str) -> Reading {
-  key = image_header.parse(read_start("{folder}/{file}")) catch e {
+  key = image_header.parse(read_start(folder, file)) catch e {
     reason: Text = match e {
       BadHeader(bad) => bad.message()
       BadField(bad) => bad.message
@@ -52,9 +108,9 @@ fn read_file(folder: Path, file: Str) -> Reading {
   :check(key)
 }
 
-fn read_start(path: Path) -> List<u8> {
+fn read_start(folder: Path, file: Str) -> List<u8> {
   var start = List.filled(image_header.max_size, u8(0))
-  size = io.open(path).read_at(0, edit start)
+  size = io.open("{folder}/{file}").read_at(0, edit start)
   start.truncate(size)
   start
 }

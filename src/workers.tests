@@ -1,12 +1,14 @@
 import system { FakeDisk }
+import ./batch { Outcome }
 import ./ledger { Histories }
 import ./office { image, no_returns }
 
 with Fs, Disk, FileInfo, FileControl = FakeDisk.new(), Ledger = Histories.new()
 
-fn compare_files(files: List<Text>) -> Batch {
-  job = Job { number: 1, at: Moment.epoch(), folder: "working", files }
-  compare(job, returns_file.parse(no_returns), 4)
+// A batch's number is also its hour.
+fn compare_files(files: List<Text>, number: Int = 1, returns_text: Str = no_returns) -> Batch {
+  job = Job { number, at: Moment.epoch() + 1h * number, folder: "working", files }
+  compare(job, returns_file.parse(returns_text), 4)
 }
 
 test "whatever order the workers go in, one copy of each check passes" {
@@ -33,4 +35,50 @@ test "a header has to end within the size limit" {
   padding = "x".repeat(4096 - header.size - 1 + excess)
   Fs.files["working/a"] = concat(["{padding}\n", header])
   expect compare_files(["a"]).rejected.size == excess
+}
+
+type Paper = new | paid | returned | misread | junk
+type Pile = List<Paper> where it.size <= 7
+
+fn Paper.contents(self) -> Text {
+  match self {
+    :new => image(70)
+    :paid => image(71)
+    :returned => image(72)
+    :misread => image(70, routing: "021000022")
+    :junk => "junk"
+  }
+}
+
+test "in any mix of files and order of workers, each gets its one verdict" (pile: Pile) {
+  Fs.files["working/paid"] = Paper.paid.contents().into_bytes()
+  Fs.files["working/returned"] = Paper.returned.contents().into_bytes()
+  _ = compare_files(["paid", "returned"])
+
+  files = List.filled_by(pile.size, index => "{pile[index].name} {index}")
+  for index, paper in pile {
+    Fs.files["working/{files[index]}"] = paper.contents().into_bytes()
+  }
+
+  bounce = "{no_returns}021000021,12345,72,950.00,NSF,1970-01-01T01:30:00Z\n"
+  items = simulate(only: [], () => compare_files(files, 2, bounce)).items()
+
+  expect items.map(item => item.file).sorted() == files.sorted()
+  for paper in Paper.all {
+    copies = pile.count(each => each == paper)
+    expected = match paper {
+      :new | :returned => [min(copies, 1), max(copies - 1, 0), 0]
+      :paid => [0, copies, 0]
+      :misread | :junk => [0, 0, copies]
+    }
+
+    own = items.filter(item => item.file.starts_with(paper.name))
+    expect Outcome.all.map(outcome => own.count(item => item.outcome == outcome)) == expected
+  }
+}
+
+test "a batch whose number has been used before is refused" {
+  for name in ["a", "b"] { Fs.files["working/{name}"] = image(70).into_bytes() }
+  _ = compare_files(["a"])
+  expect compare_files([each("a", "b")]) fails Miscounted { number: 1 }
 }
