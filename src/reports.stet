@@ -2,6 +2,7 @@
 import csv
 import time
 import ./batch { Batch, Compared }
+import ./checks { Key }
 import ./history { Presentment }
 
 pub table Report | columns: Str {
@@ -11,11 +12,20 @@ pub table Report | columns: Str {
 }
 
 pub fn Report.rows(self, decided: Batch) -> Text {
+  claim if self is :review { result == @as_csv(review_list(decided)) }
+
   rows = match self {
-    :review => decided.compared.flat_map(check => review_rows(decided, check))
+    :review => review_list(decided)
     :rejected => rejected_rows(decided)
     :batches => [summary_row(decided)]
   }
+
+  @as_csv(rows)
+}
+
+fn Report.as_csv(self, rows: [List<Text>]) -> Text {
+  claim csv.Writer.write_row.calls.size == rows.size
+  claim every row in rows { csv.Writer.write_row(_, row) called }
 
   // A spreadsheet would drop a routing number's leading zero, and round a long account number.
   var writer = csv.Writer.for_people(',', column_formats(self), line_ending: :lf)
@@ -27,23 +37,71 @@ fn column_formats(report: Report) -> List<csv.ColumnFormat> {
   if report is :review { [:general, :words, :words, :words] } else { [] }
 }
 
+fn review_list(decided: Batch) -> List<List<Text>> {
+  // Each flagged item has a row, right below those of all the earlier presentments of its check.
+  claim every check in decided.compared {
+    if has_flagged(decided, check) {
+      any top in 0..result.size { shows_history(result, top, decided, check) }
+    }
+  }
+
+  // As many rows are marked for review as the batch flagged.
+  claim result.count(row => is_marked(row))
+    == decided.presented().count(each => each.verdict is :flagged(_))
+
+  var rows = List<List<Text>>()
+  spec var tops = List<Int>()
+  for done, check in decided.compared {
+    invariant tops.size == done
+    invariant every at in 0..done {
+      0 <= tops[at] <= rows.size
+        and if has_flagged(decided, decided.compared[at]) {
+          shows_history(rows, tops[at], decided, decided.compared[at])
+        }
+    }
+
+    invariant rows.count(row => is_marked(row))
+      == batch.presented_in(decided.number, decided.compared[..done])
+        .count(each => each.verdict is :flagged(_))
+
+    spec tops = tops + [rows.size]
+    rows.append(review_rows(decided, check))
+  }
+
+  rows
+}
+
 // If the batch flagged this check, lists all of its presentments, oldest first. So a flagged item
 // matches the rows above it, and many copies in one batch don't each repeat the others.
 fn review_rows(decided: Batch, check: Compared) -> List<List<Text>> {
+  claim if has_flagged(decided, check) {
+    result.size == check.history.presentments.size and shows_history(result, 0, decided, check)
+  } else {
+    result.size == 0
+  }
+
+  claim result.count(row => is_marked(row))
+    == batch.presented_in(decided.number, [check]).count(each => each.verdict is :flagged(_))
+
   all = check.history.presentments
   if not all.any(each => needs_review(decided, each)) { return [] }
-  key = check.key
-  all.map(each => [
+  all.map(each => review_row(decided, check.key, each))
+}
+
+fn review_row(decided: Batch, key: Key, presentment: Presentment) -> List<Text> {
+  claim shows(result, decided, key, presentment)
+
+  [
     decided.name(),
     key.routing,
     key.account,
     key.serial,
     key.amount.text(),
-    status(decided, each),
-    time.format(each.sighting.at),
-    location(each),
-    if each.verdict is :flagged(reason) { reason.message } else { "" },
-  ])
+    status(decided, presentment),
+    time.format(presentment.sighting.at),
+    location(presentment),
+    if presentment.verdict is :flagged(reason) { reason.message } else { "" },
+  ]
 }
 
 fn needs_review(decided: Batch, presentment: Presentment) -> Bool {
@@ -80,7 +138,38 @@ fn summary_row(decided: Batch) -> List<Text> {
 
 // Returns a report's file with a batch's rows at its end. After a crash they may be there already.
 pub fn Report.with_rows(self, existing: [u8], rows: Str) -> List<u8> {
+  // The rows that were there are kept.
+  claim result.starts_with(existing) and result.ends_with(rows)
+
   if existing.is_empty() { return concat(["{@columns}\n", rows]) }
   if existing.ends_with(rows) { return existing }
   concat([existing, if existing.ends_with("\n") { "" } else { "\n" }, rows])
+}
+
+spec fn is_flagged_by(decided: Batch, presentment: Presentment) -> Bool {
+  presentment.sighting.batch == decided.number and presentment.verdict is :flagged(_)
+}
+
+spec fn has_flagged(decided: Batch, check: Compared) -> Bool {
+  check.history.presentments.any(each => is_flagged_by(decided, each))
+}
+
+spec fn is_marked(row: [Text]) -> Bool { row.size == 9 and row[5] == "REVIEW" }
+
+// Whether the rows from `top` on have one for each of the check's presentments, in order.
+spec fn shows_history(rows: [List<Text>], top: Int, decided: Batch, check: Compared) -> Bool {
+  all = check.history.presentments
+  0 <= top <= rows.size - all.size
+    and every at, each in all { shows(rows[top + at], decided, check.key, each) }
+}
+
+spec fn shows(row: [Text], decided: Batch, key: Key, presentment: Presentment) -> Bool {
+  row.size == 9
+    and row[1] == key.routing
+    and row[2] == key.account
+    and row[3] == key.serial
+    and row[4] == fixed_point_text(key.amount.units, 2)
+    and is_marked(row) == is_flagged_by(decided, presentment)
+    and row[7].starts_with(if presentment.verdict is :passed { "passed/" } else { "flagged/" })
+    and row[7].ends_with("/{presentment.sighting.file}")
 }

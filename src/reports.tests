@@ -1,6 +1,5 @@
 import ./batch { Rejection }
-import ./checks { Key }
-import ./history { History, Sighting }
+import ./history { History, ReturnNotice, Sighting }
 
 fn hour(n: Int) -> Moment { Moment.epoch() + 1h * n }
 
@@ -33,6 +32,21 @@ test "flagged items are listed below the presentments that they match" {
     "{start},REVIEW,1970-01-01T03:00:00.000Z,flagged/1970-01-01_000003/c,{why}",
     "{start},REVIEW,1970-01-01T03:00:00.000Z,flagged/1970-01-01_000003/d,{why}",
   ]
+}
+
+test "no file name can hide a row of the review list, or forge one" (name: Text) {
+  file = "{name}{each("", "\n", `"`, ",REVIEW,", "\r=1")}"
+  decided = Batch { ..third_batch(), compared: [check("70", [(1, file), (3, file)])] }
+  rows = csv.rows(Report.review.rows(decided), ',')
+  expect rows.map(row => (row.size, row[5])) == [(9, "passed earlier"), (9, "REVIEW")]
+}
+
+test "a check that passes isn't listed, even if a copy of it was flagged before" {
+  var history = check("70", [(1, "a"), (2, "b")]).history
+  bounce = ReturnNotice { reason: :insufficient_funds, at: hour(2) }
+  expect history.present(Sighting { batch: 3, file: "c", at: hour(3) }, [bounce]) == :passed
+  decided = Batch { ..third_batch(), compared: [Compared { ..check("70", []), history }] }
+  expect Report.review.rows(decided) == ""
 }
 
 expect Report.rejected.rows(third_batch())
