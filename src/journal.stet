@@ -19,7 +19,16 @@ pub Damage is Shown {
 
 data Entry { file: Text, number: Int, date: time.Date }
 
-pub fn save(path: Path, decided: Batch) { io.save(path, json.encode(decided)) }
+pub fn save(path: Path, decided: Batch) {
+  // It's saved durably, in a form that reads back as the same batch.
+  claim if succeeds {
+    any io.save(to, contents, durable) returned _ {
+      to == path and durable and json.spells(contents, decided)
+    }
+  }
+
+  io.save(path, json.encode(decided))
+}
 
 pub fn load(path: Path) -> Batch {
   json.decode_saved<Batch>(io.read(path)) catch json.Error(e) {

@@ -6,7 +6,7 @@
 //    be repeated.
 import io
 import time
-import ./batch { Batch, Outcome }
+import ./batch { Batch, Item, Outcome }
 import ./journal
 import ./reports { Report }
 
@@ -72,9 +72,11 @@ fn Records.move_in(self, incoming: Path, name: Str) -> Bool {
 }
 
 pub fn Records.commit(self, decided: Batch) {
+  claim if succeeds { journal.save(@pending(), decided) returned _ }
+
   // A check that's on record as paid mustn't lose its image in a power cut.
   passed = decided.items().filter(item => item.outcome is :passed)
-  images: List<Path> = passed.map(item => "{@working()}/{item.file}")
+  images = passed.map(item => @unsorted_path(item))
   io.sync_all(images)
   journal.save(@pending(), decided)
 }
@@ -87,7 +89,7 @@ pub fn Records.unfinished(self) -> Batch? {
   if not io.exists(@pending()) { return none }
 
   for item in decided.items() {
-    finish_move("{@working()}/{item.file}", "{@folder_for(decided, item.outcome)}/{item.file}")
+    finish_move(@unsorted_path(item), @sorted_path(decided, item))
   }
 
   decided
@@ -97,23 +99,45 @@ fn Records.folder_for(self, decided: Batch, outcome: Outcome) -> Path {
   "{@top}/{outcome.name}/{decided.name()}"
 }
 
+fn Records.unsorted_path(self, item: Item) -> Path { "{@working()}/{item.file}" }
+
+fn Records.sorted_path(self, decided: Batch, item: Item) -> Path {
+  "{@folder_for(decided, item.outcome)}/{item.file}"
+}
+
 pub fn Records.finish(self, decided: Batch) {
+  // A batch stays pending, for the next run to finish, until it has been sorted and reported.
+  claim before io.rename_new(_, _, _) {
+    Records.sort_files(_, decided) returned _ and Records.add_to_reports(_, decided) returned _
+  }
+
+  claim if succeeds {
+    io.rename_new(@pending(), journal.path_of(@journal(), decided)) returned _
+  }
+
   @sort_files(decided)
   @add_to_reports(decided)
   io.rename_new(@pending(), journal.path_of(@journal(), decided))
 }
 
 fn Records.sort_files(self, decided: Batch) {
+  // A file only goes to the folder for its own verdict.
+  claim before io.rename(from, to, _) {
+    any item in decided.items() {
+      from == @unsorted_path(item) and to == @sorted_path(decided, item)
+    }
+  }
+
   items = decided.items()
   unsorted = Set.of(io.list_names(@working()))
   for outcome in Outcome.all {
-    files = items.filter(item => item.outcome == outcome).map(item => item.file)
-    if files.is_empty() { continue }
+    group = items.filter(item => item.outcome == outcome)
+    if group.is_empty() { continue }
     folder = @folder_for(decided, outcome)
     io.make_folders(folder)
-    for file in files {
-      if unsorted.has(file) {
-        io.rename("{@working()}/{file}", "{folder}/{file}", durable: false)
+    for item in group {
+      if unsorted.has(item.file) {
+        io.rename(@unsorted_path(item), @sorted_path(decided, item), durable: false)
       }
     }
 
@@ -126,11 +150,23 @@ fn Records.sort_files(self, decided: Batch) {
 // Each file is replaced whole, so that nobody sees half a row. A folder for each day keeps them
 // small enough for that.
 fn Records.add_to_reports(self, decided: Batch) {
+  // A batch's rows are added to the review list, unless it has none.
+  claim if succeeds {
+    any Report.rows(report, of) returned rows {
+      report is :review
+        and of == decided
+        and (rows.size == 0 or add_rows(_, report, rows) returned _)
+    }
+  }
+
   folder: Path = "{@top}/reports/{time.date(decided.at)}"
   io.make_folders(folder)
   for report in Report.all {
     rows = report.rows(decided)
-    if rows.is_empty() { continue }
-    io.update("{folder}/{report.name}.csv", existing => report.with_rows(existing else [], rows))
+    if not rows.is_empty() { add_rows(folder, report, rows) }
   }
+}
+
+fn add_rows(folder: Path, report: Report, rows: Str) {
+  io.update("{folder}/{report.name}.csv", existing => report.with_rows(existing else [], rows))
 }

@@ -40,6 +40,13 @@ pub fn run(config: Config) {
   // A history changes only by a presentment, or when the window moves.
   claim never uses Ledger except [Ledger.look_up, ledger.present, Runner.move_window]
 
+  // Only a batch that this run saved, or found saved, is sorted, and nothing else moves a file out.
+  claim before Records.finish(_, sorted) {
+    Records.commit(_, sorted) returned _ or Records.unfinished returned some(sorted)
+  }
+
+  claim never uses io.rename except [Records.take_in, Records.finish]
+
   // The watch begins before the first listing, so that no file can land unseen between the two.
   var watch = file_watch.watch_tree(config.incoming, [])
   returned = returns_file.parse(io.read(config.returns_path))
@@ -92,6 +99,13 @@ fn Runner.run_batch(edit self, files: [Text]) {
   // No file is handed over for payment until its verdict has been saved.
   claim before Records.finish(_, sorted) { Records.commit(_, sorted) returned _ }
 
+  // What's saved has one verdict for each of these files, and a batch that succeeds is finished.
+  claim before Records.commit(_, decided) { is_permutation(decided.judged_files(), files) }
+  claim if succeeds and files.size > 0 { Records.finish returned _ }
+
+  // The files are compared against the window that ends at the batch's own time.
+  claim before workers.compare(job, _, _) { Runner.move_window(_, job.at) returned _ }
+
   if files.is_empty() { return }
   now = Clock.now()
   @move_window(now)
@@ -109,6 +123,8 @@ fn Runner.finish(self, decided: Batch) {
 
 // Makes the ledger hold the checks that were seen within the window before `now`.
 fn Runner.move_window(edit self, now: Moment) {
+  claim before Ledger.forget_before(start) { start == now - (old @config).retention }
+
   cutoff = now - @config.retention
 
   // If the clock has been put back, checks that were forgotten are within the window again.
@@ -120,6 +136,8 @@ fn Runner.move_window(edit self, now: Moment) {
 fn Runner.load_ledger(edit self, since: time.Date) {
   Ledger.clear()
   @next_number = journal.replay(@records.journal(), since, earlier => {
+    claim every check in earlier.compared { Ledger.record(check.key, check.history) called }
+
     for check in earlier.compared { Ledger.record(check.key, check.history) }
   })
 }
