@@ -28,7 +28,7 @@
 - Files are handed to the workers oldest first. Of two copies in one batch, the one that's read first passes.
 - A return has to be later than the check's last pass, and counts only once its time has come.
 - A line of the returns file that can't be read is skipped, with a warning. If the whole file can't be read, the command won't start, and one that's already watching leaves new files waiting until it can.
-- A damaged journal file within the window, or a gap after one, stops the command. Restore the file from a backup.
+- A journal file within the window that can't be read, holds another batch or is missing stops the command. Restore it from a backup, or from the archive if the window has been made longer. A missing one is noticed by its batch's folder in passed/, flagged/ or rejected/, or by a gap after another. So whatever pays the checks should leave those folders, even when they're empty.
 - The incoming folder can't hold the returns file or the records folder, or be inside the records folder.
 - A signal gives the current batch 30 seconds to finish.
 - A power cut can undo a move to passed/, which the next run then repeats, to the same path. So whatever pays the checks should pay each path once.

@@ -50,10 +50,25 @@ pub fn replay(folder: Path, since: time.Date, restore: fn(take Batch)) -> Int {
       fail Damage.missing(entry.number + 1)
     }
 
-    restore(load("{folder}/{entry.file}"))
+    path: Path = "{folder}/{entry.file}"
+    earlier = load(path)
+    if "{earlier.name()}.json" != entry.file {
+      fail Damage.unreadable("{path.display()}", "it holds batch {earlier.name()}")
+    }
+
+    restore(earlier)
   }
 
   (entries.last()?.number else 0) + 1
+}
+
+// Fails unless each of these batches has its record, if it's from `since` on. The numbers alone
+// can't show that the newest record is gone, or that the oldest was archived too soon.
+pub fn require_records(folder: Path, since: time.Date, batch_names: [Text]) {
+  recorded = Set.of(io.list_names(folder))
+  for entry in batch_names.filter_map(name => parse_name("{name}.json")) {
+    if entry.date >= since and not recorded.has(entry.file) { fail Damage.missing(entry.number) }
+  }
 }
 
 // Returns none for a file that isn't a batch's, such as an editor's backup.

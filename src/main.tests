@@ -115,6 +115,61 @@ test "a damaged or missing record stops the run before anything passes" with sce
   })
 }
 
+// Passes three checks, in a batch each, and then presents all of them again.
+fn with_copies_waiting(scene: fn(List<Text>)) {
+  in_office(() => {
+    for serial in 70..73 {
+      scan("a", serial)
+      _ = run_once()
+    }
+
+    for serial in 70..73 { scan("again{serial}", serial) }
+    scene(paths_in("out/journal"))
+  })
+}
+
+test "no lost record lets its check pass again, even the newest or the oldest" with scenarios {
+  with_copies_waiting(journal => {
+    lost = each(0..3)
+    backup = read_file(journal[lost]) else panic("it was listed")
+    remove_file(journal[lost])
+    expect run_once() == CommandResult {
+      exit_code: 1,
+      stderr: "checkwatch: the journal has no record of batch {lost + 1}\n",
+    }
+
+    write_file(journal[lost], backup)
+    expect run_once().stderr == "info: batch done batch=4 read=3 passed=0 flagged=3 rejected=0\n"
+  })
+}
+
+test "a gap in the journal stops the run, even once the paid files are gone" with scenarios {
+  with_copies_waiting(journal => {
+    main_host().run_function(() => io.remove_tree("out/passed") catch e { panic("kept: {e}") })
+    remove_file(journal[1])
+    expect run_once().stderr == "checkwatch: the journal has no record of batch 2\n"
+  })
+}
+
+test "a record that was restored from the wrong backup stops the run" with scenarios {
+  with_copies_waiting(journal => {
+    write_file(journal[1], read_file(journal[0]) else panic("it was listed"))
+    refused = run_once()
+    expect refused.exit_code == 1 and refused.stderr.contains("_000002.json is damaged: it holds")
+    expect names_in("out/passed") == "a a a"
+  })
+}
+
+test "stray files among the records are ignored" with scenarios {
+  with_copies_waiting(journal => {
+    for path in ["{journal[0]}~", "out/journal/notes.json", "out/passed/notes"] {
+      write_file(path, "?")
+    }
+
+    expect run_once().stderr == "info: batch done batch=4 read=3 passed=0 flagged=3 rejected=0\n"
+  })
+}
+
 test "a check is forgotten once it has gone unseen for the whole window" with scenarios {
   in_office(() => {
     (option, window) = each(("", 24h * 180), ("--retention-days 2", 48h))

@@ -95,6 +95,13 @@ pub fn Records.unfinished(self) -> Batch? {
   decided
 }
 
+// Returns the names of the batches' folders, for every verdict.
+pub fn Records.sorted_batches(self) -> List<Text> {
+  Outcome.all.flat_map(outcome => {
+    io.list_names("{@top}/{outcome.name}") catch io.Error { reason: :missing, .. } { [] }
+  })
+}
+
 fn Records.folder_for(self, decided: Batch, outcome: Outcome) -> Path {
   "{@top}/{outcome.name}/{decided.name()}"
 }
