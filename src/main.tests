@@ -395,3 +395,65 @@ test "any story of presentments and returns matches a simple model" (steps: Step
     expect column("batches", "passed") == passed and column("batches", "flagged") == flagged
   })
 }
+
+// What happens while the command is watching.
+type Event = lands(Serial) | misread_lands | bounces(Serial) | four_days_pass | killed
+type Events = List<Event> where it.size <= 20
+
+// Follows the same rule as ModelCheck, and remembers the files that the review list has to show.
+data ModelFiles { check: ModelCheck = ModelCheck {}, names: List<Text> = [] }
+
+test "a watch sorts and lists each file as the model does" (events: Events) with scenarios {
+  set_time_limit(120s)
+  in_office(() => {
+    command = "{office.arguments} --retention-days 6 --workers 1"
+    var process = start_command(command), model = [ModelFiles {}, ModelFiles {}], count = 100
+    var passed = List<Text>(), flagged = List<Text>(), rejected = List<Text>()
+    var listed = List<Text>()
+    wait(5s)
+    for event in events {
+      count += 1
+      name = "{count}"
+      match event {
+        :lands(serial) => {
+          scan_and_wait(name, serial)
+          edit seen = model[serial]
+          has_passed = seen.check.present(6)
+          if has_passed and seen.check.passes == 1 { seen.names.clear() }
+          seen.names.push(name)
+          if has_passed {
+            passed.push(name)
+          } else {
+            flagged.push(name)
+            listed.extend(seen.names)
+          }
+        }
+        :misread_lands => {
+          write_file("in/{name}", image(0, routing: "021000022"))
+          wait(3s)
+          rejected.push(name)
+        }
+        :bounces(serial) => {
+          send_back(serial, pause: 1s)
+          model[serial].check.is_returned = true
+        }
+        :four_days_pass => {
+          move_clock(24h * 4)
+          for edit seen in model { seen.check.days_unseen += 4 }
+        }
+        :killed => {
+          process.signal(:kill)
+          _ = process.wait_for_exit(1s)
+          process = start_command(command)
+          wait(5s)
+        }
+      }
+    }
+
+    expect ["passed", "flagged", "rejected"].map(kind => names_in("out/{kind}"))
+      == [passed, flagged, rejected].map(names => names.join(" "))
+    expect column("review", "file").map(path => copy path.last_bytes(3)) == listed
+    process.signal(:term)
+    expect process.wait_for_exit(1s) == 143
+  })
+}

@@ -21,12 +21,12 @@ pub fn set_up() {
 
 pub fn run_once(more: Str = "") -> CommandResult { run_command("{arguments} --once {more}".trim()) }
 
-// Adds a return of this check, with an hour before and after it.
-pub fn send_back(serial: Int, reason: Str = "NSF") {
-  wait(1h)
+// Adds a return of this check, with a pause before and after it.
+pub fn send_back(serial: Int, reason: Str = "NSF", pause: Duration = 1h) {
+  wait(pause)
   line = "021000021,12345,{serial},950.00,{reason},{time.format(Clock.now())}\n"
   write_file("returns.csv", ((read_file("returns.csv") else panic("set_up made it")).bytes) + line)
-  wait(1h)
+  wait(pause)
 }
 
 // Returns the paths of the files below a folder, in order.

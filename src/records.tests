@@ -2,7 +2,7 @@
 import tasks
 import server/scenarios { CommandResult, power_loss, start_command, wait, write_file }
 import ./main
-import ./office { column, image, names_in, paths_in, run_once, scan }
+import ./office { column, image, names_in, paths_in, run_once, scan, send_back }
 
 // One check has passed. A copy of it, two copies of another and a misread one are waiting.
 fn with_files_waiting(scene: fn()) {
@@ -62,6 +62,26 @@ test "a file that has been passed stays passed, whatever fails next" with scenar
     expect run_once().exit_code == 0
     expect paid.all(path => paths_in("out/passed").has(path))
     expect_each_paid_once()
+  })
+}
+
+test "whatever fails, and fails again in recovery, one return allows one payment" with scenarios {
+  set_time_limit(120s)
+  scenarios.run(main.main, autostart: false, () => {
+    office.set_up()
+    scan("a", 70)
+    _ = run_once()
+    send_back(70)
+    scan("b", 70)
+    simulate(() => for _ in 0..2 { _ = run_once() })
+    power_loss()
+    expect run_once().exit_code == 0
+
+    scan("c", 70)
+    expect run_once().exit_code == 0
+    expect names_in("out/passed") == "a b" and names_in("out/flagged") == "c"
+    expect column("review", "status") == ["passed earlier", "passed earlier", "REVIEW"]
+    expect ["read", "passed", "flagged"].map(name => total(name)) == [3, 2, 1]
   })
 }
 
