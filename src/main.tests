@@ -47,6 +47,16 @@ test "nothing is compared without the returns file" with scenarios {
   })
 }
 
+test "a single run fails if the returns file goes away before its batch" with scenarios {
+  in_office(() => {
+    scan("a", 70)
+    process = start_command("{office.arguments} --once")
+    wait(500ms)
+    remove_file("returns.csv")
+    expect process.wait_for_exit(1m) == 1 and names_in("in") == "a"
+  })
+}
+
 test "a wrong command line exits with 2" with scenarios {
   in_office(() => {
     expect run_command("in").exit_code == 2
@@ -143,6 +153,41 @@ test "no lost record lets its check pass again, even the newest or the oldest" w
   })
 }
 
+test "a record is needed through the first day of the window, whatever its verdicts"
+    with scenarios {
+  in_office(() => {
+    for contents in [image(70), each(image(71), image(70), "junk")] {
+      write_file("in/a", contents)
+      _ = run_once()
+    }
+
+    remove_file(paths_in("out/journal")[1])
+    move_clock(24h * 180)
+    expect run_once().stderr == "checkwatch: the journal has no record of batch 2\n"
+    move_clock(24h)
+    expect run_once() == CommandResult {}
+  })
+}
+
+test "records are replayed by number, even if the clock put their dates out of order"
+    with scenarios {
+  in_office(() => {
+    for (name, jump) in [("a", 48h), ("b", -48h)] {
+      scan(name, 70)
+      _ = run_once()
+      move_clock(jump)
+    }
+
+    send_back(70)
+    for name in ["c", "d"] {
+      scan(name, 70)
+      expect run_once().exit_code == 0
+    }
+
+    expect names_in("out/passed") == "a c" and names_in("out/flagged") == "d b"
+  })
+}
+
 test "a gap in the journal stops the run, even once the paid files are gone" with scenarios {
   with_copies_waiting(journal => {
     main_host().run_function(() => io.remove_tree("out/passed") catch e { panic("kept: {e}") })
@@ -213,6 +258,20 @@ test "the reports list each batch, and lead to the images" with scenarios {
       == [paths_in("out/passed")[0], paths_in("out/flagged")[0]]
     expect column("rejected", "reason") == ["the routing number fails its check digit"]
     expect column("rejected", "file").map(file => "out/{file}") == paths_in("out/rejected")
+  })
+}
+
+test "the rejected list says what's wrong with each file" with scenarios {
+  in_office(() => {
+    (contents, reason) = each(
+      ("junk", "no blank line ends the header"),
+      (image(70).replace("serial", "number"), "the header has no serial"),
+      ("serial: 71\n{image(70)}", "the header has more than one serial"),
+      (image(70).replace("950.00", "950"), "the amount isn't in dollars and cents"),
+    )
+    write_file("in/a", contents)
+    _ = run_once()
+    expect column("rejected", "reason") == [reason]
   })
 }
 
@@ -304,6 +363,15 @@ test "files wait while the returns file is being replaced" with scenarios {
     write_file("returns.csv", no_returns)
     wait(1m)
     expect names_in("out/passed") == "a"
+  })
+}
+
+test "a bad line that's added during a watch is named once" with scenarios {
+  while_watching(process => {
+    write_file("returns.csv", "{no_returns}oops\n")
+    scan_and_wait("a", 70)
+    scan_and_wait("b", 71)
+    expect process.stderr().count("skipped a return") == 1
   })
 }
 

@@ -20,6 +20,9 @@ pub InUse is Shown {
 }
 
 pub fn Records.open(top: Path) -> Records {
+  // It has the lock, and what an earlier run left is on the disk before anything rests on it.
+  claim if succeeds { io.lock returned _ and io.sync_all returned _ }
+
   io.make_folders(top)
   lock = io.lock("{top}/lock", 0s) catch io.Error { reason: :busy, .. } { fail InUse {} }
   opened = Records { top, lock }

@@ -1,6 +1,8 @@
 // These tests run the real main, and crash it or fail its disk at each step of a batch.
 import tasks
-import server/scenarios { CommandResult, power_loss, start_command, wait, write_file }
+import server/scenarios {
+  CommandResult, main_host, power_loss, read_file, start_command, wait, write_file,
+}
 import ./main
 import ./office { column, image, names_in, paths_in, run_once, scan, send_back }
 
@@ -82,6 +84,29 @@ test "whatever fails, and fails again in recovery, one return allows one payment
     expect names_in("out/passed") == "a b" and names_in("out/flagged") == "c"
     expect column("review", "status") == ["passed earlier", "passed earlier", "REVIEW"]
     expect ["read", "passed", "flagged"].map(name => total(name)) == [3, 2, 1]
+  })
+}
+
+test "a passed image survives a power cut, even if the scanner never synced it" with scenarios {
+  scenarios.run(main.main, autostart: false, () => {
+    office.set_up()
+    main_host().run_function(() => {
+      io.save("in/a", image(70), durable: false) catch e { panic("not saved: {e}") }
+    })
+
+    expect run_once().exit_code == 0
+    simulate(only: [], () => power_loss())
+    expect paths_in("out/passed").map(path => read_file(path)) == [image(70)]
+  })
+}
+
+test "a file that's removed after it was listed is left out of the batch" with scenarios {
+  with_files_waiting(() => {
+    taken = main_host().run_function(() => {
+      Records.open("out").take_in("in", ["gone", "b70"]) catch e { panic("not moved: {e}") }
+    })
+
+    expect taken == ["b70"] and names_in("out/working") == "b70"
   })
 }
 
