@@ -39,10 +39,24 @@ pub fn parse(contents: [u8]) -> Returns {
   parsed
 }
 
-pub fn Returns.of(self, key: Key) -> List<ReturnNotice> { @by_key.get(key) else [] }
+pub fn Returns.of(self, key: Key) -> List<ReturnNotice> {
+  claim result == if @by_key.get(key) is some(notices) { notices } else { [] }
+
+  @by_key.get(key) else []
+}
 
 // `positions` says where each of `columns` is in the line.
 fn Returns.add(edit self, line: Str, positions: [Int], width: Int) {
+  // A line adds at most one return, to the check that it names, and takes none away.
+  claim every other: Key {
+    had = (old self).of(other)
+    @of(other) == had
+      or (succeeds
+        and Key.parse returned other
+        and @of(other).size == had.size + 1
+        and had.is_prefix_of(@of(other)))
+  }
+
   row = cells(line)
   if row.all(cell => cell.is_empty()) { return }
   if row.size != width {

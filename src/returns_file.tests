@@ -1,3 +1,5 @@
+import random
+
 const rent = Key { routing: "021000021", account: "12345", serial: "70", amount: 950.00 }
 const bounce = "021000021,12345,70,950.00,NSF,1970-01-01T09:00:00Z"
 const notice = ReturnNotice { reason: :insufficient_funds, at: Moment.epoch() + 9h }
@@ -46,4 +48,36 @@ test "a file without its column names is refused" {
 
 test "any bytes after the column names can be read" (rest: List<u8>) {
   expect parse(concat(["{columns}\n{bounce}\n", rest])).of(rent).first() == notice
+}
+
+type Serial = Int where 0 <= it <= 2
+type Line = bounced(Serial, u8) | stopped(Serial, u8) | garbled
+
+test "each check gets its own returns, in any order of columns" (lines: List<Line>, seed: u8) {
+  var order: List<Int> = [0, 1, 2, 3, 4, 5], rng = random.new(seed)
+  rng.shuffle(edit order)
+
+  var rows: List<List<Text>> = [columns.split(',').map(name => copy name)]
+  var expected = List.filled(3, List<ReturnNotice>())
+  for line in lines {
+    (serial, hour, word, reason) = match line {
+      :bounced(serial, hour) => (serial, hour, "NSF", ReturnReason.insufficient_funds)
+      :stopped(serial, hour) => (serial, hour, "stop payment", ReturnReason.other)
+      :garbled => {
+        rows.push(List.filled(6, "?"))
+        continue
+      }
+    }
+
+    at = Moment.epoch() + 1h * Int(hour)
+    rows.push(["021000021", "12345", "{serial}", "950.00", word, time.format(at)])
+    expected[serial].push(ReturnNotice { reason, at })
+  }
+
+  parsed = parse(rows.map(row => order.map(at => row[at]).join(",")).join("\n"))
+  for serial in 0..3 {
+    expect parsed.of(Key { ..rent, serial: "{serial}" }) == expected[serial]
+  }
+
+  expect parsed.skipped.size == lines.count(line => line is :garbled)
 }
