@@ -147,9 +147,4 @@ pub proof fn keys_match_when_the_numbers_do(a: Scan, b: Scan) {
         and number_in(a.serial) == number_in(b.serial)
         and cents_in(a.amount) == cents_in(b.amount))
   }
-
-  decimal_back(number_in(a.account))
-  decimal_back(number_in(b.account))
-  decimal_back(number_in(a.serial))
-  decimal_back(number_in(b.serial))
 }

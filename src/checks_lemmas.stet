@@ -22,13 +22,7 @@ proof fn removing_is_filtering(text: [u8], unwanted: u8) {
 
   if text.find_bytes([unwanted]) is some(at) {
     removing_is_filtering(text[at + 1..], unwanted)
-    prove every i in 0..at { text[i] != unwanted } by { prove not appears_at(text, [unwanted], i) }
-    prove text == text[..at] + [unwanted] + text[at + 1..]
     filter_all(text[..at], byte => byte != unwanted)
-  } else {
-    prove every i in 0..text.size { text[i] != unwanted } by {
-      prove not appears_at(text, [unwanted], i)
-    }
   }
 }
 
@@ -38,11 +32,5 @@ proof fn without_leading_zeros(digits: [u8]) {
     == if digits.find_where(byte => byte != '0') is some(first) { digits[first..] } else { ['0'] }
 
   first = digits.find_where(byte => byte != '0') else digits.size - 1
-  leading_zeros_add_nothing(digits, first)
   one_decimal(digits[first..])
-}
-
-proof fn leading_zeros_add_nothing(digits: [u8], zeros: Int) {
-  require 0 <= zeros <= digits.size, every i in 0..zeros { digits[i] == '0' }
-  claim value_of_digits(digits[zeros..], 10) == value_of_digits(digits, 10)
 }
