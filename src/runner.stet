@@ -40,11 +40,21 @@ pub fn run(config: Config) {
   // A history changes only by a presentment, or when the window moves.
   claim never uses Ledger except [Ledger.look_up, ledger.present, Runner.move_window]
 
-  // Only a batch that this run saved, or found saved, is sorted, and nothing else moves a file out.
+  // Only a batch that this run saved, or found saved, is sorted.
   claim before Records.finish(_, sorted) {
     Records.commit(_, sorted) returned _ or Records.unfinished returned some(sorted)
   }
 
+  // Only the records' own steps change a file, and only two of those move an image.
+  claim never uses files except [
+    files.read,
+    Records.open,
+    Records.take_in,
+    Records.undecided,
+    Records.commit,
+    Records.unfinished,
+    Records.finish,
+  ]
   claim never uses io.rename except [Records.take_in, Records.finish]
 
   // The watch begins before the first listing, so that no file can land unseen between the two.
