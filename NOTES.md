@@ -8,6 +8,7 @@
 5. **"Each one extends that item's allowance", but only "between each pair of passes".** The stricter reading wins: two returns after one pass allow one more pass, not two.
 6. **Is the returns file added to, or replaced each day?** It's taken to be added to. A return counts only while it's in the file.
 7. **What's a batch?** The files that are ready together at one look at the incoming folder.
+8. **Can the machine's clock be trusted?** It's taken to be right to well within a window. While it's a whole window fast, a copy passes as new. A check that passes while it's a whole window slow is forgotten once it's put right.
 
 ## Rules that must always hold
 1. No check is paid twice, unless it was returned for insufficient funds in between. One return allows one more payment.
@@ -20,6 +21,7 @@
 
 ## Other rules
 - Spaces, dashes and leading zeros in an account or a serial number are ignored. Both are required, and are otherwise digits.
+- An amount has digits on both sides of its point. A part of a cent is refused, and never rounded.
 - A header has to end within 4,096 bytes. Its lines may be in any order and any case, and unknown ones are ignored. The image itself is never looked at.
 - A file with a missing, repeated or unreadable field is rejected, and so is one that the program may not read.
 - A file is taken once it has been unchanged for a second and, where the system can tell, nobody has it open for writing. A scanner that may stall for longer should write under a temporary name, and then rename the file.
@@ -28,6 +30,8 @@
 - Files are handed to the workers oldest first. Of two copies in one batch, the one that's read first passes.
 - A return has to be later than the check's last pass, and counts only once its time has come.
 - A line of the returns file that can't be read is skipped, with a warning. If the whole file can't be read, the command won't start, and one that's already watching leaves new files waiting until it can.
+- The returns file's last line counts even without a line ending. So if its last column is the account, the serial number or the amount, write each line whole: half of one could name another check.
+- A batch that wouldn't give each of its files exactly one verdict stops the command, and its files wait in the records folder's working/ for the next run.
 - A journal file within the window that can't be read, holds another batch or is missing stops the command. Restore it from a backup, or from the archive if the window has been made longer. A missing one is noticed by its batch's folder in passed/, flagged/ or rejected/, or by a gap after another. So whatever pays the checks should leave those folders, even when they're empty.
 - The incoming folder can't hold the returns file or the records folder, or be inside the records folder.
 - A signal gives the current batch 30 seconds to finish.
