@@ -40,6 +40,10 @@ pub fn run(config: Config) {
   // A history changes only by a presentment, or when the window moves.
   claim never uses Ledger except [Ledger.look_up, ledger.present, Runner.move_window]
 
+  // Nothing is presented or saved but by a batch that's checked against its files.
+  claim never uses ledger.present except [workers.compare]
+  claim never uses Records.commit except [Runner.run_batch]
+
   // Only a batch that this run saved, or found saved, is sorted.
   claim before Records.finish(_, sorted) {
     Records.commit(_, sorted) returned _ or Records.unfinished returned some(sorted)
@@ -134,6 +138,7 @@ fn Runner.finish(self, decided: Batch) {
 // Makes the ledger hold the checks that were seen within the window before `now`.
 fn Runner.move_window(edit self, now: Moment) {
   claim before Ledger.forget_before(start) { start == now - (old @config).retention }
+  claim if succeeds { Ledger.forget_before called }
 
   cutoff = now - @config.retention
 
