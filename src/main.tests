@@ -384,6 +384,16 @@ test "a second run on the same records is refused" with scenarios {
   })
 }
 
+test "a second run is refused even if the lock file has been removed" with scenarios {
+  while_watching(_ => {
+    remove_file("out/lock")
+    expect run_once() == CommandResult {
+      exit_code: 1,
+      stderr: "checkwatch: another run is using the records folder\n",
+    }
+  })
+}
+
 test "the window moves while the command runs" with scenarios {
   while_watching(_ => {
     scan_and_wait("a", 70)
