@@ -394,6 +394,42 @@ test "a second run is refused even if the lock file has been removed" with scena
   })
 }
 
+type LockChange = kept | removed | replaced | restored_with_folder
+
+// Moves the records folder away, and puts a copy of its files in its place.
+fn restore_records() {
+  main_host().run_function(() => io.rename("out", "old") catch e { panic("not moved: {e}") })
+  for path in paths_in("old") {
+    write_file("out/{path.trim_prefix("old/")}", read_file(path) else panic("it was listed"))
+  }
+}
+
+test "whatever is done to a watch's lock, it and a second run pay a check once" with scenarios {
+  in_office(() => {
+    process = start_command(office.arguments)
+    scan_and_wait("a", 70)
+    change: LockChange = each(LockChange.all)
+    match change {
+      :kept => {}
+      :removed => remove_file("out/lock")
+      :replaced => main_host().run_function(() => {
+        io.save("out/lock", "") catch e { panic("not saved: {e}") }
+      })
+      :restored_with_folder => restore_records()
+    }
+
+    // The second run has the first copy to itself, if it's let in.
+    write_file("other/b", image(71))
+    _ = run_command("other --returns returns.csv --records out --once")
+    scan_and_wait("c", 71)
+    process.signal(:term)
+    _ = process.wait_for_exit(1s)
+
+    expect run_once().exit_code == 0 and names_in("in") == ""
+    expect names_in("out/passed") == if change is :restored_with_folder { "a b" } else { "a c" }
+  })
+}
+
 test "the window moves while the command runs" with scenarios {
   while_watching(_ => {
     scan_and_wait("a", 70)
