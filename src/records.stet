@@ -5,27 +5,41 @@
 // 3. `finish` sorts the files, adds to the reports, and moves pending.json into the journal. It can
 //    be repeated.
 import io
+import system
 import time
 import ./batch { Batch, Item, Outcome }
 import ./journal
 import ./reports { Report }
 
-// The lock keeps out a second run, which wouldn't see this one's ledger.
-pub type Records { top: Path, lock: io.Lock }
+// The locks keep out a second run, which wouldn't see this one's ledger. The folder's lock can't be
+// removed, and the file's also holds on a network share.
+pub type Records { top: Path, locked: system.Stat, folder_lock: io.Lock, file_lock: io.Lock }
 
-pub data InUse {}
+pub type NotOurs = in_use | replaced
 
-pub InUse is Shown {
-  fn text(self) -> LogLine { "another run is using the records folder" }
+pub NotOurs is Shown {
+  fn text(self) -> LogLine {
+    match self {
+      :in_use => "another run is using the records folder"
+      :replaced => "the records folder was moved or replaced during this run"
+    }
+  }
 }
 
 pub fn Records.open(top: Path) -> Records {
-  // It has the lock, and what an earlier run left is on the disk before anything rests on it.
-  claim if succeeds { io.lock returned _ and io.sync_all returned _ }
+  // It has both locks, and what an earlier run left is on the disk before anything rests on it.
+  claim if succeeds {
+    io.lock returned _ and io.lock.calls.size == 2 and io.sync_all returned _
+  }
 
   io.make_folders(top)
-  lock = io.lock("{top}/lock", 0s) catch io.Error { reason: :busy, .. } { fail InUse {} }
-  opened = Records { top, lock }
+  opened = Records {
+    top,
+    locked: io.stat(top) else fail NotOurs.replaced,
+    folder_lock: lock("{top}/"),
+    file_lock: lock("{top}/lock"),
+  }
+
   io.make_folders(opened.working())
   io.make_folders(opened.journal())
 
@@ -34,12 +48,22 @@ pub fn Records.open(top: Path) -> Records {
   opened
 }
 
+fn lock(path: Path) -> io.Lock {
+  io.lock(path, 0s) catch io.Error { reason: :busy, .. } { fail NotOurs.in_use }
+}
+
+// Another run may be using a folder that has taken the locked one's place.
+fn Records.require_locked(self) {
+  if io.stat(@top) is not some(found) or not found.is_same_file(@locked) { fail NotOurs.replaced }
+}
+
 pub fn Records.working(self) -> Path { "{@top}/working" }
 pub fn Records.journal(self) -> Path { "{@top}/journal" }
 fn Records.pending(self) -> Path { "{@top}/pending.json" }
 
 // Moves these files to working/, which has to be empty, and returns those that were still there.
 pub fn Records.take_in(self, incoming: Path, names: [Text]) -> List<Text> {
+  @require_locked()
   moved = names.filter(name => @move_in(incoming, name))
   io.sync_all([@working(), incoming])
   moved
@@ -81,6 +105,7 @@ pub fn Records.commit(self, decided: Batch) {
   passed = decided.items().filter(item => item.outcome is :passed)
   images = passed.map(item => @unsorted_path(item))
   io.sync_all(images)
+  @require_locked()
   journal.save(@pending(), decided)
 }
 
