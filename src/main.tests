@@ -1,5 +1,6 @@
 // These tests run the real main on a simulated machine.
 import io
+import time
 import server/scenarios {
   CommandResult, HostProcess, main_host, read_file, remove_file, run_command, start_command,
   write_file, wait, move_clock,
@@ -99,6 +100,21 @@ test "a check returned for insufficient funds passes twice more" with scenarios 
 
     expect names_in("out/passed") == "a70 a71 b70 c70"
     expect names_in("out/flagged") == "b71 c71 d70 d71"
+  })
+}
+
+test "half of one check's return doesn't let another check be paid again" with scenarios {
+  in_office(() => {
+    scan("a", 7)
+    _ = run_once()
+    wait(1h)
+
+    // This is the return of serial number 70, without its last digit.
+    line = "{time.format(Clock.now())},NSF,021000021,12345,950.00,7"
+    write_file("returns.csv", "returned_at,reason,routing,account,amount,serial\n{line}")
+    scan("b", 7)
+    expect run_once().exit_code == 0
+    expect names_in("out/passed") == "a" and names_in("out/flagged") == "b"
   })
 }
 
