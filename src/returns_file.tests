@@ -42,6 +42,25 @@ test "a line that's half written allows nothing" {
   expect parse("{columns}\n{bounce[..each(0..bounce.size)]}").of(rent).is_empty()
 }
 
+// A file of one return, with its columns turned so that this one is last.
+fn file_ending_with(last: Str) -> Text {
+  names = columns.split(',').list()
+  line = bounce.replace("950.00", "950.25")
+  first = (names.find(last) else panic("it's a column")) + 1
+  [names, line.split(',').list()].map(row => "{(row[first..] + row[..first]).join(",")}\n").join("")
+}
+
+test "a file that's cut anywhere names no check that the whole file doesn't" {
+  file = file_ending_with(each("routing", "account", "serial", "amount", "reason", "returned_at"))
+  whole = parse(file)
+  expect whole.by_key.size == 1 and whole.skipped.is_empty()
+  for size in columns.size..file.size {
+    for key, notices in parse(file[..size]).by_key {
+      expect notices.map(each => each.at) == whole.of(key).map(each => each.at)
+    }
+  }
+}
+
 test "a file without its column names is refused" {
   expect parse(each("", bounce, "routing,account,serial,amount,reason\n")) fails BadColumns {}
 }
