@@ -29,8 +29,19 @@ pub fn parse(contents: [u8]) -> Returns {
     names.find_where(name => name.equals_no_case_ascii(column)) else fail BadColumns {}
   })
 
+  // The last line may be half written. Half of one of these cells would still read, as another
+  // check's.
+  may_end_in_half = not contents.ends_with("\n")
+    and names.last() is some(last)
+    and last.lower_ascii() is "account" | "serial" | "amount"
+
   var parsed = Returns { by_key: Map(), skipped: [] }
   for index in 1..lines.size {
+    if may_end_in_half and index == lines.size - 1 {
+      parsed.skipped.push(SkippedLine { number: index + 1, problem: "it has no line ending" })
+      continue
+    }
+
     parsed.add(lines[index], positions, names.size) catch BadLine(bad) {
       parsed.skipped.push(SkippedLine { number: index + 1, problem: bad.problem })
     }

@@ -61,6 +61,17 @@ test "a file that's cut anywhere names no check that the whole file doesn't" {
   }
 }
 
+test "a last line with no ending is skipped and named if it could be half of a key" {
+  parsed = parse(file_ending_with(each("account", "serial", "amount")).trim_end())
+  expect parsed.by_key.is_empty()
+  expect parsed.skipped == [SkippedLine { number: 2, problem: "it has no line ending" }]
+}
+
+test "any other last line counts without its ending" {
+  file = file_ending_with(each("routing", "reason", "returned_at"))
+  expect parse(file.trim_end()) == parse(file)
+}
+
 test "a file without its column names is refused" {
   expect parse(each("", bounce, "routing,account,serial,amount,reason\n")) fails BadColumns {}
 }
@@ -93,7 +104,7 @@ test "each check gets its own returns, in any order of columns" (lines: List<Lin
     expected[serial].push(ReturnNotice { reason, at })
   }
 
-  parsed = parse(rows.map(row => order.map(at => row[at]).join(",")).join("\n"))
+  parsed = parse(rows.map(row => "{order.map(at => row[at]).join(",")}\n").join(""))
   for serial in 0..3 {
     expect parsed.of(Key { ..rent, serial: "{serial}" }) == expected[serial]
   }
