@@ -87,6 +87,20 @@ test "whatever fails, and fails again in recovery, one return allows one payment
   })
 }
 
+test "files that a crash left in working/ are taken up in the order that they landed"
+    with scenarios {
+  scenarios.run(main.main, autostart: false, () => {
+    office.set_up()
+    for name in ["b", "a"] {
+      write_file("out/working/{name}", image(70))
+      wait(1h)
+    }
+
+    expect run_once("--workers 1").exit_code == 0
+    expect names_in("out/passed") == "b" and names_in("out/flagged") == "a"
+  })
+}
+
 test "a passed image survives a power cut, even if the scanner never synced it" with scenarios {
   scenarios.run(main.main, autostart: false, () => {
     office.set_up()

@@ -20,6 +20,13 @@ test "whatever order the workers go in, one copy of each check passes" {
   }
 }
 
+test "the earlier of two copies passes, even if the later one is read sooner" {
+  for name in ["first", "copy"] { Fs.files["working/{name}"] = image(70).into_bytes() }
+  decided = simulate(only: [], () => compare_files(["first", "copy"]))
+  expect decided.items().map(item => (item.file, item.outcome))
+    == [("first", :passed), ("copy", :flagged)]
+}
+
 test "a file that may not be read is rejected, and doesn't hold up the others" {
   for name in ["a", "b"] { Fs.files["working/{name}"] = image(70).into_bytes() }
   Fs.denied = ["working/a"]
