@@ -6,13 +6,16 @@ import server/scenarios {
 import ./main
 import ./office { column, image, names_in, paths_in, run_once, scan, send_back }
 
-// One check has passed. A copy of it, two copies of another and a misread one are waiting.
+// One check has passed. A copy of it, two copies of another and a misread one are waiting. Of those
+// two, the older has the later name.
 fn with_files_waiting(scene: fn()) {
   scenarios.run(main.main, autostart: false, () => {
     office.set_up()
     scan("a70", 70)
     _ = run_once()
-    for (name, serial) in [("b70", 70), ("c71", 71), ("d71", 71)] { scan(name, serial) }
+    scan("d71", 71)
+    wait(1s)
+    for (name, serial) in [("b70", 70), ("c71", 71)] { scan(name, serial) }
     write_file("in/e", image(72, routing: "021000022"))
     scene()
   })
@@ -29,10 +32,8 @@ fn expect_each_paid_once() {
   expect run_once().exit_code == 0
 
   expect names_in("in") == "" and names_in("out/working") == ""
-  expect (names_in("out/passed"), names_in("out/flagged").words().list().sorted().join(" ")) is (
-    "a70 c71",
-    "b70 d71 f70 g71",
-  ) | ("a70 d71", "b70 c71 f70 g71")
+  expect names_in("out/passed") == "a70 d71"
+  expect names_in("out/flagged").words().list().sorted().join(" ") == "b70 c71 f70 g71"
   expect names_in("out/rejected") == "e" and column("rejected", "file").size == 1
   expect ["read", "passed", "flagged", "rejected"].map(name => total(name)) == [7, 2, 4, 1]
 

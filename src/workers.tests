@@ -81,6 +81,10 @@ test "in any mix of files and order of workers, each gets its one verdict" (pile
 
     own = items.filter(item => item.file.starts_with(paper.name))
     expect Outcome.all.map(outcome => own.count(item => item.outcome == outcome)) == expected
+
+    // Only the earliest copy may pass.
+    earliest = files.first_where(file => file.starts_with(paper.name))
+    for item in own.filter(each => each.outcome is :passed) { expect earliest == item.file }
   }
 }
 
