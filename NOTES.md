@@ -27,7 +27,7 @@
 - A file is taken once it has been unchanged for a second and, where the system can tell, nobody has it open for writing. A scanner that may stall for longer should write under a temporary name, and then rename the file.
 - Names that begin with a dot or end in `~`, `.tmp` or `.part` are temporary. They're left in the incoming folder, and so are folders, links and pipes.
 - The folder is also listed every 30 seconds, for a network share that reports no changes.
-- Files are handed to the workers oldest first. Of two copies in one batch, the one that's read first passes.
+- Of two copies in one batch, the first presentment is the file that was modified earlier, or in a tie, the one whose name sorts first.
 - A return has to be later than the check's last pass, and counts only once its time has come.
 - A line of the returns file that can't be read is skipped, with a warning. If the whole file can't be read, the command won't start, and one that's already watching leaves new files waiting until it can.
 - If the returns file's last column is the account, the serial number or the amount, its last line is skipped until it has a line ending, since half of it could name another check. With any other column last, it counts without one.

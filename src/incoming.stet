@@ -15,7 +15,12 @@ pub fn ready_files(folder: Path) -> List<Text> {
     before.get(entry.name) == entry.stat and io.is_open_for_writing("{folder}/{entry.name}") != true
   })
 
-  ready.sorted_by(entry => entry.stat.modified).map(entry => entry.name)
+  oldest_first(ready)
+}
+
+// Returns their names in the order that they landed, which decides which of two copies passes.
+pub fn oldest_first(entries: [io.Entry]) -> List<Text> {
+  entries.sorted_by(entry => entry.stat.modified).map(entry => entry.name)
 }
 
 pub fn waiting_count(folder: Path) -> Int { candidates(folder).size }

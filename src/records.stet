@@ -8,6 +8,7 @@ import io
 import system
 import time
 import ./batch { Batch, Item, Outcome }
+import ./incoming { oldest_first }
 import ./journal
 import ./reports { Report }
 
@@ -69,9 +70,9 @@ pub fn Records.take_in(self, incoming: Path, names: [Text]) -> List<Text> {
   moved
 }
 
-// Returns the files that an interrupted run took in, and didn't commit.
+// Returns the files that an interrupted run took in, and didn't commit, oldest first.
 pub fn Records.undecided(self, incoming: Path) -> List<Text> {
-  files = io.list_names(@working())
+  files = oldest_first(io.list(@working()))
   for file in files { finish_move("{incoming}/{file}", "{@working()}/{file}") }
   io.sync_all([@working(), incoming])
   files

@@ -7,8 +7,9 @@ import ./history { Sighting }
 import ./image_header { BadHeader }
 import ./ledger { Ledger }
 import ./returns_file { Returns }
+import ./turns { Line, Turns }
 
-// A batch that hasn't been compared yet.
+// A batch that hasn't been compared yet. Its files are in the order that they landed.
 pub data Job { number: Int, at: Moment, folder: Path, files: List<Text> }
 
 type Reading = check(Key) | rejected(Rejection)
@@ -25,7 +26,7 @@ pub fn compare(job: Job, returned: Returns, worker_count: Int) -> Batch {
   claim if succeeds { result.number == job.number and result.at == job.at }
 
   // Each file is handed to a worker, once.
-  claim before judge_file(given, _, given_returns) {
+  claim before judge_file(given, _, _, given_returns) {
     identical(given, job) and identical(given_returns, returned)
   }
 
@@ -43,7 +44,11 @@ pub fn compare(job: Job, returned: Returns, worker_count: Int) -> Batch {
     every check in result.compared { Ledger.look_up(check.key) returned check.history }
   }
 
-  readings = tasks.map(job.files, max_tasks: worker_count, file => judge_file(job, file, returned))
+  readings = with Turns = Line.new() {
+    tasks.map_index(job.files.size, max_tasks: worker_count, position => {
+      judge_file(job, position, job.files[position], returned)
+    })
+  }
 
   var keys = Set<Key>(), rejected = List<Rejection>()
   for reading in take readings {
@@ -61,7 +66,7 @@ pub fn compare(job: Job, returned: Returns, worker_count: Int) -> Batch {
   decided
 }
 
-fn judge_file(job: Job, file: Str, returned: Returns) -> Reading {
+fn judge_file(job: Job, position: Int, file: Str, returned: Returns) -> Reading {
   // A file that's rejected is never compared, and any other is compared once.
   claim if succeeds {
     match result {
@@ -84,10 +89,14 @@ fn judge_file(job: Job, file: Str, returned: Returns) -> Reading {
   claim if succeeds and result is :check(key) { ledger.present(key) called }
 
   reading = read_file(job.folder, file)
+
+  // A copy may be read sooner than the check's first presentment, and mustn't pass in its place.
+  if not turns.wait_for(position) { fail io.error("{job.folder}/{file}", :canceled) }
   if reading is :check(key) {
     _ = ledger.present(key, Sighting { batch: job.number, file, at: job.at }, returned.of(key))
   }
 
+  Turns.advance()
   reading
 }
 
