@@ -258,6 +258,41 @@ test "records from before the window can be archived, and their passes still cou
   })
 }
 
+fn move_file(from: Str, to: Str) {
+  write_file(to, read_file(from) else panic("it was listed"))
+  remove_file(from)
+}
+
+// Leaves just the records in the journal that this window needs, and the rest in the archive.
+fn archive_for(window_days: Int) {
+  start = "{time.date(Clock.now() - 24h * window_days)}"
+  for path in paths_in("out/journal") + paths_in("archive") {
+    name = path.cut_last('/').1 else panic("it has a slash")
+    place = if name < start { "archive/{name}" } else { "out/journal/{name}" }
+    if place != path { move_file(path, place) }
+  }
+}
+
+test "a return isn't used again once the whole journal has been archived and brought back"
+    with scenarios {
+  in_office(() => {
+    for (name, serial) in [("a", 69), ("b", 70)] {
+      scan(name, serial)
+      _ = run_once("--retention-days 2")
+    }
+
+    send_back(70)
+    move_clock(24h * 4)
+    for (name, window_days) in [("c", 2), ("d", 30)] {
+      archive_for(window_days)
+      scan(name, 70)
+      expect run_once("--retention-days {window_days}").exit_code == 0
+    }
+
+    expect names_in("out/passed") == "a b c" and names_in("out/flagged") == "d"
+  })
+}
+
 test "the reports list each batch, and lead to the images" with scenarios {
   in_office(() => {
     scan("a", 70)
