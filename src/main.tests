@@ -293,6 +293,38 @@ test "a return isn't used again once the whole journal has been archived and bro
   })
 }
 
+type Window = short | long
+type Chore = presented(Window) | returned | days_pass | clock_put_back
+type Chores = List<Chore> where it.size <= 10
+
+test "archiving all that the window allows changes no verdict or batch" (chores: Chores)
+    with scenarios {
+  set_time_limit(120s)
+  in_office(() => {
+    for index, chore in chores {
+      match chore {
+        :presented(window) => {
+          days = if window is :short { 2 } else { 30 }
+          archive_for(days)
+
+          // The same file goes to a second records folder, where nothing is ever archived.
+          [archived, whole] = ["out", "whole"].map(folder => {
+            scan("{index}", 70)
+            run_command(
+              "in --returns returns.csv --records {folder} --once --retention-days {days}"
+            )
+          }) else panic("there are two")
+
+          expect archived == whole and whole.exit_code == 0
+        }
+        :returned => send_back(70, pause: 1s)
+        :days_pass => move_clock(24h * 4)
+        :clock_put_back => move_clock(24h * -4)
+      }
+    }
+  })
+}
+
 test "the reports list each batch, and lead to the images" with scenarios {
   in_office(() => {
     scan("a", 70)
