@@ -32,7 +32,7 @@
 - A line of the returns file that can't be read is skipped, with a warning. If the whole file can't be read, the command won't start, and one that's already watching leaves new files waiting until it can.
 - If the returns file's last column is the account, the serial number or the amount, its last line is skipped until it has a line ending, since half of it could name another check. With any other column last, it counts without one.
 - A batch that wouldn't give each of its files exactly one verdict stops the command, and its files wait in the records folder's working/ for the next run.
-- A journal file within the window that can't be read, holds another batch or is missing stops the command. Restore it from a backup, or from the archive if the window has been made longer. A missing one is noticed by its batch's folder in passed/, flagged/ or rejected/, or by a gap after another. So whatever pays the checks should leave those folders, even when they're empty.
+- A journal file within the window that can't be read, holds another batch or is missing stops the command. Restore it from a backup, or from the archive if the window has been made longer. A missing one is noticed by its batch's folder in passed/, flagged/ or rejected/, or by a gap after another. Those folders also keep an archived batch's number from being used again. So whatever pays the checks should leave them, even when they're empty.
 - The incoming folder can't hold the returns file or the records folder, or be inside the records folder.
 - Moving or replacing the records folder stops a command that's using it, at its next batch.
 - A signal gives the current batch 30 seconds to finish.

@@ -40,12 +40,15 @@ pub fn path_of(folder: Path, decided: Batch) -> Path { "{folder}/{decided.name()
 
 // Passes the batches from `since` on to `restore`, oldest first, and returns the number for the
 // next one. Older batches aren't needed, because a batch has the whole history of each of its
-// checks.
-pub fn replay(folder: Path, since: time.Date, restore: fn(take Batch)) -> Int {
-  entries =
-    io.list_names(folder).filter_map(name => parse_name(name)).sorted_by(each => each.number)
+// checks. `batch_names` are the batches known by their folders, whose records may have been lost or
+// archived.
+pub fn replay(folder: Path, since: time.Date, batch_names: [Text], restore: fn(take Batch)) -> Int {
+  recorded = Set.of(io.list_names(folder))
+  known = recorded.union(Set.of(batch_names.map(name => "{name}.json")))
+  entries = known.filter_map(name => parse_name(name)).sorted_by(each => each.number)
   for index, entry in entries {
     if entry.date < since { continue }
+    if not recorded.has(entry.file) { fail Damage.missing(entry.number) }
     if entries.get(index + 1) is some(next) and next.number > entry.number + 1 {
       fail Damage.missing(entry.number + 1)
     }
@@ -60,15 +63,6 @@ pub fn replay(folder: Path, since: time.Date, restore: fn(take Batch)) -> Int {
   }
 
   (entries.last()?.number else 0) + 1
-}
-
-// Fails unless each of these batches has its record, if it's from `since` on. The numbers alone
-// can't show that the newest record is gone, or that the oldest was archived too soon.
-pub fn require_records(folder: Path, since: time.Date, batch_names: [Text]) {
-  recorded = Set.of(io.list_names(folder))
-  for entry in batch_names.filter_map(name => parse_name("{name}.json")) {
-    if entry.date >= since and not recorded.has(entry.file) { fail Damage.missing(entry.number) }
-  }
 }
 
 // Returns none for a file that isn't a batch's, such as an editor's backup.

@@ -149,9 +149,8 @@ fn Runner.move_window(edit self, now: Moment) {
 }
 
 fn Runner.load_ledger(edit self, since: time.Date) {
-  journal.require_records(@records.journal(), since, @records.sorted_batches())
   Ledger.clear()
-  @next_number = journal.replay(@records.journal(), since, earlier => {
+  @next_number = journal.replay(@records.journal(), since, @records.sorted_batches(), earlier => {
     claim every check in earlier.compared { Ledger.record(check.key, check.history) called }
 
     for check in earlier.compared { Ledger.record(check.key, check.history) }
