@@ -544,6 +544,18 @@ test "the run ends if the incoming folder goes away" with scenarios {
   })
 }
 
+test "a watch whose working folder has been removed says so, and stops" with scenarios {
+  in_office(() => {
+    process = start_command(office.arguments)
+    wait(5s)
+    main_host().run_function(() => io.remove("out/working") catch e { panic("kept: {e}") })
+    scan("a", 70)
+    expect process.wait_for_exit(1m) == 1
+    expect process.stderr() == "checkwatch: \"out/working\": no such file or folder\n"
+    expect run_once().exit_code == 0 and names_in("out/passed") == "a"
+  })
+}
+
 type Serial = Int where 0 <= it <= 1
 type Copies = Int where 1 <= it <= 2
 type Step = present(Serial, Copies) | bounce(Serial) | stop_payment(Serial) | four_days_pass
