@@ -556,6 +556,28 @@ test "a watch whose working folder has been removed says so, and stops" with sce
   })
 }
 
+test "whichever folder is removed, a watch compares the next file or says why not" with scenarios {
+  in_office(() => {
+    process = start_command(office.arguments)
+    scan_and_wait("a", 70)
+    folder = each("passed", "reports", "journal", "working", "")
+    main_host().run_function(() => {
+      io.remove_tree(if folder == "" { "out" } else { "out/{folder}" }) catch e {
+        panic("kept: {e}")
+      }
+    })
+
+    scan_and_wait("b", 71)
+    if folder is "passed" | "reports" {
+      expect process.stderr().contains("batch=2 read=1 passed=1")
+      process.signal(:term)
+      expect process.wait_for_exit(1s) == 143
+    } else {
+      expect process.wait_for_exit(1s) == 1 and process.stderr().contains("checkwatch: ")
+    }
+  })
+}
+
 type Serial = Int where 0 <= it <= 1
 type Copies = Int where 1 <= it <= 2
 type Step = present(Serial, Copies) | bounce(Serial) | stop_payment(Serial) | four_days_pass
