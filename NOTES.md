@@ -34,7 +34,7 @@
 - A batch that wouldn't give each of its files exactly one verdict stops the command, and its files wait in the records folder's working/ for the next run.
 - A journal file within the window that can't be read, holds another batch or is missing stops the command. Restore it from a backup, or from the archive if the window has been made longer. A missing one is noticed by its batch's folder in passed/, flagged/ or rejected/, or by a gap after another. Those folders also keep an archived batch's number from being used again. So whatever pays the checks should leave them, even when they're empty.
 - The incoming folder can't hold the returns file or the records folder, or be inside the records folder.
-- Moving or replacing the records folder stops a command that's using it, at its next batch.
+- Moving or replacing the records folder, or removing its working/ or journal/, stops a command that's using it, at its next batch.
 - A signal gives the current batch 30 seconds to finish.
 - A power cut can undo a move to passed/, which the next run then repeats, to the same path. So whatever pays the checks should pay each path once.
 - Dates and times in the records are in UTC. The review list puts a `'` before a number that a spreadsheet would change.

@@ -93,6 +93,8 @@ fn Records.move_in(self, incoming: Path, name: Str) -> Bool {
     "{@working()}/{name}",
     durable: false,
   ) catch io.Error { reason: :missing, .. } {
+    // The failure is the same if there's nowhere to move it to.
+    if not io.exists(@working()) { fail io.error(@working(), :missing) }
     return false
   }
 
