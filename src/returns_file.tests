@@ -76,6 +76,10 @@ test "a file without its column names is refused" {
   expect parse(each("", bounce, "routing,account,serial,amount,reason\n")) fails BadColumns {}
 }
 
+test "a file with both the depositor's account and the check's is refused" {
+  expect parse("Account,{columns}\n999,{bounce}\n") fails BadColumns {}
+}
+
 test "any bytes after the column names can be read" (rest: List<u8>) {
   expect parse(concat(["{columns}\n{bounce}\n", rest])).of(rent).first() == notice
 }
