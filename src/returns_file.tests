@@ -80,6 +80,21 @@ test "a file with both the depositor's account and the check's is refused" {
   expect parse("Account,{columns}\n999,{bounce}\n") fails BadColumns {}
 }
 
+test "an extra column, wherever it is, changes no return or has the file refused" {
+  var names = columns.split(',').map(name => copy name)
+  var row = bounce.split(',').map(cell => copy cell)
+  extra = each(0..7)
+  at = each(0..7)
+  names.insert(at, (names.get(extra) else "note").upper_ascii())
+  row.insert(at, "1")
+  file = "{names.join(",")}\n{row.join(",")}\n"
+  if extra == 6 {
+    expect parse(file).of(rent) == [notice]
+  } else {
+    expect parse(file) fails BadColumns {}
+  }
+}
+
 test "any bytes after the column names can be read" (rest: List<u8>) {
   expect parse(concat(["{columns}\n{bounce}\n", rest])).of(rent).first() == notice
 }
