@@ -16,7 +16,7 @@ pub data BadColumns {}
 
 pub BadColumns is Shown {
   fn text(self) -> LogLine {
-    "the returns file's first line has to name the columns {system.unquoted_line(columns)}"
+    "the returns file's first line has to name {system.unquoted_line(columns)}, once each"
   }
 }
 
@@ -26,6 +26,7 @@ pub fn parse(contents: [u8]) -> Returns {
   lines = contents.utf8_lossy().lines()
   names = cells(lines.first() else "") catch _ { fail BadColumns {} }
   positions = columns.split(',').list().map(column => {
+    if names.count(name => name.equals_no_case_ascii(column)) > 1 { fail BadColumns {} }
     names.find_where(name => name.equals_no_case_ascii(column)) else fail BadColumns {}
   })
 
