@@ -69,6 +69,17 @@ fn Returns.add(edit self, line: Str, positions: [Int], width: Int) {
         and had.is_prefix_of(@of(other)))
   }
 
+  // Each part of that key comes from its own column.
+  claim before Key.parse(routing, account, serial, amount) {
+    any cells(of) returned row {
+      of == line
+        and routing == row[positions[0]]
+        and account == row[positions[1]]
+        and serial == row[positions[2]]
+        and amount == row[positions[3]]
+    }
+  }
+
   row = cells(line)
   if row.all(cell => cell.is_empty()) { return }
   if row.size != width {

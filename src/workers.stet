@@ -75,6 +75,12 @@ fn judge_file(job: Job, position: Int, file: Str, returned: Returns) -> Reading 
     }
   }
 
+  // A file whose header gives a key is never rejected.
+  claim if succeeds and image_header.parse returned _ { result is :check(_) }
+  claim if succeeds {
+    after read_start(_, _) returned start { image_header.parse(start) called }
+  }
+
   // It's presented under the key in its own header, with that check's returns.
   claim before read_start(folder, name) { folder == job.folder and name == file }
   claim before image_header.parse(start) { read_start returned start }
