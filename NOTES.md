@@ -3,12 +3,14 @@
 ## Open questions about the spec
 1. **What's in an image file?** The spec names no format. For now a file is one check: a few lines of text with its four fields, a blank line, and then the image. A scanner that writes TIFF tags or X9 files needs another reader.
 2. **Is the amount part of the key?** It's taken to be. So a check that comes back with an altered or misread amount is a new item, and passes.
-3. **Does "three times in all" outlast the retention window?** A check's whole history counts for as long as any presentment of it, even a flagged one, is within the window. After a whole window with none, it's forgotten, and passes as new. The spec gives no length, so it's 180 days unless the clerk says otherwise.
+3. **Does "three times in all" outlast the retention window?** A check's whole history counts for as long as any presentment of it, even a flagged one, is within the window. After a whole window with none, it's forgotten, and passes as new. It then has three passes again, even if the window is later made longer, and the review list no longer shows the older ones. The spec gives no length, so it's 180 days unless the clerk says otherwise.
 4. **When did a return "come"?** At the time that its line gives, and a check passes at the time that its batch is compared. So a return from before this program first saw the check allows nothing.
 5. **"Each one extends that item's allowance", but only "between each pair of passes".** The stricter reading wins: two returns after one pass allow one more pass, not two.
-6. **Is the returns file added to, or replaced each day?** It's taken to be added to. A return counts only while it's in the file.
+6. **Is the returns file added to, or replaced each day?** It's taken to be added to. A return counts only while it's in the file. So if the file is rewritten in place, a lawful check that's compared before its line is back gets flagged. To replace the file, write a new one and rename it.
 7. **What's a batch?** The files that are ready together at one look at the incoming folder.
-8. **Can the machine's clock be trusted?** It's taken to be right to well within a window. While it's a whole window fast, a copy passes as new. A check that passes while it's a whole window slow is forgotten once it's put right.
+8. **Can the machine's clock be trusted?** It's taken to be right to well within a window. While it's a whole window fast, a copy passes as new. A check that passes while it's a whole window slow is forgotten once it's put right. The alternative is to stop when the clock jumps, until a clerk confirms the date.
+9. **Does a clerk ever pay a flagged check by hand?** The program isn't told. So if a check comes back before its return is in the file, and is paid from the review list, that return still lets one more copy pass. The alternative is a way to record the clerk's decision.
+10. **Can the records folder be trusted?** It's taken to be. A journal file that's altered but still reads as a batch isn't noticed, and nor is the loss of the newest one along with its batch's folders. A mistyped `--records` begins an empty history. Each lets a check be paid twice. The alternatives are a checksum in each record, a count of batches that's kept elsewhere, and an option that has to be given to begin a new folder.
 
 ## Rules that must always hold
 1. No check is paid twice, unless it was returned for insufficient funds in between. One return allows one more payment.
@@ -29,6 +31,7 @@
 - The folder is also listed every 30 seconds, for a network share that reports no changes.
 - Of two copies in one batch, the first presentment is the file that was modified earlier, or in a tie, the one whose name sorts first.
 - A return has to be later than the check's last pass, and counts only once its time has come.
+- Each return is one line, so a quoted cell can't hold a line break. Extra columns are ignored.
 - A line of the returns file that can't be read is skipped, with a warning. If the whole file can't be read, the command won't start, and one that's already watching leaves new files waiting until it can.
 - If the returns file's last column is the account, the serial number or the amount, its last line is skipped until it has a line ending, since half of it could name another check. With any other column last, it counts without one.
 - A batch that wouldn't give each of its files exactly one verdict stops the command, and its files wait in the records folder's working/ for the next run.
