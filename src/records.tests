@@ -102,6 +102,19 @@ test "files that a crash left in working/ are taken up in the order that they la
   })
 }
 
+test "the older copy passes even if a power cut undid its move, and kept the newer one's"
+    with scenarios {
+  scenarios.run(main.main, autostart: false, () => {
+    office.set_up()
+    scan("b", 70)
+    wait(1h)
+    write_file("out/working/a", image(70))
+
+    expect run_once().exit_code == 0
+    expect names_in("out/passed") == "b" and names_in("out/flagged") == "a"
+  })
+}
+
 test "a passed image survives a power cut, even if the scanner never synced it" with scenarios {
   scenarios.run(main.main, autostart: false, () => {
     office.set_up()
