@@ -5,17 +5,15 @@ import tasks
 // How long a file has to stay as it is. Files that land within this time make one batch.
 const settle_time = 1s
 
-// Returns the names of the files that are complete, oldest first.
-pub fn ready_files(folder: Path) -> List<Text> {
+// Returns the files that are complete.
+pub fn ready_files(folder: Path) -> List<io.Entry> {
   before = Map.of(candidates(folder), entry => (entry.name, entry.stat))
   if before.is_empty() or tasks.sleep(settle_time) is not :woke { return [] }
 
   // The system can't always say whether a file is open, as when another user owns it.
-  ready = candidates(folder).filter(entry => {
+  candidates(folder).filter(entry => {
     before.get(entry.name) == entry.stat and io.is_open_for_writing("{folder}/{entry.name}") != true
   })
-
-  oldest_first(ready)
 }
 
 // Returns their names in the order that they landed, which decides which of two copies passes.

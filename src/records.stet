@@ -8,7 +8,7 @@ import io
 import system
 import time
 import ./batch { Batch, Item, Outcome }
-import ./incoming { oldest_first }
+import ./incoming { oldest_first, ready_files }
 import ./journal
 import ./reports { Report }
 
@@ -62,7 +62,8 @@ pub fn Records.working(self) -> Path { "{@top}/working" }
 pub fn Records.journal(self) -> Path { "{@top}/journal" }
 fn Records.pending(self) -> Path { "{@top}/pending.json" }
 
-// Moves these files to working/, which has to be empty, and returns those that were still there.
+// Moves these files to working/, where their names have to be free, and returns those that were
+// still there.
 pub fn Records.take_in(self, incoming: Path, names: [Text]) -> List<Text> {
   @require_locked()
   moved = names.filter(name => @move_in(incoming, name))
@@ -70,12 +71,18 @@ pub fn Records.take_in(self, incoming: Path, names: [Text]) -> List<Text> {
   moved
 }
 
-// Returns the files that an interrupted run took in, and didn't commit, oldest first.
+// Returns the files of a batch that an interrupted run didn't commit, oldest first.
 pub fn Records.undecided(self, incoming: Path) -> List<Text> {
-  files = oldest_first(io.list(@working()))
-  for file in files { finish_move("{incoming}/{file}", "{@working()}/{file}") }
+  taken = Map.of(io.list(@working()), entry => (entry.name, entry.stat.modified))
+  for file, _ in taken { finish_move("{incoming}/{file}", "{@working()}/{file}") }
   io.sync_all([@working(), incoming])
-  files
+  newest = taken.values().max() else return []
+
+  // A power cut can undo an older file's move, and keep that of its later copy.
+  left_behind = ready_files(incoming)
+    .filter(entry => entry.stat.modified <= newest and not taken.has(entry.name))
+  _ = @take_in(incoming, oldest_first(left_behind))
+  oldest_first(io.list(@working()))
 }
 
 // A power cut in the middle of a move can leave a file with both names. The old one has to go, or

@@ -115,6 +115,18 @@ test "the older copy passes even if a power cut undid its move, and kept the new
   })
 }
 
+test "a file that waits in working/ isn't replaced by another of its name" with scenarios {
+  scenarios.run(main.main, autostart: false, () => {
+    office.set_up()
+    scan("a", 70)
+    wait(1h)
+    write_file("out/working/a", image(71))
+
+    expect run_once().exit_code == 0
+    expect paths_in("out/passed").map(path => read_file(path)) == [image(71), image(70)]
+  })
+}
+
 test "a passed image survives a power cut, even if the scanner never synced it" with scenarios {
   scenarios.run(main.main, autostart: false, () => {
     office.set_up()

@@ -89,7 +89,7 @@ fn Runner.resume(edit self) {
 }
 
 fn Runner.work_on_ready_files(edit self) {
-  names = incoming.ready_files(@config.incoming)
+  names = incoming.oldest_first(incoming.ready_files(@config.incoming))
   if names.is_empty() { return }
 
   // The file may be in the middle of being replaced. Going on without it would flag lawful checks.
