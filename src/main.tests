@@ -88,6 +88,20 @@ test "a later run remembers a check, even under the same file name" with scenari
   })
 }
 
+test "a copy isn't paid from a mistyped records folder, or from an empty one" with scenarios {
+  in_office(() => {
+    scan("a", 70)
+    expect run_once().exit_code == 0
+
+    main_host().run_function(() => io.make_folders("share") catch e { panic("no folder: {e}") })
+    folder = each("uot", "share", "share/out")
+    scan("b", 70)
+    refused = run_command("in --returns returns.csv --records {folder} --once")
+    expect refused.exit_code == 1 and refused.stderr.contains(folder)
+    expect names_in("in") == "b"
+  })
+}
+
 test "a check returned for insufficient funds passes twice more" with scenarios {
   in_office(() => {
     for name in ["a", "b", "c", "d"] {
