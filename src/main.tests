@@ -93,7 +93,7 @@ test "a copy isn't paid from a mistyped records folder, or from an empty one" wi
     scan("a", 70)
     expect run_once().exit_code == 0
 
-    main_host().run_function(() => io.make_folders("share") catch e { panic("no folder: {e}") })
+    office.make_folder("share")
     folder = each("uot", "share", "share/out")
     scan("b", 70)
     refused = run_command("in --returns returns.csv --records {folder} --once")

@@ -1,6 +1,7 @@
 // Helpers for the tests that run the real main on a simulated machine.
 import csv
 import io
+import system
 import time
 import server/scenarios { CommandResult, main_host, read_file, run_command, wait, write_file }
 
@@ -16,7 +17,11 @@ pub fn scan(name: Str, serial: Int) { write_file("in/{name}", image(serial)) }
 
 pub fn set_up() {
   write_file("returns.csv", no_returns)
-  main_host().run_function(() => io.make_folders("in") catch e { panic("no folder: {e}") })
+  make_folder("in")
+}
+
+pub fn make_folder(path: Path) {
+  main_host().run_function(() => io.make_folders(path) catch e { panic("no folder: {e}") })
 }
 
 pub fn run_once(more: Str = "") -> CommandResult { run_command("{arguments} --once {more}".trim()) }
@@ -38,6 +43,15 @@ pub fn paths_in(folder: Str) -> List<Text> {
 // Returns just their names, as in "a b".
 pub fn names_in(folder: Str) -> Text {
   paths_in(folder).map(path => copy (path.cut_last('/').1 else panic("it has a slash"))).join(" ")
+}
+
+// Returns all that's below a folder, of any kind, to tell whether a run has touched it.
+pub fn everything_in(folder: Path) -> List<(Text, system.Stat)> {
+  entries = main_host().run_function(() => {
+    io.walk(folder, _ => true) catch e { panic("not listed: {e}") }
+  })
+
+  entries.map(entry => (entry.name, entry.stat))
 }
 
 // Returns one column of a report, over all days.

@@ -1,10 +1,12 @@
 // These tests run the real main, and crash it or fail its disk at each step of a batch.
 import tasks
 import server/scenarios {
-  CommandResult, main_host, power_loss, read_file, start_command, wait, write_file,
+  CommandResult, main_host, power_loss, read_file, run_command, start_command, wait, write_file,
 }
 import ./main
-import ./office { column, image, names_in, paths_in, run_once, scan, send_back }
+import ./office {
+  column, everything_in, image, make_folder, names_in, paths_in, run_once, scan, send_back,
+}
 
 // One check has passed. A copy of it, two copies of another and a misread one are waiting. Of those
 // two, the older has the later name.
@@ -174,5 +176,114 @@ test "two runs that start together don't both pass a check" with scenarios {
     expect results.count(each => each.exit_code == 0 and each.stderr.contains("read=4")) == 1
     expect results.count(each => each == refused or each == CommandResult {}) == 1
     expect_each_paid_once()
+  })
+}
+
+table Found     | has_history: Bool {
+  nothing       | false
+  empty_share   | false
+  empty_folder  | false
+  other_files   | false
+  half_begun    | false
+  journal_file  | false
+  empty_journal | true
+  used_journal  | true
+}
+
+fn Found.put_in_share(self) {
+  match self {
+    :nothing => {}
+    :empty_share => make_folder("share")
+    :empty_folder => make_folder("share/books")
+    :other_files => write_file("share/books/letters/journal/notes", "?")
+    :half_begun => {
+      write_file("share/books/lock", "")
+      make_folder("share/books/working")
+    }
+    :journal_file => write_file("share/books/journal", "?")
+    :empty_journal => make_folder("share/books/journal")
+    :used_journal => {
+      make_folder("share/books/journal")
+      scan("earlier", 69)
+      expect run_command("{on_share} --once").exit_code == 0
+    }
+  }
+}
+
+const on_share = "in --returns returns.csv --records share/books"
+
+test "a history is begun only on request, and a refusal changes nothing" with scenarios {
+  scenarios.run(main.main, autostart: false, () => {
+    office.set_up()
+    found: Found = each(Found.all)
+    found.put_in_share()
+    is_waiting = each(true, false)
+    if is_waiting { scan("a", 70) }
+    before = everything_in(".")
+
+    (wrong, right) = if found.has_history { (" --new-records", "") } else { ("", " --new-records") }
+    process = start_command("{on_share}{wrong}{each(" --once", "")}")
+    expect process.wait_for_exit(1m) == 1 and everything_in(".") == before
+    words = if found.has_history {
+      ["already", "leave out"]
+    } else {
+      ["no history", "check the path"]
+    }
+
+    for word in words[..] + ["share/books", "--new-records"] {
+      expect process.stderr().contains(word)
+    }
+
+    // The other way works, unless a file has the journal's name. After that, there's a history.
+    exit_code = if found is :journal_file { 1 } else { 0 }
+    expect run_command("{on_share}{right} --once").exit_code == exit_code
+    expect names_in("share/books/passed").words().has("a") == (is_waiting and exit_code == 0)
+    expect run_command("{on_share} --once").exit_code == exit_code
+    expect run_command("{on_share} --once --new-records").exit_code == 1
+  })
+}
+
+test "however a first run is interrupted, the next works with the option or without it"
+    with scenarios {
+  set_time_limit(120s)
+  scenarios.run(main.main, autostart: false, () => {
+    office.set_up()
+    scan("a", 70)
+    _ = simulate(() => run_command("{on_share} --once --new-records"))
+    if run_command("{on_share} --once").exit_code != 0 {
+      expect names_in("in") == "a"
+      expect run_command("{on_share} --once --new-records").exit_code == 0
+    }
+
+    power_loss()
+    scan("b", 70)
+    expect run_command("{on_share} --once").exit_code == 0
+    expect names_in("share/books/passed") == "a" and names_in("share/books/flagged") == "b"
+  })
+}
+
+test "of two runs that both ask for a new history, one begins it" with scenarios {
+  scenarios.run(main.main, autostart: false, () => {
+    office.set_up()
+    results = simulate(only: [], () => {
+      tasks.map_index(2, _ => run_command("{on_share} --once --new-records"))
+    })
+
+    expect results.map(each => each.exit_code).sorted() == [0, 1]
+  })
+}
+
+test "asking for a new history doesn't get round a lost journal" with scenarios {
+  with_files_waiting(() => {
+    main_host().run_function(() => io.remove_tree("out/journal") catch e { panic("kept: {e}") })
+    expect run_once().stderr.contains("no history")
+    for option in ["--new-records", ""] {
+      expect run_once(option) == CommandResult {
+        exit_code: 1,
+        stderr: "checkwatch: the journal has no record of batch 1\n",
+      }
+    }
+
+    expect names_in("out/passed") == "a70"
   })
 }
