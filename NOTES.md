@@ -10,7 +10,7 @@
 7. **What's a batch?** The files that are ready together at one look at the incoming folder.
 8. **Can the machine's clock be trusted?** It's taken to be right to well within a window. While it's a whole window fast, a copy passes as new. A check that passes while it's a whole window slow is forgotten once it's put right. The alternative is to stop when the clock jumps, until a clerk confirms the date.
 9. **Does a clerk ever pay a flagged check by hand?** The program isn't told. So if a check comes back before its return is in the file, and is paid from the review list, that return still lets one more copy pass. The alternative is a way to record the clerk's decision.
-10. **Can the records folder be trusted?** It's taken to be. A journal file that's altered but still reads as a batch isn't noticed, and nor is the loss of the newest one along with its batch's folders. A mistyped `--records` begins an empty history. Each lets a check be paid twice. The alternatives are a checksum in each record, a count of batches that's kept elsewhere, and an option that has to be given to begin a new folder.
+10. **Can the records folder be trusted?** It's taken to be. A journal file that's altered but still reads as a batch isn't noticed, and nor is the loss of the newest one along with its batch's folders. Each lets a check be paid twice. The alternatives are a checksum in each record, and a count of batches that's kept elsewhere.
 
 ## Rules that must always hold
 1. No check is paid twice, unless it was returned for insufficient funds in between. One return allows one more payment.
@@ -20,6 +20,7 @@
 5. Two workers, or two runs, never both pass the same check.
 6. Every file gets one verdict, and a crash neither loses a file nor forgets a payment.
 7. Every flagged check is on the review list, with the earlier presentments that it matches.
+8. No check is compared against a new, empty history unless the clerk asked for one.
 
 ## Other rules
 - Spaces, dashes and leading zeros in an account or a serial number are ignored. Both are required, and are otherwise digits.
@@ -36,6 +37,7 @@
 - If the returns file's last column is the account, the serial number or the amount, its last line is skipped until it has a line ending, since half of it could name another check. With any other column last, it counts without one.
 - A batch that wouldn't give each of its files exactly one verdict stops the command, and its files wait in the records folder's working/ for the next run.
 - A journal file within the window that can't be read, holds another batch or is missing stops the command. Restore it from a backup, or from the archive if the window has been made longer. A missing one is noticed by its batch's folder in passed/, flagged/ or rejected/, or by a gap after another. Those folders also keep an archived batch's number from being used again. So whatever pays the checks should leave them, even when they're empty.
+- A run that's refused for having or lacking `--new-records` moves no scan and creates nothing. With that option, a history is begun even if no files are waiting, and a lost journal file still stops the command.
 - The incoming folder can't hold the returns file or the records folder, or be inside the records folder.
 - Moving or replacing the records folder, or removing its working/ or journal/, stops a command that's using it, at its next batch.
 - A signal gives the current batch 30 seconds to finish.

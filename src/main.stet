@@ -1,4 +1,5 @@
-// checkwatch INCOMING --returns FILE --records FOLDER [--once] [--retention-days N] [--workers N]
+// checkwatch INCOMING --returns FILE --records FOLDER [--new-records] [--once]
+//   [--retention-days N] [--workers N]
 import cli
 import io
 import sockets
@@ -11,6 +12,7 @@ data Options {
   incoming: cli.File,
   returns_path: cli.File,      // the CSV file of returned checks
   records: cli.File,           // where to keep the sorted files, the reports and the history
+  new_records: Bool,           // begin a history there, on the first run only
   once: Bool,                  // compare the files that are there now, and exit
   retention_days: Days = 180,  // how long a check is remembered after it was last seen
   workers: Positive = 4,       // how many files to read at once
@@ -35,6 +37,7 @@ fn main() -> u8 {
     incoming: options.incoming.path(),
     returns_path: options.returns_path.path(),
     records: options.records.path(),
+    new_records: options.new_records,
     retention: 24h * options.retention_days,
     worker_count: options.workers,
     once: options.once,

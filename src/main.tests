@@ -315,6 +315,7 @@ test "archiving all that the window allows changes no verdict or batch" (chores:
     with scenarios {
   set_time_limit(120s)
   in_office(() => {
+    office.make_folder("whole/journal")
     for index, chore in chores {
       match chore {
         :presented(window) => {

@@ -15,9 +15,11 @@ pub fn image(serial: Int, routing: Str = "021000021") -> Text {
 
 pub fn scan(name: Str, serial: Int) { write_file("in/{name}", image(serial)) }
 
+// The records folder has a history, with nothing in it yet.
 pub fn set_up() {
   write_file("returns.csv", no_returns)
   make_folder("in")
+  make_folder("out/journal")
 }
 
 pub fn make_folder(path: Path) {

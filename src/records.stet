@@ -27,13 +27,35 @@ pub NotOurs is Shown {
   }
 }
 
-pub fn Records.open(top: Path) -> Records {
+pub type WrongFolder = no_history(folder: Text) | has_history(folder: Text)
+
+pub WrongFolder is Shown {
+  fn text(self) -> LogLine {
+    match self {
+      :no_history(folder) =>
+        "{folder} has no history: check the path, or begin one with --new-records"
+      :has_history(folder) => "{folder} already has a history: leave out --new-records"
+    }
+  }
+}
+
+// Opens the folder's history, or with `is_new`, begins one in a folder that has none.
+pub fn Records.open(top: Path, is_new: Bool) -> Records {
+  // A history is begun only on request, and a folder is used only if it's as the clerk said.
+  claim before io.make_folders(folder, _) { is_new or folder == working_in(top) }
+  claim if succeeds { last has_history(top) returned found and found != is_new }
+
+  // Nothing is created for a folder that's refused at first sight.
+  claim before io.make_folders(_, _) { last has_history(top) returned found and found != is_new }
+  claim before io.lock(_, _, _) { last has_history(top) returned found and found != is_new }
+
   // It has both locks, and what an earlier run left is on the disk before anything rests on it.
   claim if succeeds {
     io.lock returned _ and io.lock.calls.size == 2 and io.sync_all returned _
   }
 
-  io.make_folders(top)
+  require_as_asked(top, is_new)
+  if is_new { io.make_folders(top) }
   opened = Records {
     top,
     locked: io.stat(top) else fail NotOurs.replaced,
@@ -41,12 +63,24 @@ pub fn Records.open(top: Path) -> Records {
     file_lock: lock("{top}/lock"),
   }
 
+  // Another run may have begun a history before this one had the locks.
+  require_as_asked(top, is_new)
   io.make_folders(opened.working())
-  io.make_folders(opened.journal())
+  if is_new { io.make_folders(opened.journal()) }
 
   // A run that was killed may have left names that aren't on the disk yet.
   io.sync_all([opened.journal(), top])
   opened
+}
+
+fn require_as_asked(top: Path, is_new: Bool) {
+  found = has_history(top)
+  if found and is_new { fail WrongFolder.has_history(top.display()) }
+  if not found and not is_new { fail WrongFolder.no_history(top.display()) }
+}
+
+fn has_history(top: Path) -> Bool {
+  io.stat(journal_in(top)) is some(found) and found.kind is :folder
 }
 
 fn lock(path: Path) -> io.Lock {
@@ -58,8 +92,11 @@ fn Records.require_locked(self) {
   if io.stat(@top) is not some(found) or not found.is_same_file(@locked) { fail NotOurs.replaced }
 }
 
-pub fn Records.working(self) -> Path { "{@top}/working" }
-pub fn Records.journal(self) -> Path { "{@top}/journal" }
+fn working_in(top: Path) -> Path { "{top}/working" }
+fn journal_in(top: Path) -> Path { "{top}/journal" }
+
+pub fn Records.working(self) -> Path { working_in(@top) }
+pub fn Records.journal(self) -> Path { journal_in(@top) }
 fn Records.pending(self) -> Path { "{@top}/pending.json" }
 
 // Moves these files to working/, where their names have to be free, and returns those that were

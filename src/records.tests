@@ -145,7 +145,9 @@ test "a passed image survives a power cut, even if the scanner never synced it" 
 test "a file that's removed after it was listed is left out of the batch" with scenarios {
   with_files_waiting(() => {
     taken = main_host().run_function(() => {
-      Records.open("out").take_in("in", ["gone", "b70"]) catch e { panic("not moved: {e}") }
+      Records.open("out", is_new: false).take_in("in", ["gone", "b70"]) catch e {
+        panic("not moved: {e}")
+      }
     })
 
     expect taken == ["b70"] and names_in("out/working") == "b70"

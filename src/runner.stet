@@ -21,6 +21,7 @@ pub data Config {
   incoming: Path,
   returns_path: Path,
   records: Path,
+  new_records: Bool,
   retention: Duration,
   worker_count: Int,
   once: Bool,
@@ -44,6 +45,10 @@ pub fn run(config: Config) {
   claim never uses ledger.present except [workers.compare]
   claim never uses Records.commit except [Runner.run_batch]
 
+  // Nothing is compared until the folder that was named has been opened in the way that was asked.
+  claim before Records.open(top, is_new) { top == config.records and is_new == config.new_records }
+  claim before workers.compare(_, _, _) { Records.open returned _ }
+
   // Only a batch that this run saved, or found saved, is sorted.
   claim before Records.finish(_, sorted) {
     Records.commit(_, sorted) returned _ or Records.unfinished returned some(sorted)
@@ -65,7 +70,12 @@ pub fn run(config: Config) {
   var watch = file_watch.watch_tree(config.incoming, [])
   returned = returns_file.parse(io.read(config.returns_path))
   log_skipped(returned)
-  var runner = Runner { config, records: Records.open(config.records), returned }
+  var runner = Runner {
+    config,
+    records: Records.open(config.records, config.new_records),
+    returned,
+  }
+
   with Ledger = Histories.new() {
     tasks.uncanceled(forever, () => runner.resume())
     while not tasks.is_canceled() {

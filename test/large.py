@@ -16,9 +16,9 @@ def scan(name, serial):
         image.write(f"routing: 021000021\naccount: 12345\nserial: {serial}\namount: 950.00\n\nII*")
 
 
-def run(expected):
+def run(expected, *options):
     began = time.monotonic()
-    command = "in --returns returns.csv --records out --once --workers 16".split()
+    command = "in --returns returns.csv --records out --once --workers 16".split() + list(options)
     log = subprocess.run([os.environ["PROGRAM"], *command], stderr=subprocess.PIPE, text=True, check=True)
     print(f"{log.stderr.strip()} in {time.monotonic() - began:.1f} s")
     assert log.stderr.strip().endswith(expected), expected
@@ -35,7 +35,7 @@ for serial in range(CHECKS):
 for copy in range(COPIES):
     scan(f"copy{copy}", 0)
 os.truncate("in/first1", 1 << 30)
-run(f"read={CHECKS + COPIES} passed={CHECKS} flagged={COPIES} rejected=0")
+run(f"read={CHECKS + COPIES} passed={CHECKS} flagged={COPIES} rejected=0", "--new-records")
 
 # Every other check is returned.
 now = time.strftime("%Y-%m-%dT%H:%M:%SZ", time.gmtime(time.time() + 1))

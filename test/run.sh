@@ -19,7 +19,7 @@ await() {
 mkdir in
 echo routing,account,serial,amount,reason,returned_at > returns.csv
 image 021000021 70 > in/first
-timeout 100 "$PROGRAM" in --returns returns.csv --records out 2> log &
+timeout 100 "$PROGRAM" in --returns returns.csv --records out --new-records 2> log &
 watcher=$!
 trap 'kill $watcher 2> /dev/null || true' EXIT
 await passed first
@@ -48,8 +48,13 @@ code=0
 wait $watcher || code=$?
 test $code = 143
 
-# The next run remembers all of that.
+# The next run remembers all of that, and a mistyped one is refused.
 image 021000021 70 > in/fourth
+code=0
+"$PROGRAM" in --returns returns.csv --records uot --once 2> log || code=$?
+test $code = 1
+test ! -e uot
+grep -q 'uot.* has no history' log
 "$PROGRAM" in --returns returns.csv --records out --once 2> log
 grep -q 'read=1 passed=0 flagged=1 rejected=0' log
 test "$(cat out/reports/*/review.csv | grep -c REVIEW)" = 2
