@@ -132,6 +132,37 @@ test "half of one check's return doesn't let another check be paid again" with s
   })
 }
 
+const with_notes = "routing,account,serial,amount,reason,returned_at,note\n"
+
+fn return_now(serial: Int) -> Text {
+  "021000021,12345,{serial},950.00,NSF,{time.format(Clock.now())}"
+}
+
+test "a row with a note of several lines is one return" with scenarios {
+  in_office(() => {
+    for serial in [70, 71] { scan("first{serial}", serial) }
+    _ = run_once()
+    wait(1h)
+
+    note = "\"first keyed as the \"\"wrong\"\" check:\n{return_now(71)},x\nwill redeposit\""
+    write_file("returns.csv", "{with_notes}{return_now(70)},{note}\n")
+    for serial in [70, 71] { scan("again{serial}", serial) }
+    log = run_once().stderr
+    expect names_in("out/passed") == "first70 first71 again70"
+    expect log == "info: batch done batch=2 read=2 passed=1 flagged=1 rejected=0\n"
+  })
+}
+
+test "nothing is compared while a note is left open" with scenarios {
+  in_office(() => {
+    write_file("returns.csv", "{with_notes}{return_now(70)},\"never closed\n{return_now(71)},x\n")
+    scan("a", 71)
+    refused = run_once()
+    expect refused.exit_code == 1 and names_in("in") == "a"
+    expect refused.stderr.contains("quote") and refused.stderr.contains("line 2")
+  })
+}
+
 test "a damaged or missing record stops the run before anything passes" with scenarios {
   in_office(() => {
     for serial in 70..73 {
@@ -459,6 +490,20 @@ test "files wait while the returns file is being replaced" with scenarios {
     expect names_in("in") == "a" and process.stderr().contains("waiting for the returns file")
 
     write_file("returns.csv", no_returns)
+    wait(1m)
+    expect names_in("out/passed") == "a"
+  })
+}
+
+test "files wait until a note in the returns file is closed" with scenarios {
+  while_watching(process => {
+    opened = "{with_notes}{return_now(70)},\"half of\n"
+    write_file("returns.csv", opened)
+    scan_and_wait("a", 70)
+    expect names_in("in") == "a"
+    expect process.stderr().contains("quote") and process.stderr().contains("line 2")
+
+    write_file("returns.csv", "{opened}a note\"\n")
     wait(1m)
     expect names_in("out/passed") == "a"
   })
