@@ -130,3 +130,126 @@ test "each check gets its own returns, in any order of columns" (lines: List<Lin
 
   expect parsed.skipped.size == lines.count(line => line is :garbled)
 }
+
+// What a note is made of. A decoy is a whole line that reads as a return of serial number 71.
+table Piece | written: Str {
+  word      | "x"
+  comma     | ","
+  quote     | `""`
+  lf        | "\n"
+  crlf      | "\r\n"
+  decoy     | "\nx,021000021,12345,71,950.00,NSF,1970-01-01T09:00:00Z,x\n"
+}
+
+type Pieces = List<Piece> where it.size <= 4
+type Note = plain | quoted(Pieces) | bare_quote | text_after_quote
+
+fn Note.written(self) -> Text {
+  match self {
+    :plain => "x"
+    :quoted(pieces) => "\"{pieces.map(piece => piece.written).join("")}\""
+    :bare_quote => `5" tear`
+    :text_after_quote => `"x"x"`
+  }
+}
+
+// A return with a note on each side of it.
+data Noted { before: Note, after: Note, has_crlf: Bool }
+type NotedRows = List<Noted> where it.size <= 4
+
+fn Noted.is_good(self) -> Bool { [@before, @after].all(note => note is :plain | :quoted(_)) }
+
+fn Noted.written(self, serial: Int) -> Text {
+  line = "{@before.written()},021000021,12345,{serial},950.00,NSF,1970-01-01T09:00:00Z"
+  "{line},{@after.written()}{if @has_crlf { "\r\n" } else { "\n" }}"
+}
+
+fn problem_with(file: Str) -> Text? {
+  _ = parse(file) catch e { return "{e}" }
+  none
+}
+
+fn open_quote_at(line: Int) -> Text {
+  "the returns file's row at line {line} has a quote that isn't closed at the end of a cell"
+}
+
+test "each row is one return or one warning, whatever its notes hold" (rows: NotedRows) {
+  var file = "before,{columns},after\n"
+  var expected = Map<Key, List<ReturnNotice>>(), bad_lines = List<Int>()
+  for serial, row in rows {
+    if row.is_good() {
+      expected[Key { ..rent, serial: "{serial}" }] = [notice]
+    } else {
+      bad_lines.push(file.count("\n") + 1)
+    }
+
+    file.add(row.written(serial))
+  }
+
+  parsed = parse(file)
+  expect parsed.by_key == expected and parsed.skipped.map(each => each.number) == bad_lines
+}
+
+test "wherever the file is cut, nothing in a note is taken for a return" {
+  note = Note.quoted([each(Piece.all), :decoy, each(Piece.all)])
+  other = each(Note.plain, Note.quoted([:lf]), Note.bare_quote, Note.text_after_quote)
+  (before, after) = each((note, other), (other, note))
+  row = Noted { before, after, has_crlf: true }.written(1)
+  for size in 0..=row.size {
+    file = "before,{columns},after\nx,{bounce},x\n{row[..size]}"
+    if problem_with(file) is some(problem) {
+      expect size < row.size and row[..size].has('\n') and problem == open_quote_at(3)
+    } else {
+      parsed = parse(file)
+      expect parsed.of(rent) == [notice] and parsed.by_key.all((key, _) => key.serial is "70" | "1")
+    }
+  }
+}
+
+test "a cell that's open at a line ending has to close before a comma or the end of its row" {
+  note = each(
+    "\"a\n",
+    "\"a\r\nb",
+    "\"a\nb\"\"\n",
+    "\"a\nb\"c\n",
+    "\"a\nb\" ,c\n",
+    "\"a\nb\"\rc\n",
+    "\"a\nb\",\"c\n",
+    "a\"b,\"c\n",
+    "\"a\n{bounce},\"another note\"\n",
+  )
+  expect problem_with("{columns},note\n{bounce},\"two\nlines\"\n\n{bounce},{note}")
+    == open_quote_at(5)
+}
+
+test "a quote that goes wrong within one line costs only its own row" {
+  (note, problem) = each(
+    ("\"a", csv.ErrorKind.unclosed_quote),
+    ("\"a\nb\",\"c", csv.ErrorKind.unclosed_quote),
+    ("\"a\nb\",\"c\"d\n", csv.ErrorKind.text_after_quote),
+    (" \"a\n", csv.ErrorKind.bare_quote),
+  )
+  parsed = parse("{columns},note\n{bounce},x\n{bounce},{note}")
+  expect parsed.of(rent) == [notice]
+  expect parsed.skipped == [SkippedLine { number: 3, problem: "{problem.message()}" }]
+}
+
+test "a column's name may have a line break, and a first cell may follow a byte-order mark" {
+  file = "\u{feff}\"a\r\nnote\",{columns}\r\n\u{feff}\"a\r\nx,{bounce}\r\nb\",{bounce}\r\n"
+  expect parse(file).of(rent) == [notice] and parse(file).skipped.is_empty()
+  expect problem_with("{columns},\"note\n{bounce},x\n") == open_quote_at(1)
+}
+
+test "a last row of several lines needs its ending only if it could be half of a key" {
+  last = each("routing", "account", "serial", "amount", "reason", "returned_at")
+  [names, line] = file_ending_with(last).lines() else panic("it has two")
+  file = "note,{names}\n\"a\nb\",{line}"
+  whole = parse("{file}\n")
+  expect whole.by_key.size == 1 and whole.skipped.is_empty()
+  if last is "account" | "serial" | "amount" {
+    expect parse(file).by_key.is_empty()
+    expect parse(file).skipped == [SkippedLine { number: 2, problem: "it has no line ending" }]
+  } else {
+    expect parse(file) == whole
+  }
+}
