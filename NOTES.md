@@ -21,6 +21,7 @@
 6. Every file gets one verdict, and a crash neither loses a file nor forgets a payment.
 7. Every flagged check is on the review list, with the earlier presentments that it matches.
 8. No check is compared against a new, empty history unless the clerk asked for one.
+9. Text inside a quoted cell is never taken for a return, wherever the returns file is cut short.
 
 ## Other rules
 - Spaces, dashes and leading zeros in an account or a serial number are ignored. Both are required, and are otherwise digits.
@@ -32,9 +33,10 @@
 - The folder is also listed every 30 seconds, for a network share that reports no changes.
 - Of two copies in one batch, the first presentment is the file that was modified earlier, or in a tie, the one whose name sorts first.
 - A return has to be later than the check's last pass, and counts only once its time has come.
-- Each return is one line, so a quoted cell can't hold a line break. Extra columns are ignored.
-- A line of the returns file that can't be read is skipped, with a warning. If the whole file can't be read, the command won't start, and one that's already watching leaves new files waiting until it can.
-- If the returns file's last column is the account, the serial number or the amount, its last line is skipped until it has a line ending, since half of it could name another check. With any other column last, it counts without one.
+- Each row of the returns file is one return, and extra columns are ignored. A quoted cell runs to its closing quote, across line breaks, with `""` for a quote inside it. A cell is quoted only if a quote is its very first character, with no space before it.
+- A quoted cell that's open at a line ending has to close later, just before a comma or the end of its row. Otherwise the whole file can't be read, and the message gives the line on which that row begins.
+- Any other row that can't be read is skipped, with a warning that gives the line on which it begins. If the whole file can't be read, the command won't start, and one that's already watching leaves new files waiting until it can.
+- If the returns file's last column is the account, the serial number or the amount, its last row is skipped until it has a line ending, since half of it could name another check. With any other column last, it counts without one.
 - A batch that wouldn't give each of its files exactly one verdict stops the command, and its files wait in the records folder's working/ for the next run.
 - A journal file within the window that can't be read, holds another batch or is missing stops the command. Restore it from a backup, or from the archive if the window has been made longer. A missing one is noticed by its batch's folder in passed/, flagged/ or rejected/, or by a gap after another. Those folders also keep an archived batch's number from being used again. So whatever pays the checks should leave them, even when they're empty.
 - A run that's refused for having or lacking `--new-records` moves no scan and creates nothing. With that option, a history is begun even if no files are waiting, and a lost journal file still stops the command.

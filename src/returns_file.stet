@@ -1,13 +1,14 @@
-// The returns file: a CSV with a line for each time that a check was returned unpaid.
+// The returns file: a CSV with a row for each time that a check was returned unpaid.
 import csv
 import system
 import time
 import ./checks { Key }
 import ./history { ReturnNotice, ReturnReason }
+import ./returns_rows
 
 const columns = "routing,account,serial,amount,reason,returned_at"
 
-// A line that can't be read is skipped, and the rest still count. That can only hold a check for
+// A row that can't be read is skipped, and the rest still count. That can only hold a check for
 // review, and never pass one.
 pub type Returns { by_key: Map<Key, List<ReturnNotice>>, pub readonly skipped: List<SkippedLine> }
 pub data SkippedLine { number: Int, problem: Text }
@@ -23,28 +24,30 @@ pub BadColumns is Shown {
 data BadLine { problem: Text }
 
 pub fn parse(contents: [u8]) -> Returns {
-  lines = contents.utf8_lossy().lines()
-  names = cells(lines.first() else "") catch _ { fail BadColumns {} }
+  rows = returns_rows.split(contents.utf8_lossy())
+  header = rows.first() else fail BadColumns {}
+  names = cells(header.text) catch _ { fail BadColumns {} }
   positions = columns.split(',').list().map(column => {
     if names.count(name => name.equals_no_case_ascii(column)) > 1 { fail BadColumns {} }
     names.find_where(name => name.equals_no_case_ascii(column)) else fail BadColumns {}
   })
 
-  // The last line may be half written. Half of one of these cells would still read, as another
+  // The last row may be half written. Half of one of these cells would still read, as another
   // check's.
   may_end_in_half = not contents.ends_with("\n")
     and names.last() is some(last)
     and last.lower_ascii() is "account" | "serial" | "amount"
 
   var parsed = Returns { by_key: Map(), skipped: [] }
-  for index in 1..lines.size {
-    if may_end_in_half and index == lines.size - 1 {
-      parsed.skipped.push(SkippedLine { number: index + 1, problem: "it has no line ending" })
+  for index in 1..rows.size {
+    row = rows[index]
+    if may_end_in_half and index == rows.size - 1 {
+      parsed.skipped.push(SkippedLine { number: row.number, problem: "it has no line ending" })
       continue
     }
 
-    parsed.add(lines[index], positions, names.size) catch BadLine(bad) {
-      parsed.skipped.push(SkippedLine { number: index + 1, problem: bad.problem })
+    parsed.add(row.text, positions, names.size) catch BadLine(bad) {
+      parsed.skipped.push(SkippedLine { number: row.number, problem: bad.problem })
     }
   }
 
@@ -57,9 +60,9 @@ pub fn Returns.of(self, key: Key) -> List<ReturnNotice> {
   @by_key.get(key) else []
 }
 
-// `positions` says where each of `columns` is in the line.
-fn Returns.add(edit self, line: Str, positions: [Int], width: Int) {
-  // A line adds at most one return, to the check that it names, and takes none away.
+// `positions` says where each of `columns` is in the row.
+fn Returns.add(edit self, text: Str, positions: [Int], width: Int) {
+  // A row adds at most one return, to the check that it names, and takes none away.
   claim every other: Key {
     had = (old self).of(other)
     @of(other) == had
@@ -72,7 +75,7 @@ fn Returns.add(edit self, line: Str, positions: [Int], width: Int) {
   // Each part of that key comes from its own column.
   claim before Key.parse(routing, account, serial, amount) {
     any cells(of) returned row {
-      of == line
+      of == text
         and routing == row[positions[0]]
         and account == row[positions[1]]
         and serial == row[positions[2]]
@@ -80,7 +83,7 @@ fn Returns.add(edit self, line: Str, positions: [Int], width: Int) {
     }
   }
 
-  row = cells(line)
+  row = cells(text)
   if row.all(cell => cell.is_empty()) { return }
   if row.size != width {
     fail BadLine { problem: "it has {row.size.with_noun("cell", "cells")}, and not {width}" }
@@ -97,9 +100,9 @@ fn Returns.add(edit self, line: Str, positions: [Int], width: Int) {
   @by_key.get_or_insert(key, []).push(ReturnNotice { reason: parse_reason(reason), at })
 }
 
-// Each line is parsed by itself, so that an unclosed quote can't swallow the returns after it.
-fn cells(line: Str) -> List<Text> {
-  var reader = csv.reader(line, ',')
+// Each row is parsed by itself, so that a bad one doesn't cost the returns after it.
+fn cells(text: Str) -> List<Text> {
+  var reader = csv.reader(text, ',')
   _ = reader.next() catch e { fail BadLine { problem: "{e.kind.message()}" } }
   reader.row.map(cell => copy cell.trim())
 }

@@ -32,7 +32,7 @@ test "a bad line is skipped and named, and the next still counts" {
     (bounce.replace("021,", "022,"), "the routing number fails its check digit"),
     (bounce.replace("T09:00:00Z", ""), "returned_at isn't a time such as 2027-01-07T09:30:00Z"),
     (bounce.replace("950", "1,950"), "it has 7 cells, and not 6"),
-    (bounce.replace("NSF", `"NSF`), "a quote isn't closed"),
+    (bounce.replace("NSF", `N"SF`), "an unquoted cell contains a quote"),
   )
   parsed = parse("{columns}\n{line}\n{bounce}\n")
   expect parsed.skipped == [SkippedLine { number: 2, problem }] and parsed.of(rent) == [notice]
@@ -95,8 +95,15 @@ test "an extra column, wherever it is, changes no return or has the file refused
   }
 }
 
-test "any bytes after the column names can be read" (rest: List<u8>) {
-  expect parse(concat(["{columns}\n{bounce}\n", rest])).of(rent).first() == notice
+test "any bytes after the column names can be read, but for an open quote" (bytes: List<u8>) {
+  rest = concat([each("", "\"\n"), bytes])
+  parsed = parse(concat(["{columns}\n{bounce}\n", rest])) catch returns_rows.OpenQuote(open) {
+    quote = rest.find('"') else panic("there's no quote")
+    expect rest[quote..].has('\n') and open.number >= 3
+    return
+  }
+
+  expect parsed.of(rent).first() == notice
 }
 
 type Serial = Int where 0 <= it <= 2
