@@ -412,6 +412,18 @@ test "temporary files and folders are left where they are" with scenarios {
   })
 }
 
+test "a stray folder or temporary file in working/ is left alone, and isn't counted"
+    with scenarios {
+  in_office(() => {
+    stray = "out/working/{each("@eaDir/thumb", ".DS_Store")}"
+    write_file(stray, "x")
+    scan("a", 70)
+    expect run_once()
+      == CommandResult { stderr: "info: batch done batch=1 read=1 passed=1 flagged=0 rejected=0\n" }
+    expect paths_in("out/working") == [stray]
+  })
+}
+
 test "a file that's still growing is left for later" with scenarios {
   in_office(() => {
     write_file("in/a", "routing: 021")
