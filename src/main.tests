@@ -303,18 +303,13 @@ test "records from before the window can be archived, and their passes still cou
   })
 }
 
-fn move_file(from: Str, to: Str) {
-  write_file(to, read_file(from) else panic("it was listed"))
-  remove_file(from)
-}
-
 // Leaves just the records in the journal that this window needs, and the rest in the archive.
 fn archive_for(window_days: Int) {
   start = "{time.date(Clock.now() - 24h * window_days)}"
   for path in paths_in("out/journal") + paths_in("archive") {
     name = path.cut_last('/').1 else panic("it has a slash")
     place = if name < start { "archive/{name}" } else { "out/journal/{name}" }
-    if place != path { move_file(path, place) }
+    if place != path { office.move_file(path, place) }
   }
 }
 

@@ -3,7 +3,9 @@ import csv
 import io
 import system
 import time
-import server/scenarios { CommandResult, main_host, read_file, run_command, wait, write_file }
+import server/scenarios {
+  CommandResult, main_host, read_file, remove_file, run_command, wait, write_file,
+}
 
 pub const arguments = "in --returns returns.csv --records out"
 pub const no_returns = "routing,account,serial,amount,reason,returned_at\n"
@@ -24,6 +26,11 @@ pub fn set_up() {
 
 pub fn make_folder(path: Path) {
   main_host().run_function(() => io.make_folders(path) catch e { panic("no folder: {e}") })
+}
+
+pub fn move_file(from: Str, to: Str) {
+  write_file(to, read_file(from) else panic("it was listed"))
+  remove_file(from)
 }
 
 pub fn run_once(more: Str = "") -> CommandResult { run_command("{arguments} --once {more}".trim()) }

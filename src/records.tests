@@ -1,4 +1,5 @@
 // These tests run the real main, and crash it or fail its disk at each step of a batch.
+import file_details
 import tasks
 import server/scenarios {
   CommandResult, main_host, power_loss, read_file, run_command, start_command, wait, write_file,
@@ -287,5 +288,95 @@ test "asking for a new history doesn't get round a lost journal" with scenarios 
     }
 
     expect names_in("out/passed") == "a70"
+  })
+}
+
+type Stray = folder | pipe | broken_link | link_to_scan | link_to_returns
+
+fn Stray.put_in_working(self, name: Str) {
+  make_folder("out/working")
+  path: Path = "out/working/{name}"
+  main_host()
+    .run_function(
+      () => {
+        match self {
+          :folder => io.make_folders("{path}/thumbs")
+          :pipe => file_details.make_pipe(path, 0x180)
+          :broken_link => file_details.make_symlink("nowhere", path)
+          :link_to_scan => file_details.make_symlink("../../in/{name}", path)
+          :link_to_returns => file_details.make_symlink("../../returns.csv", path)
+        }
+      } catch e {
+        panic("not made: {e}")
+      }
+    )
+}
+
+// Copies of one check, which can be told apart whatever they're called.
+fn marked(mark: Str) -> Text { "{image(70)}{mark}" }
+
+fn expect_first_paid_and_copy_flagged() {
+  expect paths_in("out/passed").map(path => read_file(path)) == [marked("first")]
+  expect paths_in("out/flagged").map(path => read_file(path)) == [marked("copy")]
+  expect ["read", "passed", "flagged", "rejected"].map(name => total(name)) == [2, 1, 1, 0]
+  expect column("review", "file").map(file => "out/{file}")
+    == paths_in("out/passed") + paths_in("out/flagged")
+  expect names_in("in") == ""
+}
+
+// How far the first of two copies has got when the strays appear.
+type Stage = waiting | watched | taken_in | sorted_and_pending
+
+test "whatever is in working/, and whenever it came, each scan gets one verdict" with scenarios {
+  set_time_limit(120s)
+  scenarios.run(main.main, autostart: false, () => {
+    office.set_up()
+    stage: Stage = each(Stage.all)
+    (first, second) = each(("a", "b"), ("a".repeat(255), "b".repeat(255)))
+    watch = if stage is :watched { some(start_command(office.arguments)) } else { none }
+    wait(5s)
+    if stage is :taken_in { write_file("out/working/{first}", marked("first")) }
+    if stage is :sorted_and_pending {
+      write_file("in/{first}", marked("first"))
+      _ = run_once()
+      office.move_file(paths_in("out/journal")[0], "out/pending.json")
+    }
+
+    stray: Stray = each(Stray.all)
+    for name in ["@eaDir", second] { stray.put_in_working(name) }
+    if stage is not :taken_in { stray.put_in_working(first) }
+    for name in [".a", "a~", "a.tmp", "a.part"] { write_file("out/working/{name}", image(70)) }
+    strays =
+      everything_in("out/working").filter(((name, _)) => stage is not :taken_in or name != first)
+
+    if stage is :waiting | :watched { write_file("in/{first}", marked("first")) }
+    wait(500ms)
+    write_file("in/{second}", marked("copy"))
+    if watch is some(process) {
+      wait(5s)
+      expect names_in("in") == ""
+      process.signal(:term)
+      expect process.wait_for_exit(1s) == 143
+    }
+
+    expect run_once().exit_code == 0
+    expect_first_paid_and_copy_flagged()
+    expect everything_in("out/working") == strays
+  })
+}
+
+test "whatever fails, a scan whose name a stray has gets one verdict" with scenarios {
+  set_time_limit(120s)
+  scenarios.run(main.main, autostart: false, () => {
+    office.set_up()
+    Stray.folder.put_in_working("b")
+    write_file("in/b", marked("first"))
+    wait(1s)
+    write_file("in/a", marked("copy"))
+
+    _ = simulate(() => run_once())
+    expect run_once().exit_code == 0
+    expect_first_paid_and_copy_flagged()
+    expect everything_in("out/working").map(((name, _)) => name) == ["b", "b/thumbs"]
   })
 }
