@@ -18,7 +18,7 @@
 3. A check that's new, or that lawfully comes back, is never held up.
 4. A check whose routing number fails its check digit is rejected, and never compared.
 5. Two workers, or two runs, never both pass the same check.
-6. Every file gets one verdict, and a crash neither loses a file nor forgets a payment.
+6. Every scan gets one verdict, whatever else is in working/, and a crash neither loses a file nor forgets a payment.
 7. Every flagged check is on the review list, with the earlier presentments that it matches.
 8. No check is compared against a new, empty history unless the clerk asked for one.
 9. Text inside a quoted cell is never taken for a return, wherever the returns file is cut short.
@@ -29,7 +29,8 @@
 - A header has to end within 4,096 bytes. Its lines may be in any order and any case, and unknown ones are ignored. The image itself is never looked at.
 - A file with a missing, repeated or unreadable field is rejected, and so is one that the program may not read.
 - A file is taken once it has been unchanged for a second and, where the system can tell, nobody has it open for writing. A scanner that may stall for longer should write under a temporary name, and then rename the file.
-- Names that begin with a dot or end in `~`, `.tmp` or `.part` are temporary. They're left in the incoming folder, and so are folders, links and pipes.
+- Names that begin with a dot or end in `~`, `.tmp` or `.part` are temporary. They're left in the incoming folder, and so are folders, links and pipes. All of those are also left alone in working/, and aren't counted.
+- If something in working/ has a scan's name, the scan is sorted and reported as `renamed1_NAME`, or with the first number that's free. NAME is at most the last 220 bytes of its own.
 - The folder is also listed every 30 seconds, for a network share that reports no changes.
 - Of two copies in one batch, the first presentment is the file that was modified earlier, or in a tie, the one whose name sorts first.
 - A return has to be later than the check's last pass, and counts only once its time has come.

@@ -7,11 +7,11 @@ const settle_time = 1s
 
 // Returns the files that are complete.
 pub fn ready_files(folder: Path) -> List<io.Entry> {
-  before = Map.of(candidates(folder), entry => (entry.name, entry.stat))
+  before = Map.of(scans_in(folder), entry => (entry.name, entry.stat))
   if before.is_empty() or tasks.sleep(settle_time) is not :woke { return [] }
 
   // The system can't always say whether a file is open, as when another user owns it.
-  candidates(folder).filter(entry => {
+  scans_in(folder).filter(entry => {
     before.get(entry.name) == entry.stat and io.is_open_for_writing("{folder}/{entry.name}") != true
   })
 }
@@ -21,9 +21,10 @@ pub fn oldest_first(entries: [io.Entry]) -> List<Text> {
   entries.sorted_by(entry => entry.stat.modified).map(entry => entry.name)
 }
 
-pub fn waiting_count(folder: Path) -> Int { candidates(folder).size }
+pub fn waiting_count(folder: Path) -> Int { scans_in(folder).size }
 
-fn candidates(folder: Path) -> List<io.Entry> {
+// Leaves out temporary names, and all but plain files.
+pub fn scans_in(folder: Path) -> List<io.Entry> {
   io.list(folder).filter(entry => entry.stat.kind is :file and not is_temporary(entry.name))
 }
 

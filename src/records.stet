@@ -8,7 +8,7 @@ import io
 import system
 import time
 import ./batch { Batch, Item, Outcome }
-import ./incoming { oldest_first, ready_files }
+import ./incoming { oldest_first, ready_files, scans_in }
 import ./journal
 import ./reports { Report }
 
@@ -99,19 +99,19 @@ pub fn Records.working(self) -> Path { working_in(@top) }
 pub fn Records.journal(self) -> Path { journal_in(@top) }
 fn Records.pending(self) -> Path { "{@top}/pending.json" }
 
-// Moves these files to working/, where their names have to be free, and returns those that were
-// still there.
+// Moves these files to working/, and returns the names that they have there. One that has been
+// removed is left out.
 pub fn Records.take_in(self, incoming: Path, names: [Text]) -> List<Text> {
   @require_locked()
-  moved = names.filter(name => @move_in(incoming, name))
+  moved = names.filter_map(name => @move_in(incoming, name))
   io.sync_all([@working(), incoming])
   moved
 }
 
 // Returns the files of a batch that an interrupted run didn't commit, oldest first.
 pub fn Records.undecided(self, incoming: Path) -> List<Text> {
-  taken = Map.of(io.list(@working()), entry => (entry.name, entry.stat.modified))
-  for file, _ in taken { finish_move("{incoming}/{file}", "{@working()}/{file}") }
+  taken = Map.of(scans_in(@working()), entry => (entry.name, entry.stat.modified))
+  @finish_moves_in(incoming, taken.keys())
   io.sync_all([@working(), incoming])
   newest = taken.values().max() else return []
 
@@ -119,7 +119,21 @@ pub fn Records.undecided(self, incoming: Path) -> List<Text> {
   left_behind = ready_files(incoming)
     .filter(entry => entry.stat.modified <= newest and not taken.has(entry.name))
   _ = @take_in(incoming, oldest_first(left_behind))
-  oldest_first(io.list(@working()))
+  oldest_first(scans_in(@working()))
+}
+
+// Each of these files in working/ came in under its own name, or under a spare one.
+fn Records.finish_moves_in(self, incoming: Path, files: [Text]) {
+  if files.is_empty() { return }
+  by_tail = scans_in(incoming).group_by(entry => copy tail(entry.name))
+  for file in files {
+    finish_move("{incoming}/{file}", "{@working()}/{file}")
+    if tail_in_spare_name(file) is some(kept) and by_tail.get(kept) is some(sources) {
+      for source in sources {
+        finish_move("{incoming}/{source.name}", "{@working()}/{file}")
+      }
+    }
+  }
 }
 
 // A power cut in the middle of a move can leave a file with both names. The old one has to go, or
@@ -130,20 +144,37 @@ fn finish_move(from: Path, to: Path) {
   io.remove(from)
 }
 
-// Returns false if someone has removed the file since it was listed.
-fn Records.move_in(self, incoming: Path, name: Str) -> Bool {
-  io.rename(
-    "{incoming}/{name}",
-    "{@working()}/{name}",
-    durable: false,
-  ) catch io.Error { reason: :missing, .. } {
-    // The failure is the same if there's nowhere to move it to.
-    if not io.exists(@working()) { fail io.error(@working(), :missing) }
-    return false
-  }
+// Returns the file's name in working/, or none if someone has removed it since it was listed.
+fn Records.move_in(self, incoming: Path, name: Str) -> Text? {
+  var file: Text = name, clashes = 0
+  loop {
+    io.rename_new("{incoming}/{name}", "{@working()}/{file}", durable: false) catch e {
+      match e.reason {
+        :exists => {
+          clashes += 1
+          file = spare_name(name, clashes)
+          continue
+        }
+        :missing => {
+          // The failure is the same if there's nowhere to move it to.
+          if not io.exists(@working()) { fail io.error(@working(), :missing) }
+          return none
+        }
+        else => fail e
+      }
+    }
 
-  true
+    return file
+  }
 }
+
+// What a scan is called if something in working/ has its own name.
+fn spare_name(name: Str, number: Int) -> Text { "renamed{number}_{tail(name)}" }
+
+fn tail_in_spare_name(file: Str) -> Str? { (try file.strip_prefix("renamed")).cut('_').1 }
+
+// A name can have 255 bytes, and this leaves room for the prefix.
+fn tail(name: Str) -> Str { name.last_bytes(220) }
 
 pub fn Records.commit(self, decided: Batch) {
   claim if succeeds { journal.save(@pending(), decided) returned _ }
@@ -163,11 +194,19 @@ pub fn Records.unfinished(self) -> Batch? {
   finish_move(@pending(), journal.path_of(@journal(), decided))
   if not io.exists(@pending()) { return none }
 
+  unsorted = @unsorted_files()
   for item in decided.items() {
-    finish_move(@unsorted_path(item), @sorted_path(decided, item))
+    if unsorted.has(item.file) {
+      finish_move(@unsorted_path(item), @sorted_path(decided, item))
+    }
   }
 
   decided
+}
+
+// A folder, a link or a pipe may have taken the name of a file that has already been sorted.
+fn Records.unsorted_files(self) -> Set<Text> {
+  Set.of(io.list(@working()).filter(entry => entry.stat.kind is :file).map(entry => entry.name))
 }
 
 // Returns the names of the batches' folders, for every verdict.
@@ -211,7 +250,7 @@ fn Records.sort_files(self, decided: Batch) {
   }
 
   items = decided.items()
-  unsorted = Set.of(io.list_names(@working()))
+  unsorted = @unsorted_files()
   for outcome in Outcome.all {
     group = items.filter(item => item.outcome == outcome)
     if group.is_empty() { continue }

@@ -303,7 +303,7 @@ fn Stray.put_in_working(self, name: Str) {
           :folder => io.make_folders("{path}/thumbs")
           :pipe => file_details.make_pipe(path, 0x180)
           :broken_link => file_details.make_symlink("nowhere", path)
-          :link_to_scan => file_details.make_symlink("../../in/{name}", path)
+          :link_to_scan => file_details.make_symlink("../../in/a", path)
           :link_to_returns => file_details.make_symlink("../../returns.csv", path)
         }
       } catch e {
@@ -378,5 +378,36 @@ test "whatever fails, a scan whose name a stray has gets one verdict" with scena
     expect run_once().exit_code == 0
     expect_first_paid_and_copy_flagged()
     expect everything_in("out/working").map(((name, _)) => name) == ["b", "b/thumbs"]
+  })
+}
+
+test "a scan that a power cut left under both its own name and a spare one is compared once"
+    with scenarios {
+  scenarios.run(main.main, autostart: false, () => {
+    office.set_up()
+    make_folder("out/working")
+    name = each("a", "a_b", "a".repeat(255))
+    scan(name, 70)
+    main_host().run_function(() => {
+      file_details.make_hard_link("in/{name}", "out/working/{spare_name(name, 12)}") catch e {
+        panic("not linked: {e}")
+      }
+    })
+
+    expect run_once().stderr == "info: batch done batch=1 read=1 passed=1 flagged=0 rejected=0\n"
+    expect names_in("in") == ""
+  })
+}
+
+test "a scan takes the first spare name that's free, and another scan may have that"
+    with scenarios {
+  scenarios.run(main.main, autostart: false, () => {
+    office.set_up()
+    main_host().edit_disk(disk => disk.supports_new_renames = each(true, false))
+    for name in ["a", "renamed1_a"] { Stray.folder.put_in_working(name) }
+    scan("a", 70)
+    scan("renamed2_a", 71)
+    expect run_once().exit_code == 0
+    expect names_in("out/passed") == "renamed1_renamed2_a renamed2_a"
   })
 }

@@ -64,7 +64,10 @@ pub fn run(config: Config) {
     Records.unfinished,
     Records.finish,
   ]
-  claim never uses io.rename except [Records.take_in, Records.finish]
+  claim never uses io.rename_new except [Records.take_in, Records.finish]
+
+  // Taking a file in can't replace anything in working/.
+  claim never uses io.rename except [Records.finish]
 
   // The watch begins before the first listing, so that no file can land unseen between the two.
   var watch = file_watch.watch_tree(config.incoming, [])

@@ -59,3 +59,14 @@ grep -q 'uot.* has no history' log
 grep -q 'read=1 passed=0 flagged=1 rejected=0' log
 test "$(cat out/reports/*/review.csv | grep -c REVIEW)" = 2
 test "$(ls -A in)" = pipe
+
+# Strays in working/ are left alone, even under the longest and oddest name that a scan has.
+long_name=$(printf '\377%.0s' $(seq 255))
+mkdir out/working/@eaDir "out/working/$long_name"
+mkfifo out/working/fifth
+image 021000021 72 > in/fifth
+image 021000021 73 > "in/$long_name"
+"$PROGRAM" in --returns returns.csv --records out --once 2> log
+grep -q 'read=2 passed=2 flagged=0 rejected=0' log
+test -d out/working/@eaDir -a -d "out/working/$long_name" -a -p out/working/fifth
+test "$(ls -A in)" = pipe
