@@ -1,16 +1,7 @@
 # Notes
 
 ## Open questions about the spec
-1. **What's in an image file?** The spec names no format. For now a file is one check: a few lines of text with its four fields, a blank line, and then the image. A scanner that writes TIFF tags or X9 files needs another reader.
-2. **Is the amount part of the key?** It's taken to be. So a check that comes back with an altered or misread amount is a new item, and passes.
-3. **Does "three times in all" outlast the retention window?** A check's whole history counts for as long as any presentment of it, even a flagged one, is within the window. After a whole window with none, it's forgotten, and passes as new. It then has three passes again, even if the window is later made longer, and the review list no longer shows the older ones. The spec gives no length, so it's 180 days unless the clerk says otherwise.
-4. **When did a return "come"?** At the time that its line gives, and a check passes at the time that its batch is compared. So a return from before this program first saw the check allows nothing.
-5. **"Each one extends that item's allowance", but only "between each pair of passes".** The stricter reading wins: two returns after one pass allow one more pass, not two.
-6. **Is the returns file added to, or replaced each day?** It's taken to be added to. A return counts only while it's in the file. So if the file is rewritten in place, a lawful check that's compared before its line is back gets flagged. To replace the file, write a new one and rename it.
-7. **What's a batch?** The files that are ready together at one look at the incoming folder.
-8. **Can the machine's clock be trusted?** It's taken to be right to well within a window. While it's a whole window fast, a copy passes as new. A check that passes while it's a whole window slow is forgotten once it's put right. The alternative is to stop when the clock jumps, until a clerk confirms the date.
-9. **Does a clerk ever pay a flagged check by hand?** The program isn't told. So if a check comes back before its return is in the file, and is paid from the review list, that return still lets one more copy pass. The alternative is a way to record the clerk's decision.
-10. **Can the records folder be trusted?** It's taken to be. A journal file that's altered but still reads as a batch isn't noticed, and nor is the loss of the newest one along with its batch's folders. Each lets a check be paid twice. The alternatives are a checksum in each record, and a count of batches that's kept elsewhere.
+**Does a clerk ever pay a flagged check by hand?** The program isn't told. So if a check comes back before its return is in the file, and is paid from the review list, that return still lets one more copy pass. The alternative is a way to record the clerk's decision.
 
 ## Rules that must always hold
 1. No check is paid twice, unless it was returned for insufficient funds in between. One return allows one more payment.
@@ -24,6 +15,15 @@
 9. Text inside a quoted cell is never taken for a return, wherever the returns file is cut short.
 
 ## Other rules
+- An image file is one check: a few lines of text with its four fields, a blank line, and then the image.
+- The amount is part of the key. So a check that comes back with an altered or misread amount is a new item, and passes.
+- A check's whole history counts for as long as any presentment of it, even a flagged one, is within the window. After a whole window with none, it's forgotten, and the review list no longer shows those presentments.
+- A return comes at the time that its row gives, and a check passes at the time that its batch is compared. So a return from before this program first saw the check allows nothing.
+- Two returns after one pass allow one more pass, not two.
+- The returns file is added to, and a return counts only while it's in the file.
+- A batch is the files that are ready together at one look at the incoming folder.
+- The machine's clock is trusted to be right to well within a window.
+- A records folder that has a history is trusted. There's no checksum, and no count of batches is kept elsewhere.
 - Spaces, dashes and leading zeros in an account or a serial number are ignored. Both are required, and are otherwise digits.
 - An amount has digits on both sides of its point. A part of a cent is refused, and never rounded.
 - A header has to end within 4,096 bytes. Its lines may be in any order and any case, and unknown ones are ignored. The image itself is never looked at.
