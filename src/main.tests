@@ -544,6 +544,29 @@ test "a second run is refused even if the lock file has been removed" with scena
   })
 }
 
+test "a watch waits for its turn, and then reads the latest returns" with scenarios {
+  while_watching(_ => {
+    scan_and_wait("a", 70)
+    office.during_another_turn(() => {
+      scan_and_wait("b", 70)
+      send_back(70, pause: 5s)
+      expect names_in("in") == "b"
+    })
+
+    wait(1s)
+    expect names_in("out/passed") == "a b"
+  })
+}
+
+test "a signal ends the wait for a turn" with scenarios {
+  in_office(() => office.during_another_turn(() => {
+    process = start_command(office.arguments)
+    scan_and_wait("a", 70)
+    process.signal(:term)
+    expect process.wait_for_exit(1s) == 143 and names_in("in") == "a"
+  }))
+}
+
 type LockChange = kept | removed | replaced | restored_with_folder
 
 // Moves the records folder away, and puts a copy of its files in its place.

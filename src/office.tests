@@ -43,6 +43,13 @@ pub fn send_back(serial: Int, reason: Str = "NSF", pause: Duration = 1h) {
   wait(pause)
 }
 
+// Runs the scene while something else has one of the two locks that make a turn.
+pub fn during_another_turn(scene: fn()) {
+  path: Path = if each(true, false) { "out/journal/" } else { "out/turn" }
+  _lock = main_host().run_function(() => io.lock(path) catch e { panic("not locked: {e}") })
+  scene()
+}
+
 // Returns the paths of the files below a folder, in order.
 pub fn paths_in(folder: Str) -> List<Text> {
   paths = main_host().edit_disk(disk => disk.files.keys())

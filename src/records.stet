@@ -4,6 +4,8 @@
 // 2. `commit` saves their verdicts as pending.json. Until then, a crash leaves them undecided.
 // 3. `finish` sorts the files, adds to the reports, and moves pending.json into the journal. It can
 //    be repeated.
+//
+// A command takes all of those steps in one turn.
 import io
 import system
 import time
@@ -49,10 +51,8 @@ pub fn Records.open(top: Path, is_new: Bool) -> Records {
   claim before io.make_folders(_, _) { last has_history(top) returned found and found != is_new }
   claim before io.lock(_, _, _) { last has_history(top) returned found and found != is_new }
 
-  // It has both locks, and what an earlier run left is on the disk before anything rests on it.
-  claim if succeeds {
-    io.lock returned _ and io.lock.calls.size == 2 and io.sync_all returned _
-  }
+  // It has both locks.
+  claim if succeeds { io.lock returned _ and io.lock.calls.size == 2 }
 
   require_as_asked(top, is_new)
   if is_new { io.make_folders(top) }
@@ -67,9 +67,6 @@ pub fn Records.open(top: Path, is_new: Bool) -> Records {
   require_as_asked(top, is_new)
   io.make_folders(opened.working())
   if is_new { io.make_folders(opened.journal()) }
-
-  // A run that was killed may have left names that aren't on the disk yet.
-  io.sync_all([opened.journal(), top])
   opened
 }
 
@@ -85,6 +82,27 @@ fn has_history(top: Path) -> Bool {
 
 fn lock(path: Path) -> io.Lock {
   io.lock(path, 0s) catch io.Error { reason: :busy, .. } { fail NotOurs.in_use }
+}
+
+// While it's held, no other command reads or changes the history. It has two locks for the same
+// reasons as Records has.
+pub type Turn { folder_lock: io.Lock, file_lock: io.Lock }
+
+pub fn Records.wait_for_turn(self) -> Turn {
+  // It has both locks, and what the last turn left is on the disk before anything rests on it.
+  claim if succeeds {
+    io.lock returned _ and io.lock.calls.size == 2 and io.sync_all returned _
+  }
+
+  // A file that `io.lock` created would be closed to other users.
+  file: Path = "{@top}/turn"
+  _ = io.open_to_write(file, durable: false)
+  turn = Turn { folder_lock: io.lock("{@journal()}/"), file_lock: io.lock(file) }
+  @require_locked()
+
+  // A command that was killed may have left names that aren't on the disk yet.
+  io.sync_all([@journal(), @top])
+  turn
 }
 
 // Another run may be using a folder that has taken the locked one's place.

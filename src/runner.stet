@@ -58,6 +58,7 @@ pub fn run(config: Config) {
   claim never uses files except [
     files.read,
     Records.open,
+    Records.wait_for_turn,
     Records.take_in,
     Records.undecided,
     Records.commit,
@@ -80,7 +81,7 @@ pub fn run(config: Config) {
   }
 
   with Ledger = Histories.new() {
-    tasks.uncanceled(forever, () => runner.resume())
+    runner.resume()
     while not tasks.is_canceled() {
       runner.work_on_ready_files()
       if config.once { return log_files_left(config.incoming) }
@@ -96,14 +97,20 @@ pub fn run(config: Config) {
 
 // Picks up where the last run stopped.
 fn Runner.resume(edit self) {
-  if @records.unfinished() is some(decided) { @finish(decided) }
-  @move_window(Clock.now())
-  @run_batch(@records.undecided(@config.incoming))
+  _turn = @records.wait_for_turn()
+  tasks.uncanceled(forever, () => {
+    if @records.unfinished() is some(decided) { @finish(decided) }
+    @move_window(Clock.now())
+    @run_batch(@records.undecided(@config.incoming))
+  })
 }
 
 fn Runner.work_on_ready_files(edit self) {
   names = incoming.oldest_first(incoming.ready_files(@config.incoming))
   if names.is_empty() { return }
+
+  // The wait may be long, so it comes before the returns are read.
+  _turn = @records.wait_for_turn()
 
   // The file may be in the middle of being replaced. Going on without it would flag lawful checks.
   @refresh_returns() catch e {
