@@ -19,6 +19,10 @@ pub data Presentment { sighting: Sighting, verdict: Verdict }
 
 pub fn Presentment.has_passed(self) -> Bool { @verdict is :passed }
 
+pub fn Presentment.is_flagged_since(self, cutoff: Moment) -> Bool {
+  not @has_passed() and @sighting.at >= cutoff
+}
+
 // The presentments of one check, in the order that they were recorded.
 pub type History { pub readonly presentments: List<Presentment> }
   // No check is paid more than three times.
@@ -55,17 +59,23 @@ pub fn History.present(edit self, take sighting: Sighting, notices: [ReturnNotic
 
 fn History.judge(self, notices: [ReturnNotice], now: Moment) -> Verdict {
   if @presentments.is_empty() { return :passed }
-  passes = @presentments.filter(each => each.has_passed())
-  if passes.size >= max_passes { return :flagged(:limit_reached) }
+  if obstacle(@paid(), notices, now) is some(reason) { :flagged(reason) } else { :passed }
+}
 
-  // A return is used up by the next pass, since it's then no longer later than all of them.
+pub fn History.paid(self) -> List<Presentment> { @presentments.filter(each => each.has_passed()) }
+
+// Returns why a copy that came in at `seen_at` can't be paid as well as these, or none if it can.
+pub fn obstacle(paid: [Presentment], notices: [ReturnNotice], seen_at: Moment) -> FlagReason? {
+  if paid.size >= max_passes { return :limit_reached }
+
+  // A return is used up by the next payment, since it's then no longer later than all of them.
   is_returned = notices.any(notice => {
     notice.reason is :insufficient_funds
-      and notice.at <= now
-      and passes.all(pass => pass.sighting.at < notice.at)
+      and notice.at <= seen_at
+      and paid.all(each => each.sighting.at < notice.at)
   })
 
-  if is_returned { :passed } else { :flagged(:not_returned) }
+  if is_returned { none } else { :not_returned }
 }
 
 pub spec fn may_pass(earlier: [Presentment], notices: [ReturnNotice], now: Moment) -> Bool {

@@ -4,7 +4,7 @@ import ./history { History, Presentment, ReturnNotice, Sighting, Verdict, is_law
 
 pub shared port Ledger = Histories { look_up, record, forget_before, clear }
 
-pub type Histories { by_key: Map<Key, History> }
+pub type Histories { pub readonly by_key: Map<Key, History> }
 
 pub fn Histories.new() -> Histories { Histories { by_key: Map() } }
 

@@ -1,21 +1,24 @@
 // checkwatch INCOMING --returns FILE --records FOLDER [--new-records] [--once]
 //   [--retention-days N] [--workers N]
+// checkwatch --list-open --returns FILE --records FOLDER [--retention-days N]
 import cli
 import io
 import sockets
 import tasks
+import ./desk { Desk }
 import ./incoming
 import ./runner { Config }
 
 // Watches a folder of check images, and flags the checks that have been presented before.
 data Options {
-  incoming: cli.File,
+  incoming: cli.File?,
   returns_path: cli.File,      // the CSV file of returned checks
   records: cli.File,           // where to keep the sorted files, the reports and the history
   new_records: Bool,           // begin a history there, on the first run only
   once: Bool,                  // compare the files that are there now, and exit
   retention_days: Days = 180,  // how long a check is remembered after it was last seen
   workers: Positive = 4,       // how many files to read at once
+  list_open: Bool,             // list the flagged items that are undecided
 }
 
 Options is cli.Cli {
@@ -31,27 +34,64 @@ type Positive = Int where it >= 1
 // How long a batch has to finish after a signal. If it takes longer, the next run finishes it.
 const grace = 30s
 
+// What the command line asks for.
+type Form = watch(Config) | list_open
+
 fn main() -> u8 {
   options = cli.read<Options>("checkwatch") catch e { return cli.report(e) }
-  config = Config {
-    incoming: options.incoming.path(),
-    returns_path: options.returns_path.path(),
+  form = options.form() catch e { return cli.report(e) }
+  desk = Desk {
     records: options.records.path(),
-    new_records: options.new_records,
-    retention: 24h * options.retention_days,
-    worker_count: options.workers,
-    once: options.once,
+    returns_path: options.returns_path.path(),
+    retention: options.retention(),
   }
 
   (exit_code, received) = sockets.until_signal([:int, :term, :hup], grace, () => {
-    run(config) catch e { io.report(1, "checkwatch: {e}") }
+    run(form, desk) catch e { io.report(1, "checkwatch: {e}") }
   })
 
   if received is some(signal) { Signals.exit_with_signal(signal) }
   exit_code
 }
 
-fn run(config: Config) -> u8 {
+fn Options.retention(self) -> Duration { 24h * @retention_days }
+
+fn Options.form(self) -> Form {
+  if @incoming is some(folder) {
+    if @list_open { fail misuse(one_form) }
+    return :watch(Config {
+      incoming: folder.path(),
+      returns_path: @returns_path.path(),
+      records: @records.path(),
+      new_records: @new_records,
+      retention: @retention(),
+      worker_count: @workers,
+      once: @once,
+    })
+  }
+
+  if not @list_open { fail misuse(one_form) }
+  if @once or @new_records {
+    fail misuse("--once and --new-records go only with INCOMING")
+  }
+
+  :list_open
+}
+
+const one_form: LogLine = "give just one of INCOMING and --list-open"
+
+fn misuse(message: LogLine) -> cli.Error { cli.invalid("checkwatch", message) }
+
+fn run(form: Form, desk: Desk) -> u8 {
+  match form {
+    :watch(config) => return watch(config)
+    :list_open => desk.list_open()
+  }
+
+  0
+}
+
+fn watch(config: Config) -> u8 {
   if incoming.overlaps(config.incoming, config.records, config.returns_path) {
     return io.report(2, "checkwatch: keep INCOMING apart from the records and the returns file")
   }

@@ -7,7 +7,8 @@ import server/scenarios {
   CommandResult, main_host, read_file, remove_file, run_command, wait, write_file,
 }
 
-pub const arguments = "in --returns returns.csv --records out"
+pub const shared_arguments = "--returns returns.csv --records out"
+pub const arguments = "in {shared_arguments}"
 pub const no_returns = "routing,account,serial,amount,reason,returned_at\n"
 
 // Every check in these tests is the same but for its serial number.
@@ -35,16 +36,41 @@ pub fn move_file(from: Str, to: Str) {
 
 pub fn run_once(more: Str = "") -> CommandResult { run_command("{arguments} --once {more}".trim()) }
 
+// Runs one of the clerk's forms.
+pub fn run_form(form: Str) -> CommandResult { run_command("{form} {shared_arguments}".trim()) }
+
+// Returns each open item's file name, payments and whether it's payable, as in "b 1 no".
+pub fn open_list(more: Str = "") -> List<Text> {
+  listed = run_form("--list-open {more}".trim())
+  expect listed.exit_code == 0
+  csv.rows(listed.stdout, ',')[1..].map(row => "{file_name(row[0])} {row[6]} {row[7]}")
+}
+
 // Adds a return of this check, with a pause before and after it.
 pub fn send_back(serial: Int, reason: Str = "NSF", pause: Duration = 1h) {
   wait(pause)
-  line = "021000021,12345,{serial},950.00,{reason},{time.format(Clock.now())}\n"
-  write_file("returns.csv", ((read_file("returns.csv") else panic("set_up made it")).bytes) + line)
+  key_in(return_row(serial, reason))
   wait(pause)
 }
 
+// The check is returned now, but nobody has put this row in the returns file yet.
+pub fn return_keyed_late(serial: Int) -> Text {
+  wait(1s)
+  row = return_row(serial, "NSF")
+  wait(1s)
+  row
+}
+
+fn return_row(serial: Int, reason: Str) -> Text {
+  "021000021,12345,{serial},950.00,{reason},{time.format(Clock.now())}\n"
+}
+
+pub fn key_in(row: Str) {
+  write_file("returns.csv", ((read_file("returns.csv") else panic("set_up made it")).bytes) + row)
+}
+
 // Runs the scene while something else has one of the two locks that make a turn.
-pub fn during_another_turn(scene: fn()) {
+pub fn during_another_turn<T: Owned>(scene: fn() -> T) -> T {
   path: Path = if each(true, false) { "out/journal/" } else { "out/turn" }
   _lock = main_host().run_function(() => io.lock(path) catch e { panic("not locked: {e}") })
   scene()
@@ -57,9 +83,9 @@ pub fn paths_in(folder: Str) -> List<Text> {
 }
 
 // Returns just their names, as in "a b".
-pub fn names_in(folder: Str) -> Text {
-  paths_in(folder).map(path => copy (path.cut_last('/').1 else panic("it has a slash"))).join(" ")
-}
+pub fn names_in(folder: Str) -> Text { paths_in(folder).map(path => file_name(path)).join(" ") }
+
+pub fn file_name(path: Str) -> Text { path.cut_last('/').1 else panic("it has a slash") }
 
 // Returns all that's below a folder, of any kind, to tell whether a run has touched it.
 pub fn everything_in(folder: Path) -> List<(Text, system.Stat)> {

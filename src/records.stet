@@ -14,9 +14,11 @@ import ./incoming { oldest_first, ready_files, scans_in }
 import ./journal
 import ./reports { Report }
 
-// The locks keep out a second run, which wouldn't see this one's ledger. The folder's lock can't be
-// removed, and the file's also holds on a network share.
-pub type Records { top: Path, locked: system.Stat, folder_lock: io.Lock, file_lock: io.Lock }
+// A watch's locks keep out a second one. A clerk's command has none, and only takes a turn.
+pub type Records { top: Path, locked: system.Stat, watch_locks: Locks? }
+
+// The folder's lock can't be removed, and the file's also holds on a network share.
+pub type Locks { folder: io.Lock, file: io.Lock }
 
 pub type NotOurs = in_use | replaced
 
@@ -59,8 +61,7 @@ pub fn Records.open(top: Path, is_new: Bool) -> Records {
   opened = Records {
     top,
     locked: io.stat(top) else fail NotOurs.replaced,
-    folder_lock: lock("{top}/"),
-    file_lock: lock("{top}/lock"),
+    watch_locks: Locks { folder: lock("{top}/"), file: lock("{top}/lock") },
   }
 
   // Another run may have begun a history before this one had the locks.
@@ -68,6 +69,18 @@ pub fn Records.open(top: Path, is_new: Bool) -> Records {
   io.make_folders(opened.working())
   if is_new { io.make_folders(opened.journal()) }
   opened
+}
+
+// Opens the folder's history for a clerk, whether or not a watch is using it.
+pub fn Records.visit(top: Path) -> Records {
+  claim if succeeds { has_history(top) returned true }
+  claim before io.make_folders(folder, _) {
+    has_history(top) returned true and folder == working_in(top)
+  }
+
+  require_as_asked(top, is_new: false)
+  io.make_folders(working_in(top))
+  Records { top, locked: io.stat(top) else fail NotOurs.replaced, watch_locks: none }
 }
 
 fn require_as_asked(top: Path, is_new: Bool) {
@@ -84,11 +97,8 @@ fn lock(path: Path) -> io.Lock {
   io.lock(path, 0s) catch io.Error { reason: :busy, .. } { fail NotOurs.in_use }
 }
 
-// While it's held, no other command reads or changes the history. It has two locks for the same
-// reasons as Records has.
-pub type Turn { folder_lock: io.Lock, file_lock: io.Lock }
-
-pub fn Records.wait_for_turn(self) -> Turn {
+// Until the result is dropped, no other command reads or changes the history.
+pub fn Records.wait_for_turn(self) -> Locks {
   // It has both locks, and what the last turn left is on the disk before anything rests on it.
   claim if succeeds {
     io.lock returned _ and io.lock.calls.size == 2 and io.sync_all returned _
@@ -97,7 +107,7 @@ pub fn Records.wait_for_turn(self) -> Turn {
   // A file that `io.lock` created would be closed to other users.
   file: Path = "{@top}/turn"
   _ = io.open_to_write(file, durable: false)
-  turn = Turn { folder_lock: io.lock("{@journal()}/"), file_lock: io.lock(file) }
+  turn = Locks { folder: io.lock("{@journal()}/"), file: io.lock(file) }
   @require_locked()
 
   // A command that was killed may have left names that aren't on the disk yet.

@@ -1,9 +1,10 @@
-// The rows that a batch adds to each of the clerk's CSV files.
+// The rows that a batch adds to each of the clerk's CSV files, and the list of open items.
 import csv
 import time
 import ./batch { Batch, Compared }
 import ./checks { Key }
 import ./history { Presentment }
+import ./open_items { OpenItem }
 
 pub table Report | columns: Str {
   review         | "batch,routing,account,serial,amount,status,seen_at,file,reason"
@@ -133,6 +134,25 @@ fn summary_row(decided: Batch) -> List<Text> {
     "{counts.passed}",
     "{counts.flagged}",
     "{counts.rejected}",
+  ]
+}
+
+// The check's numbers are in the same columns as on the review list, and are written the same way.
+pub fn open_list(items: [OpenItem]) -> Text {
+  rows = Report.review.as_csv(items.map(item => open_row(item)))
+  "item,routing,account,serial,amount,seen_at,payments,payable\n{rows}"
+}
+
+fn open_row(item: OpenItem) -> List<Text> {
+  [
+    location(item.presentment),
+    item.key.routing,
+    item.key.account,
+    item.key.serial,
+    item.key.amount.text(),
+    time.format(item.presentment.sighting.at),
+    "{item.payments}",
+    if item.is_payable { "yes" } else { "no" },
   ]
 }
 

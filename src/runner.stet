@@ -99,7 +99,7 @@ pub fn run(config: Config) {
 fn Runner.resume(edit self) {
   _turn = @records.wait_for_turn()
   tasks.uncanceled(forever, () => {
-    if @records.unfinished() is some(decided) { @finish(decided) }
+    finish_interrupted(@records)
     @move_window(Clock.now())
     @run_batch(@records.undecided(@config.incoming))
   })
@@ -147,11 +147,16 @@ fn Runner.run_batch(edit self, files: [Text]) {
   decided = workers.compare(job, @returned, @config.worker_count)
   @records.commit(decided)
   @next_number += 1
-  @finish(decided)
+  finish(@records, decided)
 }
 
-fn Runner.finish(self, decided: Batch) {
-  @records.finish(decided)
+// Finishes what an earlier turn saved, if that was interrupted.
+pub fn finish_interrupted(records: Records) {
+  if records.unfinished() is some(decided) { finish(records, decided) }
+}
+
+fn finish(records: Records, decided: Batch) {
+  records.finish(decided)
   log_counts(decided)
 }
 
@@ -184,7 +189,7 @@ fn log_files_left(folder: Path) {
   }
 }
 
-fn log_skipped(returned: Returns) {
+pub fn log_skipped(returned: Returns) {
   for line in returned.skipped {
     logging.log(:warn, "skipped a return", [("problem", "{line.problem}")], [("line", line.number)])
   }
