@@ -1,4 +1,5 @@
-// The rule that says whether a presentment passes, given the earlier ones of the same check.
+// The rules that say whether a presentment passes, or may be paid by a clerk, given the others of
+// the same check.
 import json { Json }
 
 const max_passes = 3
@@ -15,9 +16,38 @@ pub table FlagReason | message: Str {
 
 // Which file of which batch showed the check, and when that batch was compared.
 pub data Sighting { batch: Int, file: Text, at: Moment }
-pub data Presentment { sighting: Sighting, verdict: Verdict }
+pub data Presentment { sighting: Sighting, verdict: Verdict, decision: Decision? = none }
+
+// What a clerk did with a flagged item. `number` is that of its record in the journal.
+pub data Decision { number: Int, at: Moment, choice: Choice, clerk: Text, note: Text }
+pub type Choice = paid | refused
+
+// Why a decision can't be made. Scripts go by the words, so no message has those of another.
+pub type Denial = already(Decision) | not_open | limit_reached | not_returned | image_gone
+
+pub Denial is Shown {
+  fn text(self) -> LogLine {
+    match self {
+      :already(made) => "already {made.choice.name} by {made.clerk} at {made.at}"
+      :not_open => "not open: no item of that name was flagged within the window"
+      :limit_reached => "its check has been paid three times"
+      :not_returned =>
+        "no return for insufficient funds came between its check's last payment and this copy"
+      :image_gone => "its image is gone"
+    }
+  }
+}
 
 pub fn Presentment.has_passed(self) -> Bool { @verdict is :passed }
+
+// Returns the decision, if a clerk has paid this item.
+pub fn Presentment.clerk_payment(self) -> read Decision? {
+  if @verdict is :flagged(_) and @decision is some(made) and made.choice is :paid { return made }
+  none
+}
+
+// A clerk's payment counts as a pass at the time that it was made. A refusal counts for nothing.
+pub fn Presentment.counted_at(self) -> Moment { @clerk_payment()?.at else @sighting.at }
 
 pub fn Presentment.is_flagged_since(self, cutoff: Moment) -> Bool {
   not @has_passed() and @sighting.at >= cutoff
@@ -26,7 +56,9 @@ pub fn Presentment.is_flagged_since(self, cutoff: Moment) -> Bool {
 // The presentments of one check, in the order that they were recorded.
 pub type History { pub readonly presentments: List<Presentment> }
   // No check is paid more than three times.
-  claim @presentments.count(each => each.verdict is :passed) <= 3
+  claim @presentments.count(each => {
+    each.verdict is :passed or (each.decision is some(made) and made.choice is :paid)
+  }) <= 3
 
 pub History is Json
 
@@ -47,7 +79,7 @@ pub fn History.present(edit self, take sighting: Sighting, notices: [ReturnNotic
 
   // The clerk is told of the limit exactly when it has been reached.
   claim (result is :flagged(:limit_reached))
-    == ((old @presentments).count(each => each.verdict is :passed) == 3)
+    == ((old @presentments).count(each => is_paid(each)) == 3)
 
   // No check is paid twice without a return in between.
   claim if is_lawful(old @presentments, notices) { is_lawful(@presentments, notices) }
@@ -62,7 +94,70 @@ fn History.judge(self, notices: [ReturnNotice], now: Moment) -> Verdict {
   if obstacle(@paid(), notices, now) is some(reason) { :flagged(reason) } else { :passed }
 }
 
-pub fn History.paid(self) -> List<Presentment> { @presentments.filter(each => each.has_passed()) }
+// Records a clerk's decision about the presentment at this position, if it may be made.
+pub fn History.decide(edit self, position: Int, take decision: Decision, notices: [ReturnNotice]) {
+  require 0 <= position < @presentments.size
+  require decision.at >= @presentments[position].sighting.at
+
+  // It's made exactly when the item is flagged and undecided, and for a payment, payable.
+  claim succeeds == {
+    item = (old @presentments)[position]
+    item.verdict is :flagged(_)
+      and item.decision is none
+      and ((old decision).choice is :refused
+        or may_pass(old @presentments, notices, item.sighting.at))
+  }
+
+  // That item gets the decision, and nothing else changes.
+  claim if fails { @presentments == old @presentments }
+  claim @presentments.size == (old @presentments).size
+  claim if succeeds {
+    every at, each in old @presentments {
+      @presentments[at]
+        == if at == position { Presentment { ..each, decision: old decision } } else { each }
+    }
+  }
+
+  // A check that never bounced is never paid again, and none is twice without a return in between.
+  claim if succeeds and (old decision).choice is :paid {
+    notices.any(notice => notice.reason is :insufficient_funds)
+  }
+
+  claim if is_lawful(old @presentments, notices) { is_lawful(@presentments, notices) }
+
+  item = @presentments[position]
+  if item.has_passed() { fail Denial.not_open }
+  if item.decision is some(made) { fail Denial.already(made) }
+  if decision.choice is :paid and obstacle(@paid(), notices, item.sighting.at) is some(reason) {
+    match reason {
+      :limit_reached => fail Denial.limit_reached
+      :not_returned => fail Denial.not_returned
+    }
+  }
+
+  @presentments[position].decision = decision
+}
+
+// If the clock has been put back, a payment dated `now` might not use up its return, and its record
+// could leave the window before an older copy of this history does.
+pub fn History.time_for_decision(self, now: Moment) -> Moment {
+  claim result >= now
+  claim every each in @presentments { result >= each.sighting.at }
+  claim result == now
+    or any each in @presentments { result == each.sighting.at or result == paid_at(each) }
+
+  var latest = now
+  for each in @presentments {
+    latest = max(latest, max(each.sighting.at, each.counted_at()))
+  }
+
+  latest
+}
+
+// Returns the passes, and the items that clerks have paid.
+pub fn History.paid(self) -> List<Presentment> {
+  @presentments.filter(each => each.has_passed() or each.clerk_payment() is not none)
+}
 
 // Returns why a copy that came in at `seen_at` can't be paid as well as these, or none if it can.
 pub fn obstacle(paid: [Presentment], notices: [ReturnNotice], seen_at: Moment) -> FlagReason? {
@@ -72,31 +167,47 @@ pub fn obstacle(paid: [Presentment], notices: [ReturnNotice], seen_at: Moment) -
   is_returned = notices.any(notice => {
     notice.reason is :insufficient_funds
       and notice.at <= seen_at
-      and paid.all(each => each.sighting.at < notice.at)
+      and paid.all(each => each.counted_at() < notice.at)
   })
 
   if is_returned { none } else { :not_returned }
 }
 
+pub spec fn is_paid(presentment: Presentment) -> Bool {
+  presentment.verdict is :passed or (presentment.decision is some(made) and made.choice is :paid)
+}
+
+pub spec fn paid_at(presentment: Presentment) -> Moment {
+  if presentment.verdict is :passed { return presentment.sighting.at }
+  if presentment.decision is some(made) { made.at } else { presentment.sighting.at }
+}
+
 pub spec fn may_pass(earlier: [Presentment], notices: [ReturnNotice], now: Moment) -> Bool {
   earlier.size == 0
-    or (earlier.count(each => each.verdict is :passed) < 3 and any notice in notices {
+    or (earlier.count(each => is_paid(each)) < 3 and any notice in notices {
       notice.reason is :insufficient_funds and notice.at <= now and every each in earlier {
-        if each.verdict is :passed { each.sighting.at < notice.at }
+        if is_paid(each) { paid_at(each) < notice.at }
       }
     })
 }
 
-// Whether a return for insufficient funds came between each pair of passes.
+// Whether a return for insufficient funds came between each pair of payments. A clerk may pay an
+// item after a later presentment has been paid.
 pub spec fn is_lawful(presentments: [Presentment], notices: [ReturnNotice]) -> Bool {
   every j in 0..presentments.size {
     every i in 0..j {
-      if presentments[i].verdict is :passed and presentments[j].verdict is :passed {
-        any notice in notices {
-          notice.reason is :insufficient_funds
-            and presentments[i].sighting.at < notice.at <= presentments[j].sighting.at
-        }
+      (first, second) = (presentments[i], presentments[j])
+      if is_paid(first) and is_paid(second) {
+        is_returned_between(notices, paid_at(first), paid_at(second))
+          or (first.verdict is :flagged(_)
+            and is_returned_between(notices, paid_at(second), paid_at(first)))
       }
     }
+  }
+}
+
+spec fn is_returned_between(notices: [ReturnNotice], start: Moment, end: Moment) -> Bool {
+  any notice in notices {
+    notice.reason is :insufficient_funds and start < notice.at <= end
   }
 }

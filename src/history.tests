@@ -6,10 +6,19 @@ fn bounced(hours: [Int]) -> List<ReturnNotice> {
   hours.map(n => ReturnNotice { reason: :insufficient_funds, at: hour(n) })
 }
 
+fn History.present_at(edit self, n: Int, notices: [ReturnNotice]) -> Verdict {
+  @present(Sighting { batch: n, file: "scan", at: hour(n) }, notices)
+}
+
 // Presents one check at each of these hours.
-fn verdicts(hours: [Int], notices: [ReturnNotice]) -> List<Verdict> {
+fn presented(hours: [Int], notices: [ReturnNotice] = []) -> History {
   var history = History.new()
-  hours.map(n => history.present(Sighting { batch: n, file: "scan", at: hour(n) }, notices))
+  for n in hours { _ = history.present_at(n, notices) }
+  history
+}
+
+fn verdicts(hours: [Int], notices: [ReturnNotice]) -> List<Verdict> {
+  presented(hours, notices).presentments.map(each => each.verdict)
 }
 
 test "without a return, only the first presentment passes" {
@@ -45,3 +54,47 @@ test "a return at the very time of a presentment is used once" {
 test "a clock that's put back doesn't let a return be used again" {
   expect verdicts([1, 5, 3, 4], bounced([2, 4])) == [:passed, :passed, unreturned, unreturned]
 }
+
+fn made_at(n: Int, choice: Choice = :paid) -> Decision {
+  Decision { number: n, at: hour(n), choice, clerk: "Ann", note: "" }
+}
+
+test "a payment needs a return after the last one, and no later than the item" {
+  var history = presented([1, 3])
+  expect history.decide(1, made_at(5), bounced([0, 1, 4])) fails :not_returned
+  history.decide(1, made_at(5), bounced([each(2, 3)]))
+  expect history.paid().size == 2
+}
+
+test "a payment uses up every return to the time that it's made" {
+  var history = presented([1, 3, 5])
+  notices = bounced([2, 4, 6, 8])
+  history.decide(1, made_at(6), notices)
+  expect history.decide(2, made_at(7), notices) fails :not_returned
+  expect [7, 9].map(n => history.present_at(n, notices)) == [unreturned, :passed]
+}
+
+test "passes and payments count together toward the three" {
+  notices = bounced([2, 5, 7])
+  var history = presented([1, 3])
+  history.decide(1, made_at(4), notices)
+  expect [6, 8].map(n => history.present_at(n, notices)) == [:passed, :flagged(:limit_reached)]
+  expect history.decide(3, made_at(9), notices) fails :limit_reached
+  history.decide(3, made_at(9, :refused), [])
+}
+
+test "a decision is final, and a refusal leaves the return for another copy" {
+  var history = presented([1, 3])
+  first = made_at(4, each(Choice.all))
+  history.decide(1, first, bounced([2]))
+  expect history.decide(1, made_at(5, each(Choice.all)), bounced([2])) fails :already(_)
+  expect history.presentments[1].decision == first
+  expect (history.present_at(6, bounced([2])) is :passed) == (first.choice is :refused)
+}
+
+test "an item that passed can't be decided" {
+  var history = presented([1])
+  expect history.decide(0, made_at(3, each(Choice.all)), bounced([2])) fails :not_open
+}
+
+expect [2, 6].map(n => presented([1, 5, 3]).time_for_decision(hour(n))) == [hour(5), hour(6)]

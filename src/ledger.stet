@@ -31,7 +31,7 @@ pub fn Histories.record(edit self, take key: Key, take updated: History) {
 // back could pass a fourth time.
 pub fn Histories.forget_before(edit self, cutoff: Moment) {
   claim every key, known in old @by_key {
-    if known.presentments.any(each => each.sighting.at >= cutoff) {
+    if known.presentments.any(each => is_within(each, cutoff)) {
       @by_key.get(key) == known
     } else {
       not @by_key.has(key)
@@ -40,7 +40,14 @@ pub fn Histories.forget_before(edit self, cutoff: Moment) {
 
   claim every key, _ in @by_key { (old @by_key).has(key) }
 
-  @by_key.retain((_, known) => known.presentments.any(each => each.sighting.at >= cutoff))
+  @by_key.retain((_, known) => {
+    known.presentments.any(each => each.sighting.at >= cutoff or each.counted_at() >= cutoff)
+  })
+}
+
+spec fn is_within(presentment: Presentment, cutoff: Moment) -> Bool {
+  presentment.sighting.at >= cutoff
+    or (history.is_paid(presentment) and history.paid_at(presentment) >= cutoff)
 }
 
 pub fn Histories.clear(edit self) { @by_key.clear() }

@@ -1,4 +1,5 @@
 import tasks
+import ./history { Choice, Decision }
 
 const rent = Key { routing: "021000021", account: "12345", serial: "70", amount: 950.00 }
 
@@ -35,6 +36,17 @@ test "a check is matched to the end of the window, and no longer" {
 
 test "a flagged copy keeps a check within the window" {
   expect [1, 9, 17].map(n => passes_on(n)) == [true, false, false]
+}
+
+test "a clerk's payment keeps a check within the window, and a refusal doesn't" {
+  expect [1, 3].map(n => passes_on(n)) == [true, false]
+  choice: Choice = each(Choice.all)
+  var known = Ledger.look_up(rent)
+  known.decide(1, Decision { number: 9, at: day(9), choice, clerk: "Ann", note: "" }, bounced([2]))
+  Ledger.record(rent, known)
+
+  later = each(14, 19, 20)
+  expect passes_on(later) == (choice is :refused or later == 20)
 }
 
 test "passes from before the window still count toward the three" {
