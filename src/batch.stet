@@ -1,8 +1,9 @@
-// What was decided about one batch of files.
+// What was decided about one batch of files. A clerk's decision is saved as a batch of its own,
+// which has no files, and the history of just that item's check.
 import json { Json }
 import time
 import ./checks { Key }
-import ./history { History, Presentment }
+import ./history { Decision, History, Presentment }
 
 pub data Batch { number: Int, at: Moment, compared: List<Compared>, rejected: List<Rejection> }
 pub Batch is Json { is_saved = true }
@@ -10,6 +11,9 @@ pub Batch is Json { is_saved = true }
 // A check that the batch presented at least once, and its whole history after that.
 pub data Compared { key: Key, history: History }
 pub data Rejection { file: Text, reason: Text }
+
+// A clerk's decision, with the item that it's about.
+pub data Reviewed { key: Key, presentment: Presentment, decision: Decision }
 
 pub type Outcome = passed | flagged | rejected
 pub data Item { file: Text, outcome: Outcome }
@@ -22,6 +26,24 @@ pub fn Batch.name(self) -> Text { name(@number, @at) }
 
 pub fn outcome_of(presentment: Presentment) -> Outcome {
   if presentment.has_passed() { :passed } else { :flagged }
+}
+
+// Returns where the presentment's own batch put its image, below the records folder.
+pub fn first_location(presentment: Presentment) -> Text {
+  seen = presentment.sighting
+  "{outcome_of(presentment).name}/{name(seen.batch, seen.at)}/{seen.file}"
+}
+
+// Returns none for a batch of files.
+pub fn Batch.reviewed(self) -> Reviewed? {
+  [check] = @compared else return none
+  for presentment in check.history.presentments {
+    if presentment.decision is some(decision) and decision.number == @number {
+      return Reviewed { key: check.key, presentment, decision }
+    }
+  }
+
+  none
 }
 
 pub fn Batch.includes(self, presentment: Presentment) -> Bool {

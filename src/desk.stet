@@ -1,19 +1,26 @@
 // The forms that a clerk runs to review flagged items. Each takes one turn on the records.
+import csv
 import io
+import system
 import tasks
 import time
-import ./journal
 import ./ledger { Histories }
-import ./open_items
+import ./open_items { Books, Request }
 import ./records { Records }
 import ./reports
-import ./returns_file { Returns }
+import ./returns_file
 import ./runner
 
 pub data Desk { records: Path, returns_path: Path, retention: Duration }
 
-// What's known at the start of a turn. `cutoff` is the start of the window.
-data Books { histories: Histories, returned: Returns, cutoff: Moment }
+// A clerk who took this for a denial might go on to pay the check some other way.
+pub data Interrupted { cause: io.Error }
+
+pub Interrupted is Shown {
+  fn text(self) -> LogLine {
+    "{@cause}: the decision may have been saved, so run this again to see"
+  }
+}
 
 // The list is printed after the turn, so that a slow reader holds nobody up.
 pub fn Desk.list_open(self) {
@@ -23,8 +30,25 @@ pub fn Desk.list_open(self) {
     @read_books(records)
   }
 
-  items = open_items.list(books.histories, books.returned, books.cutoff)
-  io.write_stdout(reports.open_list(items))
+  io.write_stdout(reports.open_list(books.list()))
+}
+
+pub fn Desk.decide(self, request: Request) {
+  records = Records.visit(@records)
+  _turn = records.wait_for_turn()
+  decided = @read_books(records).decide(request)
+  tasks.uncanceled(forever, () => {
+    records.commit(decided)
+    records.finish(decided)
+  }) catch io.Error(cause) {
+    fail Interrupted { cause }
+  }
+}
+
+// Returns the path that a cell of the review list stands for, given as an argument. The list marks
+// what a spreadsheet would run, and has its own characters for a name's bytes that aren't UTF-8.
+pub fn path_in_cell(argument: Str) -> Text {
+  csv.unescape_formula(system.raw_name_bytes(argument).utf8() else argument)
 }
 
 fn Desk.read_books(self, records: Records) -> Books {
@@ -32,11 +56,14 @@ fn Desk.read_books(self, records: Records) -> Books {
   runner.log_skipped(returned)
   tasks.uncanceled(forever, () => runner.finish_interrupted(records))
 
-  cutoff = Clock.now() - @retention
+  now = Clock.now()
+  cutoff = now - @retention
   var histories = Histories.new()
-  _ = journal.replay(records.journal(), time.date(cutoff), records.sorted_batches(), earlier => {
+  next_number = records.replay(1, time.date(cutoff), earlier => {
+    claim every check in earlier.compared { Histories.record(_, check.key, check.history) called }
+
     for check in earlier.compared { histories.record(check.key, check.history) }
   })
 
-  Books { histories, returned, cutoff }
+  Books { histories, returned, now, cutoff, next_number }
 }

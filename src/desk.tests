@@ -1,10 +1,14 @@
 // These tests run the real main, in the forms that a clerk uses.
+import csv
+import shlex
+import system
+import time
 import server/scenarios {
   CommandResult, move_clock, read_file, remove_file, run_command, start_command, wait, write_file,
 }
 import ./main
 import ./office {
-  everything_in, names_in, open_list, paths_in, run_form, run_once, scan, send_back,
+  column, everything_in, item, names_in, open_list, paths_in, run_form, run_once, scan, send_back,
 }
 
 fn in_office(scene: fn()) {
@@ -18,6 +22,19 @@ fn in_office(scene: fn()) {
 fn present(names: Str, serial: Int = 70) {
   for name in names.words() { scan(name, serial) }
   expect run_once().exit_code == 0
+}
+
+fn refuse(path: Str, more: Str = "") -> CommandResult {
+  run_form("--refuse {path} --by Ann {more}".trim())
+}
+
+// The command exits with 1, has just these of the ticket's words, and leaves all as it was.
+fn expect_denied(words: Str, command: fn() -> CommandResult) {
+  before = office.files_in("out")
+  denied = command()
+  expect denied.exit_code == 1 and denied.stdout == "" and office.files_in("out") == before
+  all_words = ["already paid", "already refused", "not open", "three times", "no return", "image"]
+  expect all_words.filter(each => denied.stderr.contains(each)) == [words]
 }
 
 const heading = "item,routing,account,serial,amount,seen_at,payments,payable\n"
@@ -74,7 +91,22 @@ test "an item is payable while the file has a return from before it came in" wit
   })
 }
 
-const forms: List<Text> = ["--list-open"]
+const forms: List<Text> = ["--list-open", "--refuse x --by Ann"]
+
+test "two forms at once, or a decision with no name, exit with 2" with scenarios {
+  in_office(() => {
+    form = each(
+      "--list-open --refuse x --by Ann",
+      "--refuse x --refuse y --by Ann",
+      "--refuse x",
+      "--refuse x --by ''",
+      "--refuse x --by ' \t\u{a0}'",
+      "--list-open --by Ann",
+      "in --once --note why",
+    )
+    expect run_form(form).exit_code == 2
+  })
+}
 
 test "a form can't have the watch's own arguments" with scenarios {
   in_office(() => {
@@ -120,5 +152,105 @@ test "the list waits its turn beside a watch, and includes a batch that was inte
     })
 
     expect listing.wait_for_exit(1s) == 0 and listing.stdout().contains("_000001/b")
+  })
+}
+
+test "a refusal closes the item, leaves its image, and is on the record" with scenarios {
+  in_office(() => {
+    present("a b c")
+    b = item("b")
+    expect refuse(b, "--note '-a, \"b\"\nc'") == CommandResult { stdout: "refused {b}\n" }
+    expect open_list() == ["c 1 no"] and names_in("out/flagged") == "b c"
+
+    record = read_file(paths_in("out/reports")[1]) else panic("it was listed")
+    [names, row] = csv.rows(record, ',') else panic("there's one row")
+    expect names.join(",") == "decided_at,decision,by,item,routing,account,serial,amount,file,note"
+    expect time.parse(row[0]) is some(at) and Clock.now() - 1s <= at <= Clock.now()
+    expect row[1..]
+      == ["refused", "Ann", b, "'021000021", "12345", "70", "950.00", b, "'-a, \"b\"\nc"]
+
+    present("d")
+    expect column("review", "status").join(",")
+      == "passed earlier,REVIEW,REVIEW,passed earlier,refused by clerk,flagged earlier,REVIEW"
+    expect column("review", "file")[4] == b and column("batches", "read") == ["3", "1"]
+  })
+}
+
+test "an item is refused once, even if its image is gone" with scenarios {
+  in_office(() => {
+    present("a b")
+    b = item("b")
+    remove_file("out/{b}")
+    expect refuse(b).exit_code == 0
+    again = "--refuse {b} --by Bo"
+    expect_denied("already refused", () => run_form(again))
+    expect run_form(again).stderr.contains("by Ann")
+  })
+}
+
+test "nothing but an item that was flagged within the window is open" with scenarios {
+  in_office(() => {
+    present("a b c")
+    expect refuse(item("c")).exit_code == 0
+    move_clock(24h * 179)
+    present("d")
+    move_clock(24h * 2)
+    passed = paths_in("out/passed")[0].trim_prefix("out/")
+    path = each(
+      item("b"),
+      item("c"),
+      passed,
+      passed.replace("passed", "flagged"),
+      "d",
+      "out/{item("d")}",
+      "''",
+    )
+    expect_denied("not open", () => refuse(path))
+  })
+}
+
+test "any item can be named by its cell on either list" (name: Text) with scenarios {
+  in_office(() => {
+    odd = each("", ",=1", ",'=1", "\n@", "'", system.decode_file_name([0xff]))
+    present("a")
+    scan("b{name.replace("/", "").replace("\u{0}", "").first_bytes(50)}{odd}z", 70)
+    _ = run_once()
+
+    cell = column("review", "file")[1]
+    expect csv.rows(run_form("--list-open").stdout, ',')[1][0] == cell
+    expect refuse(shlex.join([system.decode_file_name(cell)])).stdout == "refused {cell}\n"
+    expect column("decisions", "item") == [cell]
+  })
+}
+
+test "a watch knows of a refusal, even of one that was interrupted" with scenarios {
+  in_office(() => {
+    present("a b")
+    _ = start_command(office.arguments)
+    wait(5s)
+    expect refuse(item("b")).exit_code == 0
+    if each(true, false) {
+      office.move_file(paths_in("out/journal")[1], "out/pending.json")
+    }
+
+    scan("c", 70)
+    wait(3s)
+    expect column("review", "status")[3] == "refused by clerk" and open_list() == ["c 1 no"]
+    expect column("decisions", "by") == ["Ann"]
+  })
+}
+
+test "a refusal whose record is lost stops a watch and a clerk" with scenarios {
+  in_office(() => {
+    present("a b")
+    watch = start_command(office.arguments)
+    wait(5s)
+    expect refuse(item("b")).exit_code == 0
+    remove_file(paths_in("out/journal")[1])
+
+    scan("c", 70)
+    lost = "checkwatch: the journal has no record of batch 2\n"
+    expect watch.wait_for_exit(5s) == 1 and watch.stderr() == lost
+    expect refuse(item("b")) == CommandResult { exit_code: 1, stderr: lost }
   })
 }

@@ -38,16 +38,22 @@ pub fn load(path: Path) -> Batch {
 
 pub fn path_of(folder: Path, decided: Batch) -> Path { "{folder}/{decided.name()}.json" }
 
-// Passes the batches from `since` on to `restore`, oldest first, and returns the number for the
-// next one. Older batches aren't needed, because a batch has the whole history of each of its
-// checks. `batch_names` are the batches known by their folders, whose records may have been lost or
-// archived.
-pub fn replay(folder: Path, since: time.Date, batch_names: [Text], restore: fn(take Batch)) -> Int {
+// Passes the batches from number `first` and the date `since` on to `restore`, oldest first, and
+// returns the number for the next one. Older batches aren't needed, because a batch has the whole
+// history of each of its checks. `batch_names` are the batches known by their folders, whose
+// records may have been lost or archived.
+pub fn replay(
+  folder: Path,
+  first: Int,
+  since: time.Date,
+  batch_names: [Text],
+  restore: fn(take Batch),
+) -> Int {
   recorded = Set.of(io.list_names(folder))
   known = recorded.union(Set.of(batch_names.map(name => "{name}.json")))
   entries = known.filter_map(name => parse_name(name)).sorted_by(each => each.number)
   for index, entry in entries {
-    if entry.date < since { continue }
+    if entry.number < first or entry.date < since { continue }
     if not recorded.has(entry.file) { fail Damage.missing(entry.number) }
     if entries.get(index + 1) is some(next) and next.number > entry.number + 1 {
       fail Damage.missing(entry.number + 1)
@@ -62,7 +68,7 @@ pub fn replay(folder: Path, since: time.Date, batch_names: [Text], restore: fn(t
     restore(earlier)
   }
 
-  (entries.last()?.number else 0) + 1
+  max(first, (entries.last()?.number else 0) + 1)
 }
 
 // Returns none for a file that isn't a batch's, such as an editor's backup.

@@ -1,12 +1,17 @@
 // checkwatch INCOMING --returns FILE --records FOLDER [--new-records] [--once]
 //   [--retention-days N] [--workers N]
 // checkwatch --list-open --returns FILE --records FOLDER [--retention-days N]
+// checkwatch --refuse ITEM --by NAME [--note TEXT], with those same three
 import cli
 import io
 import sockets
+import system
 import tasks
-import ./desk { Desk }
+import unicode
+import ./desk { Desk, path_in_cell }
+import ./history { Choice }
 import ./incoming
+import ./open_items { Request }
 import ./runner { Config }
 
 // Watches a folder of check images, and flags the checks that have been presented before.
@@ -19,12 +24,18 @@ data Options {
   retention_days: Days = 180,  // how long a check is remembered after it was last seen
   workers: Positive = 4,       // how many files to read at once
   list_open: Bool,             // list the flagged items that are undecided
+  refuse: List<Text>,          // close a flagged item without paying it
+  clerk: Text?,                // who is deciding
+  note: cli.AnyText?,          // a note to keep with the decision
 }
 
 Options is cli.Cli {
   incoming as "INCOMING"
   returns_path as "--returns FILE"
   records as "--records FOLDER"
+  refuse as "--refuse ITEM"
+  clerk as "--by NAME"
+  note as "--note TEXT"
 }
 
 // A century is as good as forever, and keeps the start of the window within the calendar.
@@ -34,8 +45,8 @@ type Positive = Int where it >= 1
 // How long a batch has to finish after a signal. If it takes longer, the next run finishes it.
 const grace = 30s
 
-// What the command line asks for.
-type Form = watch(Config) | list_open
+// What the command line asks for. A decision also has its ITEM as that was typed.
+type Form = watch(Config) | list_open | decide(Request, Text)
 
 fn main() -> u8 {
   options = cli.read<Options>("checkwatch") catch e { return cli.report(e) }
@@ -57,8 +68,17 @@ fn main() -> u8 {
 fn Options.retention(self) -> Duration { 24h * @retention_days }
 
 fn Options.form(self) -> Form {
+  // The items are in lists so that a second one is refused, and doesn't replace the first.
+  asked = @refuse.map(item => (Choice.refused, item))
+  if [@incoming is not none, @list_open].count(is_given => is_given) + asked.size != 1 {
+    fail misuse("give just one of INCOMING, --list-open and --refuse")
+  }
+
+  if asked.is_empty() and (@clerk is not none or @note is not none) {
+    fail misuse("--by and --note go only with --refuse")
+  }
+
   if @incoming is some(folder) {
-    if @list_open { fail misuse(one_form) }
     return :watch(Config {
       incoming: folder.path(),
       returns_path: @returns_path.path(),
@@ -70,15 +90,17 @@ fn Options.form(self) -> Form {
     })
   }
 
-  if not @list_open { fail misuse(one_form) }
   if @once or @new_records {
     fail misuse("--once and --new-records go only with INCOMING")
   }
 
-  :list_open
-}
+  [(choice, item)] = asked else return :list_open
+  if @clerk is not some(clerk) or unicode.trim(clerk).is_empty() {
+    fail misuse("--by needs the name of the clerk who is deciding")
+  }
 
-const one_form: LogLine = "give just one of INCOMING and --list-open"
+  :decide(Request { item: path_in_cell(item), choice, clerk, note: @note?.text() else "" }, item)
+}
 
 fn misuse(message: LogLine) -> cli.Error { cli.invalid("checkwatch", message) }
 
@@ -86,6 +108,13 @@ fn run(form: Form, desk: Desk) -> u8 {
   match form {
     :watch(config) => return watch(config)
     :list_open => desk.list_open()
+    :decide(request, item) => {
+      desk.decide(request)
+
+      // It has been made, so a signal mustn't keep the clerk from hearing that.
+      line = system.raw_name_bytes("{request.choice.name} {item}\n")
+      tasks.uncanceled(forever, () => io.write_stdout(line))
+    }
   }
 
   0

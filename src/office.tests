@@ -87,6 +87,17 @@ pub fn names_in(folder: Str) -> Text { paths_in(folder).map(path => file_name(pa
 
 pub fn file_name(path: Str) -> Text { path.cut_last('/').1 else panic("it has a slash") }
 
+// Returns the ITEM for the flagged image of this name.
+pub fn item(name: Str) -> Text {
+  path = paths_in("out/flagged").first_where(each => file_name(each) == name)
+  (path else panic("{name} isn't in flagged/")).trim_prefix("out/")
+}
+
+// Returns each file below a folder, with its contents.
+pub fn files_in(folder: Str) -> List<(Text, Text?)> {
+  paths_in(folder).map(path => (path, read_file(path)))
+}
+
 // Returns all that's below a folder, of any kind, to tell whether a run has touched it.
 pub fn everything_in(folder: Path) -> List<(Text, system.Stat)> {
   entries = main_host().run_function(() => {

@@ -5,7 +5,7 @@
 // 3. `finish` sorts the files, adds to the reports, and moves pending.json into the journal. It can
 //    be repeated.
 //
-// A command takes all of those steps in one turn.
+// A command takes all of those steps in one turn. A clerk's decision takes the last two.
 import io
 import system
 import time
@@ -13,6 +13,10 @@ import ./batch { Batch, Item, Outcome }
 import ./incoming { oldest_first, ready_files, scans_in }
 import ./journal
 import ./reports { Report }
+
+// A refusal moves no image. It leaves an empty folder in this one, so that the loss of its record
+// is noticed, and its number isn't used again.
+const refusals = "refused"
 
 // A watch's locks keep out a second one. A clerk's command has none, and only takes a turn.
 pub type Records { top: Path, locked: system.Stat, watch_locks: Locks? }
@@ -124,7 +128,7 @@ fn working_in(top: Path) -> Path { "{top}/working" }
 fn journal_in(top: Path) -> Path { "{top}/journal" }
 
 pub fn Records.working(self) -> Path { working_in(@top) }
-pub fn Records.journal(self) -> Path { journal_in(@top) }
+fn Records.journal(self) -> Path { journal_in(@top) }
 fn Records.pending(self) -> Path { "{@top}/pending.json" }
 
 // Moves these files to working/, and returns the names that they have there. One that has been
@@ -237,10 +241,15 @@ fn Records.unsorted_files(self) -> Set<Text> {
   Set.of(io.list(@working()).filter(entry => entry.stat.kind is :file).map(entry => entry.name))
 }
 
-// Returns the names of the batches' folders, for every verdict.
-pub fn Records.sorted_batches(self) -> List<Text> {
-  Outcome.all.flat_map(outcome => {
-    io.list_names("{@top}/{outcome.name}") catch io.Error { reason: :missing, .. } { [] }
+// Reads the journal as `journal.replay` does, and returns the number for the next batch.
+pub fn Records.replay(self, first: Int, since: time.Date, restore: fn(take Batch)) -> Int {
+  journal.replay(@journal(), first, since, @sorted_batches(), restore)
+}
+
+// Returns the names of the batches' folders, for every verdict and for refusals.
+fn Records.sorted_batches(self) -> List<Text> {
+  (Outcome.all.map(outcome => outcome.name) + [refusals]).flat_map(folder => {
+    io.list_names("{@top}/{folder}") catch io.Error { reason: :missing, .. } { [] }
   })
 }
 
@@ -265,6 +274,7 @@ pub fn Records.finish(self, decided: Batch) {
   }
 
   @sort_files(decided)
+  if decided.reviewed() is not none { io.make_folders("{@top}/{refusals}/{decided.name()}") }
   @add_to_reports(decided)
   io.rename_new(@pending(), journal.path_of(@journal(), decided))
 }

@@ -1,7 +1,7 @@
 // The rows that a batch adds to each of the clerk's CSV files, and the list of open items.
 import csv
 import time
-import ./batch { Batch, Compared }
+import ./batch { Batch, Compared, Reviewed, first_location }
 import ./checks { Key }
 import ./history { Presentment }
 import ./open_items { OpenItem }
@@ -10,6 +10,7 @@ pub table Report | columns: Str {
   review         | "batch,routing,account,serial,amount,status,seen_at,file,reason"
   rejected       | "batch,file,reason"
   batches        | "batch,compared_at,read,passed,flagged,rejected"
+  decisions      | "decided_at,decision,by,item,routing,account,serial,amount,file,note"
 }
 
 pub fn Report.rows(self, decided: Batch) -> Text {
@@ -18,7 +19,8 @@ pub fn Report.rows(self, decided: Batch) -> Text {
   rows = match self {
     :review => review_list(decided)
     :rejected => rejected_rows(decided)
-    :batches => [summary_row(decided)]
+    :batches => if decided.reviewed() is none { [summary_row(decided)] } else { [] }
+    :decisions => if decided.reviewed() is some(reviewed) { [decision_row(reviewed)] } else { [] }
   }
 
   @as_csv(rows)
@@ -35,7 +37,11 @@ fn Report.as_csv(self, rows: [List<Text>]) -> Text {
 }
 
 fn column_formats(report: Report) -> List<csv.ColumnFormat> {
-  if report is :review { [:general, :words, :words, :words] } else { [] }
+  match report {
+    :review => [:general, :words, :words, :words]
+    :decisions => [:general, :general, :general, :general, :words, :words, :words]
+    :rejected | :batches => []
+  }
 }
 
 fn review_list(decided: Batch) -> List<List<Text>> {
@@ -100,7 +106,7 @@ fn review_row(decided: Batch, key: Key, presentment: Presentment) -> List<Text> 
     key.amount.text(),
     status(decided, presentment),
     time.format(presentment.sighting.at),
-    location(presentment),
+    first_location(presentment),
     if presentment.verdict is :flagged(reason) { reason.message } else { "" },
   ]
 }
@@ -111,13 +117,8 @@ fn needs_review(decided: Batch, presentment: Presentment) -> Bool {
 
 fn status(decided: Batch, presentment: Presentment) -> Text {
   if needs_review(decided, presentment) { return "REVIEW" }
+  if presentment.decision is some(made) { return "{made.choice.name} by clerk" }
   "{batch.outcome_of(presentment).name} earlier"
-}
-
-// Returns where the image is, below the records folder.
-fn location(presentment: Presentment) -> Text {
-  seen = presentment.sighting
-  "{batch.outcome_of(presentment).name}/{batch.name(seen.batch, seen.at)}/{seen.file}"
 }
 
 fn rejected_rows(decided: Batch) -> List<List<Text>> {
@@ -137,6 +138,22 @@ fn summary_row(decided: Batch) -> List<Text> {
   ]
 }
 
+fn decision_row(reviewed: Reviewed) -> List<Text> {
+  Reviewed { key, presentment, decision } = reviewed
+  [
+    time.format(decision.at),
+    decision.choice.name,
+    decision.clerk,
+    first_location(presentment),
+    key.routing,
+    key.account,
+    key.serial,
+    key.amount.text(),
+    first_location(presentment),
+    decision.note,
+  ]
+}
+
 // The check's numbers are in the same columns as on the review list, and are written the same way.
 pub fn open_list(items: [OpenItem]) -> Text {
   rows = Report.review.as_csv(items.map(item => open_row(item)))
@@ -145,7 +162,7 @@ pub fn open_list(items: [OpenItem]) -> Text {
 
 fn open_row(item: OpenItem) -> List<Text> {
   [
-    location(item.presentment),
+    first_location(item.presentment),
     item.key.routing,
     item.key.account,
     item.key.serial,

@@ -7,7 +7,6 @@ import tasks
 import time
 import ./batch { Batch }
 import ./incoming
-import ./journal
 import ./ledger { Histories, Ledger }
 import ./records { Records }
 import ./returns_file { Returns }
@@ -38,7 +37,7 @@ type Runner {
 
 // Runs until the task is canceled, or with `once`, for the files that are there now.
 pub fn run(config: Config) {
-  // A history changes only by a presentment, or when the window moves.
+  // A history changes only by a presentment, or when the window moves and the journal is read.
   claim never uses Ledger except [Ledger.look_up, ledger.present, Runner.move_window]
 
   // Nothing is presented or saved but by a batch that's checked against its files.
@@ -119,7 +118,10 @@ fn Runner.work_on_ready_files(edit self) {
   }
 
   // A signal lets a batch finish, so that its files don't wait in working/ for the next run.
-  tasks.uncanceled(forever, () => @run_batch(@records.take_in(@config.incoming, names)))
+  tasks.uncanceled(forever, () => {
+    finish_interrupted(@records)
+    @run_batch(@records.take_in(@config.incoming, names))
+  })
 }
 
 fn Runner.refresh_returns(edit self) {
@@ -160,22 +162,27 @@ fn finish(records: Records, decided: Batch) {
   log_counts(decided)
 }
 
-// Makes the ledger hold the checks that were seen within the window before `now`.
+// Makes the ledger hold the checks that are within the window before `now`, with the decisions that
+// clerks have saved since the last turn.
 fn Runner.move_window(edit self, now: Moment) {
   claim before Ledger.forget_before(start) { start == now - (old @config).retention }
-  claim if succeeds { Ledger.forget_before called }
+  claim if succeeds { Ledger.forget_before called and Records.replay returned _ }
 
   cutoff = now - @config.retention
 
   // If the clock has been put back, checks that were forgotten are within the window again.
-  if @cutoff is not some(previous) or cutoff < previous { @load_ledger(time.date(cutoff)) }
+  if @cutoff is not some(previous) or cutoff < previous {
+    Ledger.clear()
+    @next_number = 1
+  }
+
+  @load_new_records(time.date(cutoff))
   Ledger.forget_before(cutoff)
   @cutoff = cutoff
 }
 
-fn Runner.load_ledger(edit self, since: time.Date) {
-  Ledger.clear()
-  @next_number = journal.replay(@records.journal(), since, @records.sorted_batches(), earlier => {
+fn Runner.load_new_records(edit self, since: time.Date) {
+  @next_number = @records.replay(@next_number, since, earlier => {
     claim every check in earlier.compared { Ledger.record(check.key, check.history) called }
 
     for check in earlier.compared { Ledger.record(check.key, check.history) }
