@@ -34,6 +34,12 @@ pub fn first_location(presentment: Presentment) -> Text {
   "{outcome_of(presentment).name}/{name(seen.batch, seen.at)}/{seen.file}"
 }
 
+// Returns where its image is now. A clerk's payment moves it to the folder for that decision.
+pub fn location(presentment: Presentment) -> Text {
+  payment = presentment.clerk_payment() else return first_location(presentment)
+  "passed/{name(payment.number, payment.at)}/{presentment.sighting.file}"
+}
+
 // Returns none for a batch of files.
 pub fn Batch.reviewed(self) -> Reviewed? {
   [check] = @compared else return none
@@ -44,6 +50,12 @@ pub fn Batch.reviewed(self) -> Reviewed? {
   }
 
   none
+}
+
+// Returns the item that a clerk paid, if that's what this batch is.
+pub fn Batch.paid_item(self) -> Presentment? {
+  reviewed = try @reviewed()
+  if reviewed.decision.choice is :paid { reviewed.presentment } else { none }
 }
 
 pub fn Batch.includes(self, presentment: Presentment) -> Bool {

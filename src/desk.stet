@@ -4,6 +4,7 @@ import io
 import system
 import tasks
 import time
+import ./history { Denial }
 import ./ledger { Histories }
 import ./open_items { Books, Request }
 import ./records { Records }
@@ -37,6 +38,10 @@ pub fn Desk.decide(self, request: Request) {
   records = Records.visit(@records)
   _turn = records.wait_for_turn()
   decided = @read_books(records).decide(request)
+  if decided.paid_item() is some(item) and not records.has_flagged_image(item) {
+    fail Denial.image_gone
+  }
+
   tasks.uncanceled(forever, () => {
     records.commit(decided)
     records.finish(decided)

@@ -1,10 +1,13 @@
 // These tests run the real main, in the forms that a clerk uses.
 import csv
+import file_details
+import io
 import shlex
 import system
 import time
 import server/scenarios {
-  CommandResult, move_clock, read_file, remove_file, run_command, start_command, wait, write_file,
+  CommandResult, main_host, move_clock, read_file, remove_file, run_command, start_command, wait,
+  write_file,
 }
 import ./main
 import ./office {
@@ -23,6 +26,8 @@ fn present(names: Str, serial: Int = 70) {
   for name in names.words() { scan(name, serial) }
   expect run_once().exit_code == 0
 }
+
+fn pay(path: Str) -> CommandResult { run_form("--pay {path} --by Ann") }
 
 fn refuse(path: Str, more: Str = "") -> CommandResult {
   run_form("--refuse {path} --by Ann {more}".trim())
@@ -91,13 +96,17 @@ test "an item is payable while the file has a return from before it came in" wit
   })
 }
 
-const forms: List<Text> = ["--list-open", "--refuse x --by Ann"]
+const forms: List<Text> = ["--list-open", "--pay x --by Ann", "--refuse x --by Ann"]
 
 test "two forms at once, or a decision with no name, exit with 2" with scenarios {
   in_office(() => {
     form = each(
       "--list-open --refuse x --by Ann",
       "--refuse x --refuse y --by Ann",
+      "--list-open --pay x --by Ann",
+      "--pay x --refuse x --by Ann",
+      "--pay x --pay y --by Ann",
+      "--pay x",
       "--refuse x",
       "--refuse x --by ''",
       "--refuse x --by ' \t\u{a0}'",
@@ -182,7 +191,7 @@ test "an item is refused once, even if its image is gone" with scenarios {
     b = item("b")
     remove_file("out/{b}")
     expect refuse(b).exit_code == 0
-    again = "--refuse {b} --by Bo"
+    again = "{each("--pay", "--refuse")} {b} --by Bo"
     expect_denied("already refused", () => run_form(again))
     expect run_form(again).stderr.contains("by Ann")
   })
@@ -206,6 +215,7 @@ test "nothing but an item that was flagged within the window is open" with scena
       "''",
     )
     expect_denied("not open", () => refuse(path))
+    expect_denied("not open", () => pay(path))
   })
 }
 
@@ -252,5 +262,185 @@ test "a refusal whose record is lost stops a watch and a clerk" with scenarios {
     lost = "checkwatch: the journal has no record of batch 2\n"
     expect watch.wait_for_exit(5s) == 1 and watch.stderr() == lost
     expect refuse(item("b")) == CommandResult { exit_code: 1, stderr: lost }
+  })
+}
+
+// These copies come back before the check's return is in the file.
+fn present_before_return(names: Str) {
+  row = office.return_keyed_late(70)
+  present(names)
+  office.key_in(row)
+}
+
+test "a payment moves the image to a new folder in passed/, and is on the record" with scenarios {
+  in_office(() => {
+    present("a")
+    present_before_return("b")
+    b = item("b")
+    expect pay(b) == CommandResult { stdout: "paid {b}\n" }
+
+    moved = "passed/{time.date(Clock.now())}_000003/b"
+    expect read_file("out/{moved}") == office.image(70) and names_in("out/flagged") == ""
+    expect ["decision", "by", "item", "file", "note"].flat_map(name => column("decisions", name))
+      == ["paid", "Ann", b, moved, ""]
+    for path in [b, moved] {
+      expect_denied("already paid", () => pay(path))
+      expect_denied("already paid", () => refuse(path))
+    }
+
+    // The return has been used.
+    present("c")
+    expect column("review", "status").join(",")
+      == "passed earlier,REVIEW,passed earlier,paid by clerk,REVIEW"
+    expect [1, 3].map(row => column("review", "file")[row]) == [b, moved]
+    expect column("batches", "passed") == ["1", "0", "0"] and open_list() == ["c 2 no"]
+  })
+}
+
+test "a payment is denied with the first words that apply" with scenarios {
+  in_office(() => {
+    present("a early")
+    present_before_return("b c")
+    [early, b, c] = ["early", "b", "c"].map(name => item(name)) else panic("there are three")
+    for path in [early, b] { remove_file("out/{path}") }
+    expect_denied("no return", () => pay(early))
+    expect_denied("image", () => pay(b))
+    expect pay(c).exit_code == 0
+    expect_denied("no return", () => pay(b))
+
+    present_before_return("d")
+    expect pay(item("d")).exit_code == 0
+    expect_denied("three times", () => pay(early))
+    expect_denied("already paid", () => pay(c))
+    expect refuse(b).exit_code == 0
+    expect_denied("already refused", () => pay(b))
+  })
+}
+
+test "a folder or a link isn't paid in an image's place" with scenarios {
+  in_office(() => {
+    present("a")
+    present_before_return("b c")
+    b = item("b")
+    path = system.any_path("out/{b}")
+    remove_file("out/{b}")
+    is_link = each(true, false)
+    main_host().run_function(() => {
+      (if is_link { file_details.make_symlink("c", path) } else { io.make_folders(path) }) catch e {
+        panic("not made: {e}")
+      }
+    })
+
+    expect_denied("image", () => pay(b))
+  })
+}
+
+test "a payment keeps its check in the window, once the batches before it are archived"
+    with scenarios {
+  in_office(() => {
+    present("a")
+    present_before_return("b")
+    move_clock(24h * 179)
+    form = each("--pay", "--refuse")
+    expect run_form("{form} {item("b")} --by Ann").exit_code == 0
+
+    move_clock(24h * 179)
+    for path in paths_in("out/journal")[..2] { remove_file(path) }
+    present("c")
+    expect open_list() == if form == "--pay" { ["c 2 no"] } else { [] }
+  })
+}
+
+test "a payment uses up its return, even if the clock has been put back" with scenarios {
+  in_office(() => {
+    present("a")
+    move_clock(24h * 3)
+    present_before_return("b c")
+    move_clock(24h * -2)
+    expect pay(item("b")).exit_code == 0
+
+    // The day that the clock showed has now left the window.
+    move_clock(24h * 181)
+    expect_denied("no return", () => pay(item("c")))
+  })
+}
+
+// The ticket's cases begin with these records, which the release before it wrote.
+fn write_old_records() {
+  days = ["01", "05", "09", "13"]
+  (passed, unreturned) = (`"passed"`, `{"flagged":"not_returned"}`)
+  seen: List<(Int, Int, Str, Str)> = [
+    (1, 70, "a70", passed),
+    (1, 71, "a71", passed),
+    (1, 72, "a72", passed),
+    (2, 70, "b70", unreturned),
+    (2, 70, "c70", unreturned),
+    (2, 71, "b71", unreturned),
+    (2, 72, "b72", passed),
+    (3, 72, "c72", passed),
+    (4, 72, "again72", `{"flagged":"limit_reached"}`),
+  ]
+
+  for number in 1..=4 {
+    name = "2026-06-{days[number - 1]}_00000{number}"
+    var serials = List<Int>()
+    for (_, serial, file, verdict) in seen.filter(each => each.0 == number) {
+      folder = if verdict == passed { "passed" } else { "flagged" }
+      write_file("out/{folder}/{name}/{file}", office.image(serial))
+      serials.push_unique(serial)
+    }
+
+    compared = serials.map(serial => {
+      history = seen
+        .filter(each => each.1 == serial and each.0 <= number)
+        .map(((batch, _, file, verdict)) => {
+          at = "2026-06-{days[batch - 1]}T09:00:00Z"
+          "\{\"sighting\":\{\"batch\":{batch},\"file\":\"{file}\",\"at\":\"{at}\"},\"verdict\":{verdict}}"
+        })
+
+      key = `{"routing":"021000021","account":"12345","serial":"N","amount":950.00}`.replace(
+        "N",
+        "{serial}",
+      )
+      "\{\"key\":{key},\"history\":\{\"presentments\":[{history.join(",")}]}}"
+    })
+
+    start = "\"number\":{number},\"at\":\"2026-06-{days[number - 1]}T09:00:00Z\""
+    write_file(
+      "out/journal/{name}.json",
+      "\{{start},\"compared\":[{compared.join(",")}],\"rejected\":[]}",
+    )
+  }
+
+  for (serial, day) in [(72, "03"), (72, "07"), (72, "11"), (70, "03"), (71, "06")] {
+    office.key_in("021000021,12345,{serial},950.00,NSF,2026-06-{day}T09:00:00Z\n")
+  }
+}
+
+test "items from before this change are listed, paid and refused" with scenarios {
+  in_office(() => {
+    write_old_records()
+    window = "--retention-days 36500"
+    expect run_form("--list-open {window}").stdout == heading + """
+      "flagged/2026-06-05_000002/b70","'021000021","12345","70","950.00","2026-06-05T09:00:00.000Z","1","yes"
+      "flagged/2026-06-05_000002/b71","'021000021","12345","71","950.00","2026-06-05T09:00:00.000Z","1","no"
+      "flagged/2026-06-05_000002/c70","'021000021","12345","70","950.00","2026-06-05T09:00:00.000Z","1","yes"
+      "flagged/2026-06-13_000004/again72","'021000021","12345","72","950.00","2026-06-13T09:00:00.000Z","3","no"
+
+      """
+
+    (b71, c70) = (item("b71"), item("c70"))
+    (desk1, desk2) = ("--by 'desk 1' {window}", "--by 'desk 2' {window}")
+    expect_denied("no return", () => run_form("--pay {b71} {desk1}"))
+    expect_denied("three times", () => run_form("--pay {item("again72")} {desk1}"))
+    expect run_form("--pay {c70} {desk1} --note 'the return was keyed late'")
+      == CommandResult { stdout: "paid {c70}\n" }
+    expect_denied("already paid", () => run_form("--refuse {c70} {desk2}"))
+    expect run_form("--refuse {b71} {desk2}") == CommandResult { stdout: "refused {b71}\n" }
+    expect open_list(window) == ["b70 2 no", "again72 3 no"]
+
+    for serial in [70, 71] { scan("d{serial}", serial) }
+    expect run_once(window).stderr.contains("read=2 passed=1 flagged=1 rejected=0")
+    expect open_list(window) == ["b70 2 no", "again72 3 no", "d70 2 no"]
   })
 }

@@ -1,7 +1,8 @@
 // checkwatch INCOMING --returns FILE --records FOLDER [--new-records] [--once]
 //   [--retention-days N] [--workers N]
 // checkwatch --list-open --returns FILE --records FOLDER [--retention-days N]
-// checkwatch --refuse ITEM --by NAME [--note TEXT], with those same three
+// checkwatch (--pay | --refuse) ITEM --by NAME [--note TEXT] --returns FILE --records FOLDER
+//   [--retention-days N]
 import cli
 import io
 import sockets
@@ -24,6 +25,7 @@ data Options {
   retention_days: Days = 180,  // how long a check is remembered after it was last seen
   workers: Positive = 4,       // how many files to read at once
   list_open: Bool,             // list the flagged items that are undecided
+  pay: List<Text>,             // pay a flagged item, named by its file on the review list
   refuse: List<Text>,          // close a flagged item without paying it
   clerk: Text?,                // who is deciding
   note: cli.AnyText?,          // a note to keep with the decision
@@ -33,6 +35,7 @@ Options is cli.Cli {
   incoming as "INCOMING"
   returns_path as "--returns FILE"
   records as "--records FOLDER"
+  pay as "--pay ITEM"
   refuse as "--refuse ITEM"
   clerk as "--by NAME"
   note as "--note TEXT"
@@ -69,13 +72,13 @@ fn Options.retention(self) -> Duration { 24h * @retention_days }
 
 fn Options.form(self) -> Form {
   // The items are in lists so that a second one is refused, and doesn't replace the first.
-  asked = @refuse.map(item => (Choice.refused, item))
+  asked = @pay.map(item => (Choice.paid, item)) + @refuse.map(item => (Choice.refused, item))
   if [@incoming is not none, @list_open].count(is_given => is_given) + asked.size != 1 {
-    fail misuse("give just one of INCOMING, --list-open and --refuse")
+    fail misuse("give just one of INCOMING, --list-open, --pay and --refuse")
   }
 
   if asked.is_empty() and (@clerk is not none or @note is not none) {
-    fail misuse("--by and --note go only with --refuse")
+    fail misuse("--by and --note go only with --pay or --refuse")
   }
 
   if @incoming is some(folder) {

@@ -41,7 +41,7 @@ pub fn Books.list(self) -> List<OpenItem> {
 pub fn Books.decide(self, request: Request) -> Batch {
   for key, known in @histories.by_key {
     position = known.presentments.find_where(each => {
-      each.is_flagged_since(@cutoff) and batch.first_location(each) == request.item
+      each.is_flagged_since(@cutoff) and is_named(each, request.item)
     }) else continue
 
     Request { choice, clerk, note, .. } = request
@@ -61,4 +61,9 @@ pub fn Books.decide(self, request: Request) -> Batch {
   }
 
   fail Denial.not_open
+}
+
+// The review list shows an item at one path until it's paid, and at another after that.
+fn is_named(presentment: Presentment, path: Str) -> Bool {
+  batch.first_location(presentment) == path or batch.location(presentment) == path
 }

@@ -6,10 +6,12 @@
 //    be repeated.
 //
 // A command takes all of those steps in one turn. A clerk's decision takes the last two.
+import file_details
 import io
 import system
 import time
 import ./batch { Batch, Item, Outcome }
+import ./history { Presentment }
 import ./incoming { oldest_first, ready_files, scans_in }
 import ./journal
 import ./reports { Report }
@@ -213,7 +215,8 @@ pub fn Records.commit(self, decided: Batch) {
 
   // A check that's on record as paid mustn't lose its image in a power cut.
   passed = decided.items().filter(item => item.outcome is :passed)
-  images = passed.map(item => @unsorted_path(item))
+  var images = passed.map(item => @unsorted_path(item))
+  if decided.paid_item() is some(item) { images.push(@flagged_path(item)) }
   io.sync_all(images)
   @require_locked()
   journal.save(@pending(), decided)
@@ -263,6 +266,14 @@ fn Records.sorted_path(self, decided: Batch, item: Item) -> Path {
   "{@folder_for(decided, item.outcome)}/{item.file}"
 }
 
+fn Records.flagged_path(self, item: Presentment) -> Path {
+  "{@top}/flagged/{batch.name(item.sighting.batch, item.sighting.at)}/{item.sighting.file}"
+}
+
+pub fn Records.has_flagged_image(self, item: Presentment) -> Bool {
+  file_details.metadata(@flagged_path(item), follow: false) is some(found) and found.kind is :file
+}
+
 pub fn Records.finish(self, decided: Batch) {
   // A batch stays pending, for the next run to finish, until it has been sorted and reported.
   claim before io.rename_new(_, _, _) {
@@ -274,7 +285,12 @@ pub fn Records.finish(self, decided: Batch) {
   }
 
   @sort_files(decided)
-  if decided.reviewed() is not none { io.make_folders("{@top}/{refusals}/{decided.name()}") }
+  if decided.paid_item() is some(item) {
+    @hand_over(decided, item)
+  } else if decided.reviewed() is not none {
+    io.make_folders("{@top}/{refusals}/{decided.name()}")
+  }
+
   @add_to_reports(decided)
   io.rename_new(@pending(), journal.path_of(@journal(), decided))
 }
@@ -304,6 +320,18 @@ fn Records.sort_files(self, decided: Batch) {
   }
 
   io.sync(@working())
+}
+
+// If the image has left flagged/, an earlier try moved it, and it may since have been collected.
+fn Records.hand_over(self, decided: Batch, item: Presentment) {
+  folder = @folder_for(decided, :passed)
+  from = @flagged_path(item)
+  to: Path = "{folder}/{item.sighting.file}"
+  io.make_folders(folder)
+  finish_move(from, to)
+  if @has_flagged_image(item) { io.rename(from, to, durable: false) }
+  io.sync(folder)
+  io.sync_parent(from) catch io.Error { reason: :missing, .. } {}
 }
 
 // Each file is replaced whole, so that nobody sees half a row. A folder for each day keeps them

@@ -1,7 +1,7 @@
 // The rows that a batch adds to each of the clerk's CSV files, and the list of open items.
 import csv
 import time
-import ./batch { Batch, Compared, Reviewed, first_location }
+import ./batch { Batch, Compared, Reviewed, first_location, location }
 import ./checks { Key }
 import ./history { Presentment }
 import ./open_items { OpenItem }
@@ -106,7 +106,7 @@ fn review_row(decided: Batch, key: Key, presentment: Presentment) -> List<Text> 
     key.amount.text(),
     status(decided, presentment),
     time.format(presentment.sighting.at),
-    first_location(presentment),
+    location(presentment),
     if presentment.verdict is :flagged(reason) { reason.message } else { "" },
   ]
 }
@@ -149,7 +149,7 @@ fn decision_row(reviewed: Reviewed) -> List<Text> {
     key.account,
     key.serial,
     key.amount.text(),
-    first_location(presentment),
+    location(presentment),
     decision.note,
   ]
 }
@@ -207,6 +207,6 @@ spec fn shows(row: [Text], decided: Batch, key: Key, presentment: Presentment) -
     and row[3] == key.serial
     and row[4] == fixed_point_text(key.amount.units, 2)
     and is_marked(row) == is_flagged_by(decided, presentment)
-    and row[7].starts_with(if presentment.verdict is :passed { "passed/" } else { "flagged/" })
+    and row[7].starts_with(if history.is_paid(presentment) { "passed/" } else { "flagged/" })
     and row[7].ends_with("/{presentment.sighting.file}")
 }
