@@ -159,7 +159,7 @@ pub fn finish_interrupted(records: Records) {
 
 fn finish(records: Records, decided: Batch) {
   records.finish(decided)
-  log_counts(decided)
+  if decided.reviewed() is none { log_counts(decided) }
 }
 
 // Makes the ledger hold the checks that are within the window before `now`, with the decisions that
