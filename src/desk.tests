@@ -566,6 +566,21 @@ test "an image that has been collected isn't handed over again when its payment 
   })
 }
 
+test "an image that a power cut left in both folders is only in passed/ once that's completed"
+    with scenarios {
+  with_two_payable((b, _) => {
+    expect pay(b).exit_code == 0
+    office.move_file(paths_in("out/journal")[2], "out/pending.json")
+    (moved, original) = (system.any_path(paths_in("out/passed")[1]), system.any_path("out/{b}"))
+    main_host().run_function(() => {
+      file_details.make_hard_link(moved, original) catch e { panic("not linked: {e}") }
+    })
+
+    expect run_once().exit_code == 0
+    expect names_in("out/passed") == "a b" and names_in("out/flagged") == "c"
+  })
+}
+
 test "a paid image survives a power cut, even if the scanner never synced it" with scenarios {
   in_office(() => {
     present("a")
