@@ -49,3 +49,24 @@ run(f"read={CHECKS} passed={CHECKS // 2} flagged={CHECKS // 2} rejected=0")
 rows = [row for path in glob.glob("out/reports/*/review.csv") for row in csv.DictReader(open(path))]
 listed = sorted(f"out/{row['file']}" for row in rows if row["status"] == "REVIEW")
 assert listed == sorted(glob.glob("out/flagged/*/*"))
+
+# The other returns are keyed late, so every item of the second batch can be paid by a clerk.
+with open("returns.csv", "a") as returns:
+    for serial in range(1, CHECKS, 2):
+        returns.write(f"021000021,12345,{serial},950.00,NSF,{now}\n")
+
+
+def review(*form):
+    began = time.monotonic()
+    command = [os.environ["PROGRAM"], *form, "--returns", "returns.csv", "--records", "out"]
+    output = subprocess.run(command, stdout=subprocess.PIPE, text=True, check=True).stdout
+    print(f"{form[0]} in {time.monotonic() - began:.1f} s")
+    return output.splitlines()
+
+
+items = list(csv.DictReader(review("--list-open")))
+assert [f"out/{row['item']}" for row in items] == listed
+assert [row["payable"] for row in items] == ["no"] * COPIES + ["yes"] * (CHECKS // 2)
+review("--refuse", items[0]["item"], "--by", "Ann")
+review("--pay", items[-1]["item"], "--by", "Ann")
+assert list(csv.DictReader(review("--list-open"))) == items[1:-1]
