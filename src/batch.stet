@@ -54,6 +54,10 @@ pub fn Batch.reviewed(self) -> Reviewed? {
 
 // Returns the item that a clerk paid, if that's what this batch is.
 pub fn Batch.paid_item(self) -> Presentment? {
+  claim if result is some(item) {
+    item.decision is some(made) and made.choice is :paid and made.number == @number
+  }
+
   reviewed = try @reviewed()
   if reviewed.decision.choice is :paid { reviewed.presentment } else { none }
 }

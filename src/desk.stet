@@ -35,6 +35,21 @@ pub fn Desk.list_open(self) {
 }
 
 pub fn Desk.decide(self, request: Request) {
+  // It takes a turn and finishes what was interrupted before it reads the history.
+  claim before Records.unfinished(_) { Records.wait_for_turn returned _ }
+  claim before Records.replay(_, _, _, _) { runner.finish_interrupted returned _ }
+
+  // It saves just what the rules allow, and moves no image until that has been saved.
+  claim before Records.commit(_, saved) { Books.decide(_, request) returned saved }
+  claim before Records.finish(_, sorted) {
+    Records.commit(_, sorted) returned _ or Records.unfinished returned some(sorted)
+  }
+
+  // It succeeds only once the decision has been saved and carried out.
+  claim if succeeds {
+    any Records.commit(_, saved) returned _ { Records.finish(_, saved) returned _ }
+  }
+
   records = Records.visit(@records)
   _turn = records.wait_for_turn()
   decided = @read_books(records).decide(request)

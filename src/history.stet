@@ -156,6 +156,8 @@ pub fn History.time_for_decision(self, now: Moment) -> Moment {
 
 // Returns the passes, and the items that clerks have paid.
 pub fn History.paid(self) -> List<Presentment> {
+  claim result == @presentments.filter(each => is_paid(each))
+
   @presentments.filter(each => each.has_passed() or each.clerk_payment() is not none)
 }
 

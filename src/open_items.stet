@@ -1,7 +1,7 @@
 // The flagged items that are still waiting for a clerk.
 import ./batch { Batch, Compared }
 import ./checks { Key }
-import ./history { Choice, Decision, Denial, Presentment }
+import ./history { Choice, Decision, Denial, History, Presentment, is_lawful, is_paid, may_pass }
 import ./ledger { Histories }
 import ./returns_file { Returns }
 
@@ -23,22 +23,66 @@ pub data Request { item: Text, choice: Choice, clerk: Text, note: Text }
 // Returns the open items, by batch and then by file name.
 pub fn Books.list(self) -> List<OpenItem> {
   var items = List<OpenItem>()
-  for key, known in @histories.by_key {
-    paid = known.paid()
-    notices = @returned.of(key)
-    for presentment in known.presentments {
-      if not presentment.is_flagged_since(@cutoff) or presentment.decision is not none { continue }
-      is_payable = history.obstacle(paid, notices, presentment.sighting.at) is none
-      items.push(OpenItem { key, presentment, payments: paid.size, is_payable })
-    }
-  }
-
+  for key, known in @histories.by_key { items.append(@items_of(key, known)) }
   items.sort_by(item => (item.presentment.sighting.batch, item.presentment.sighting.file[..]))
   items
 }
 
+fn Books.items_of(self, key: Key, known: History) -> List<OpenItem> {
+  claim result.map(item => item.presentment)
+    == known.presentments.filter(each => is_open(each, @cutoff))
+  claim every item in result {
+    item.key == key
+      and item.payments == known.presentments.count(each => is_paid(each))
+      and item.is_payable
+        == may_pass(known.presentments, @returned.of(key), item.presentment.sighting.at)
+  }
+
+  paid = known.paid()
+  notices = @returned.of(key)
+  undecided =
+    known.presentments.filter(each => each.is_flagged_since(@cutoff) and each.decision is none)
+  undecided.map(presentment => {
+    is_payable = history.obstacle(paid, notices, presentment.sighting.at) is none
+    OpenItem { key, presentment, payments: paid.size, is_payable }
+  })
+}
+
 // Returns the record to save for this decision, or fails with the reason that it can't be made.
 pub fn Books.decide(self, request: Request) -> Batch {
+  claim if succeeds {
+    result.number == @next_number and result.at >= @now and result.compared.size == 1
+  }
+
+  // It's about the open item that was named, and a payment is judged by that check's own returns.
+  claim if succeeds {
+    check = result.compared[0]
+    @histories.by_key.get(check.key) is some(known) and any position, item in known.presentments {
+      is_open(item, @cutoff)
+        and batch.first_location(item) == request.item
+        and (request.choice is :refused
+          or may_pass(known.presentments, @returned.of(check.key), item.sighting.at))
+        and check.history.presentments.get(position) is some(after)
+        and after.decision is some(made)
+        and made.choice == request.choice
+        and made.number == result.number
+        and made.at == result.at
+    }
+  }
+
+  // No check is paid twice without a return in between, and no earlier decision is changed.
+  claim if succeeds {
+    check = result.compared[0]
+    notices = @returned.of(check.key)
+    @histories.by_key.get(check.key) is some(known)
+      and (if is_lawful(known.presentments, notices) {
+        is_lawful(check.history.presentments, notices)
+      })
+      and every at, each in known.presentments {
+        if each.decision is not none { check.history.presentments.get(at) == each }
+      }
+  }
+
   for key, known in @histories.by_key {
     position = known.presentments.find_where(each => {
       each.is_flagged_since(@cutoff) and is_named(each, request.item)
@@ -66,4 +110,10 @@ pub fn Books.decide(self, request: Request) -> Batch {
 // The review list shows an item at one path until it's paid, and at another after that.
 fn is_named(presentment: Presentment, path: Str) -> Bool {
   batch.first_location(presentment) == path or batch.location(presentment) == path
+}
+
+spec fn is_open(presentment: Presentment, cutoff: Moment) -> Bool {
+  presentment.verdict is :flagged(_)
+    and presentment.decision is none
+    and presentment.sighting.at >= cutoff
 }

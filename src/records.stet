@@ -280,6 +280,10 @@ pub fn Records.finish(self, decided: Batch) {
     Records.sort_files(_, decided) returned _ and Records.add_to_reports(_, decided) returned _
   }
 
+  claim before io.rename_new(_, _, _) {
+    decided.paid_item() is none or Records.hand_over(_, decided, _) returned _
+  }
+
   claim if succeeds {
     io.rename_new(@pending(), journal.path_of(@journal(), decided)) returned _
   }

@@ -105,6 +105,10 @@ fn Runner.resume(edit self) {
 }
 
 fn Runner.work_on_ready_files(edit self) {
+  // It takes a turn, and finishes a decision that was interrupted, before it takes any file.
+  claim before Records.unfinished(_) { Records.wait_for_turn returned _ }
+  claim before Records.take_in(_, _, _) { finish_interrupted returned _ }
+
   names = incoming.oldest_first(incoming.ready_files(@config.incoming))
   if names.is_empty() { return }
 
