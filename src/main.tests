@@ -646,6 +646,16 @@ test "a watch whose working folder has been removed says so, and stops" with sce
   })
 }
 
+test "a watch whose records folder has been moved says so" with scenarios {
+  in_office(() => {
+    process = start_command(office.arguments)
+    wait(5s)
+    main_host().run_function(() => io.rename("out", "old") catch e { panic("not moved: {e}") })
+    scan("a", 70)
+    expect process.wait_for_exit(1m) == 1 and process.stderr().contains("moved or replaced")
+  })
+}
+
 test "whichever folder is removed, a watch compares the next file or says why not" with scenarios {
   in_office(() => {
     process = start_command(office.arguments)

@@ -110,10 +110,14 @@ pub fn Records.wait_for_turn(self) -> Locks {
     io.lock returned _ and io.lock.calls.size == 2 and io.sync_all returned _
   }
 
+  @require_locked()
+
   // A file that `io.lock` created would be closed to other users.
   file: Path = "{@top}/turn"
   _ = io.open_to_write(file, durable: false)
   turn = Locks { folder: io.lock("{@journal()}/"), file: io.lock(file) }
+
+  // The folder may have been replaced during the wait.
   @require_locked()
 
   // A command that was killed may have left names that aren't on the disk yet.
