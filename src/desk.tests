@@ -103,7 +103,7 @@ test "two forms at once, or a decision with no name, exit with 2" with scenarios
   in_office(() => {
     form = each(
       "--list-open --refuse x --by Ann",
-      "--refuse x --refuse y --by Ann",
+      "--refuse x --refuse=y --by Ann",
       "--list-open --pay x --by Ann",
       "--pay x --refuse x --by Ann",
       "--pay x --pay y --by Ann",

@@ -25,8 +25,8 @@ data Options {
   retention_days: Days = 180,  // how long a check is remembered after it was last seen
   workers: Positive = 4,       // how many files to read at once
   list_open: Bool,             // list the flagged items that are undecided
-  pay: List<Text>,             // pay a flagged item, named by its file on the review list
-  refuse: List<Text>,          // close a flagged item without paying it
+  pay: Text?,                  // pay a flagged item, named by its file on the review list
+  refuse: Text?,               // close a flagged item without paying it
   clerk: Text?,                // who is deciding
   note: cli.AnyText?,          // a note to keep with the decision
 }
@@ -71,13 +71,13 @@ fn main() -> u8 {
 fn Options.retention(self) -> Duration { 24h * @retention_days }
 
 fn Options.form(self) -> Form {
-  // The items are in lists so that a second one is refused, and doesn't replace the first.
-  asked = @pay.map(item => (Choice.paid, item)) + @refuse.map(item => (Choice.refused, item))
-  if [@incoming is not none, @list_open].count(is_given => is_given) + asked.size != 1 {
+  forms = [@incoming is not none, @list_open, @pay is not none, @refuse is not none]
+  asked = @pay.map(item => (Choice.paid, item)) else @refuse.map(item => (Choice.refused, item))
+  if forms.count(is_given => is_given) != 1 or (asked is not none and names_two_items()) {
     fail misuse("give just one of INCOMING, --list-open, --pay and --refuse")
   }
 
-  if asked.is_empty() and (@clerk is not none or @note is not none) {
+  if asked is none and (@clerk is not none or @note is not none) {
     fail misuse("--by and --note go only with --pay or --refuse")
   }
 
@@ -97,12 +97,17 @@ fn Options.form(self) -> Form {
     fail misuse("--once and --new-records go only with INCOMING")
   }
 
-  [(choice, item)] = asked else return :list_open
+  (choice, item) = asked else return :list_open
   if @clerk is not some(clerk) or unicode.trim(clerk).is_empty() {
     fail misuse("--by needs the name of the clerk who is deciding")
   }
 
   :decide(Request { item: path_in_cell(item), choice, clerk, note: @note?.text() else "" }, item)
+}
+
+// `cli.read` keeps just the last of a repeated option, which would drop a decision in silence.
+fn names_two_items() -> Bool {
+  Env.args().count(argument => argument.cut('=').0 is "--pay" | "--refuse") > 1
 }
 
 fn misuse(message: LogLine) -> cli.Error { cli.invalid("checkwatch", message) }
