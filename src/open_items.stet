@@ -65,6 +65,8 @@ pub fn Books.decide(self, request: Request) -> Batch {
         and check.history.presentments.get(position) is some(after)
         and after.decision is some(made)
         and made.choice == request.choice
+        and made.clerk == request.clerk
+        and made.note == request.note
         and made.number == result.number
         and made.at == result.at
     }
