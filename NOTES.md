@@ -1,7 +1,7 @@
 # Notes
 
 ## Open questions about the spec
-None.
+- Can one check be returned twice on one day? Each row is taken to be one return, so two rows for one day, of which one or both have only a date, can allow two more payments. But a return that was keyed twice looks the same, and so does a dated row that a clerk once retyped with a made-up time, if both are still in the file. If a second return on one day never happens, such rows should count as one.
 
 ## Rules that must always hold
 1. No check is paid twice, unless it was returned for insufficient funds in between. One return allows one more payment. A pass and a clerk's payment both count, and there's no override.
@@ -15,13 +15,19 @@ None.
 9. Text inside a quoted cell is never taken for a return, wherever the returns file is cut short.
 10. A flagged item is decided at most once, and a paid one is handed over for payment exactly once, through any crash or race.
 11. Once a decision has exited with 0, every later batch knows of it. A refusal changes no later verdict.
+12. A return with only a date never counts before its day has begun.
+13. The watch, `--list-open` and `--pay` judge a return by the same rule.
 
 ## Other rules
 - An image file is one check: a few lines of text with its four fields, a blank line, and then the image.
 - The amount is part of the key. So a check that comes back with an altered or misread amount is a new item, and passes.
 - A check's whole history counts for as long as any presentment of it, even a flagged one, or any clerk's payment of it is within the window. After a whole window with none, it's forgotten, and the review list no longer shows those presentments.
+- The reasons `NSF`, `insufficient funds` and `R01` count, in any case. No other code does.
 - A return comes at the time that its row gives, and a check passes at the time that its batch is compared. So a return from before this program first saw the check allows nothing.
-- Two returns after one pass allow one more pass, not two.
+- A return with only a date may have come at any time on that day, in UTC. So it can follow a payment made on that day or earlier, and allow a copy that came in on that day or later. The copy still has to have come in after the check's last payment, and so not in the same batch.
+- A date that fits both before and after a check's second payment allows a third only if another return in the file could have allowed the second.
+- A date's day has to have begun by the machine's clock, even for an item that came in before the clock was put back.
+- Two returns after one pass allow one more pass, not two, unless one has only a date and so could have followed the second pass.
 - The returns file is added to, and a return counts only while it's in the file.
 - A batch is the files that are ready together at one look at the incoming folder.
 - The machine's clock is trusted to be right to well within a window.
@@ -39,7 +45,7 @@ None.
 - Each row of the returns file is one return, and extra columns are ignored. A quoted cell runs to its closing quote, across line breaks, with `""` for a quote inside it. A cell is quoted only if a quote is its very first character, with no space before it.
 - A quoted cell that's open at a line ending has to close later, just before a comma or the end of its row. Otherwise the whole file can't be read, and the message gives the line on which that row begins.
 - Any other row that can't be read is skipped, with a warning that gives the line on which it begins. If the whole file can't be read, the command won't start, and one that's already watching leaves new files waiting until it can.
-- If the returns file's last column is the account, the serial number or the amount, its last row is skipped until it has a line ending, since half of it could name another check. With any other column last, it counts without one.
+- If the returns file's last column is the account, the serial number or the amount, its last row is skipped until it has a line ending, since half of it could name another check. So is a last row that ends in a date alone, with no quotes, in `returned_at`, since that could be half of a time. Any other last row counts without one.
 - A batch that wouldn't give each of its files exactly one verdict stops the command, and its files wait in the records folder's working/ for the next run.
 - A journal file within the window that can't be read, holds another batch or is missing stops the command. Restore it from a backup, or from the archive if the window has been made longer. A missing one is noticed by its batch's folder in passed/, flagged/, rejected/ or refused/, or by a gap after another. Those folders also keep an archived batch's number from being used again. So whatever pays the checks should leave them, even when they're empty.
 - A run that's refused for having or lacking `--new-records` moves no scan and creates nothing. With that option, a history is begun even if no files are waiting, and a lost journal file still stops the command.
