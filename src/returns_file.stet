@@ -108,5 +108,8 @@ fn cells(text: Str) -> List<Text> {
 }
 
 fn parse_reason(text: Str) -> ReturnReason {
-  if text.lower_ascii() is "nsf" | "insufficient funds" { :insufficient_funds } else { :other }
+  match text.lower_ascii() {
+    "nsf" | "insufficient funds" | "r01" => :insufficient_funds
+    else => :other
+  }
 }

@@ -16,9 +16,15 @@ test "columns are found by name, and fields are read as an image's are" {
   expect parse("{names}\r\n{line}\r\n").of(rent) == [notice]
 }
 
-test "only NSF and its full name mean insufficient funds" {
+test "only NSF, its full name and R01 mean insufficient funds" {
   (word, reason) = each(
     ("Insufficient Funds", ReturnReason.insufficient_funds),
+    ("R01", ReturnReason.insufficient_funds),
+    ("r01", ReturnReason.insufficient_funds),
+    ("R08", ReturnReason.other),
+    ("R09", ReturnReason.other),
+    ("R10", ReturnReason.other),
+    ("R010", ReturnReason.other),
     ("stop payment", ReturnReason.other),
     ("not NSF", ReturnReason.other),
     ("", ReturnReason.other),
