@@ -1,11 +1,15 @@
 // The rules that say whether a presentment passes, or may be paid by a clerk, given the others of
 // the same check.
 import json { Json }
+import time
 
 const max_passes = 3
 
 pub type ReturnReason = insufficient_funds | other
-pub data ReturnNotice { reason: ReturnReason, at: Moment }
+pub data ReturnNotice { reason: ReturnReason, came: ReturnTime }
+
+// A return with only a date may have come at any time on that day, in UTC.
+pub type ReturnTime = at(Moment) | on(time.Date)
 
 pub type Verdict = passed | flagged(FlagReason)
 
@@ -165,14 +169,34 @@ pub fn History.paid(self) -> List<Presentment> {
 pub fn obstacle(paid: [Presentment], notices: [ReturnNotice], seen_at: Moment) -> FlagReason? {
   if paid.size >= max_passes { return :limit_reached }
 
-  // A return is used up by the next payment, since it's then no longer later than all of them.
-  is_returned = notices.any(notice => {
-    notice.reason is :insufficient_funds
-      and notice.at <= seen_at
-      and paid.all(each => each.counted_at() < notice.at)
-  })
+  used = used_return(paid, notices)
+  for position, notice in notices {
+    if position != used and paid.all(each => notice.fits_between(each.counted_at(), seen_at)) {
+      return none
+    }
+  }
 
-  if is_returned { none } else { :not_returned }
+  :not_returned
+}
+
+// A date can fit both before and after the second payment, but its return came only once. So this
+// returns the position of the return that allowed that payment, if no other could have.
+fn used_return(paid: [Presentment], notices: [ReturnNotice]) -> Int? {
+  first = notices.find_where(notice => notice.could_have_allowed(paid))
+  last = notices.find_last_where(notice => notice.could_have_allowed(paid))
+  if first == last { first } else { none }
+}
+
+fn ReturnNotice.could_have_allowed(self, paid: [Presentment]) -> Bool {
+  paid.any(first => paid.any(second => @fits_between(first.counted_at(), second.sighting.at)))
+}
+
+// Whether it's for insufficient funds, and may have come after `start` and no later than `end`.
+fn ReturnNotice.fits_between(self, start: Moment, end: Moment) -> Bool {
+  @reason is :insufficient_funds and match @came {
+    :at(moment) => start < moment <= end
+    :on(day) => start < end and time.date(start) <= day <= time.date(end)
+  }
 }
 
 pub spec fn is_paid(presentment: Presentment) -> Bool {
@@ -186,11 +210,26 @@ pub spec fn paid_at(presentment: Presentment) -> Moment {
 
 pub spec fn may_pass(earlier: [Presentment], notices: [ReturnNotice], now: Moment) -> Bool {
   earlier.size == 0
-    or (earlier.count(each => is_paid(each)) < 3 and any notice in notices {
-      notice.reason is :insufficient_funds and notice.at <= now and every each in earlier {
-        if is_paid(each) { paid_at(each) < notice.at }
+    or (earlier.count(each => is_paid(each)) < 3 and any position, notice in notices {
+      not is_used(earlier, notices, position) and every each in earlier {
+        if is_paid(each) { may_be_between(notice, paid_at(each), now) }
       }
     })
+}
+
+// Whether the return at this position is the only one that could have allowed an earlier payment.
+spec fn is_used(earlier: [Presentment], notices: [ReturnNotice], position: Int) -> Bool {
+  every other, notice in notices { explains_a_payment(notice, earlier) == (other == position) }
+}
+
+spec fn explains_a_payment(notice: ReturnNotice, earlier: [Presentment]) -> Bool {
+  any first in earlier {
+    any second in earlier {
+      is_paid(first)
+        and is_paid(second)
+        and may_be_between(notice, paid_at(first), second.sighting.at)
+    }
+  }
 }
 
 // Whether a return for insufficient funds came between each pair of payments. A clerk may pay an
@@ -209,7 +248,12 @@ pub spec fn is_lawful(presentments: [Presentment], notices: [ReturnNotice]) -> B
 }
 
 spec fn is_returned_between(notices: [ReturnNotice], start: Moment, end: Moment) -> Bool {
-  any notice in notices {
-    notice.reason is :insufficient_funds and start < notice.at <= end
+  any notice in notices { may_be_between(notice, start, end) }
+}
+
+spec fn may_be_between(notice: ReturnNotice, start: Moment, end: Moment) -> Bool {
+  notice.reason is :insufficient_funds and start < end and match notice.came {
+    :at(moment) => start < moment and moment <= end
+    :on(day) => start < day.start_of_day() + 24h and day.start_of_day() <= end
   }
 }

@@ -3,7 +3,7 @@ const unreturned: Verdict = :flagged(:not_returned)
 fn hour(n: Int) -> Moment { Moment.epoch() + 1h * n }
 
 fn bounced(hours: [Int]) -> List<ReturnNotice> {
-  hours.map(n => ReturnNotice { reason: :insufficient_funds, at: hour(n) })
+  hours.map(n => ReturnNotice { reason: :insufficient_funds, came: :at(hour(n)) })
 }
 
 fn History.present_at(edit self, n: Int, notices: [ReturnNotice]) -> Verdict {
@@ -40,7 +40,8 @@ test "two returns after one pass allow one more" {
 }
 
 test "a return for another reason allows nothing" {
-  expect verdicts([1, 3], [ReturnNotice { reason: :other, at: hour(2) }]) == [:passed, unreturned]
+  expect verdicts([1, 3], [ReturnNotice { reason: :other, came: :at(hour(2)) }])
+    == [:passed, unreturned]
 }
 
 test "a return from before the pass, or dated in the future, allows nothing" {
@@ -98,3 +99,58 @@ test "an item that passed can't be decided" {
 }
 
 expect [2, 6].map(n => presented([1, 5, 3]).time_for_decision(hour(n))) == [hour(5), hour(6)]
+
+// Day 0 has the hours 0 to 23.
+fn bounced_on(days: [Int], reason: ReturnReason = :insufficient_funds) -> List<ReturnNotice> {
+  days.map(n => ReturnNotice { reason, came: :on(time.date(hour(24 * n))) })
+}
+
+test "a date allows a copy from the day of the last payment to the day that the copy came in" {
+  day = each(0..5)
+  expect (verdicts([each(24, 47), each(72, 95)], bounced_on([day]))[1] is :passed)
+    == (1 <= day <= 3)
+}
+
+test "a date for another reason allows nothing" {
+  expect verdicts([1, 3], bounced_on([0], :other)) == [:passed, unreturned]
+}
+
+test "one date allows one more pass, on its day or later" {
+  expect verdicts([each(1, 25), 26, each(26, 27, 50)], bounced_on([1]))
+    == [:passed, :passed, unreturned]
+}
+
+test "a date can follow the second pass, if another return could have allowed that pass" {
+  other = each(bounced_on([0]), bounced_on([1]), bounced([2]), bounced([26]))
+  notices = each(other + bounced_on([1]), bounced_on([1]) + other)
+  expect verdicts([1, 26, 27, 28], notices) == [:passed, :passed, :passed, :flagged(:limit_reached)]
+}
+
+test "a return that couldn't have allowed the second pass doesn't free the date that did" {
+  other =
+    each(bounced([24]), bounced([29]), bounced_on([0]), bounced_on([2]), bounced_on([1], :other))
+  expect verdicts([25, 26, 27], other + bounced_on([1])) == [:passed, :passed, unreturned]
+}
+
+test "no date comes between a payment and a copy that came in with it or before it" {
+  notices = bounced_on([0, 0, 0])
+  expect verdicts([2, each(1, 2)], notices) == [:passed, unreturned]
+
+  var history = presented([1, 2, 3])
+  history.decide(1, made_at(4), notices)
+  expect history.decide(2, made_at(5), notices) fails :not_returned
+}
+
+test "a clerk's payment uses up the date that allowed it, whatever came after the item" {
+  notices = bounced_on([0]) + each(bounced([]), bounced([3]))
+  var history = presented([1, 2])
+  history.decide(1, made_at(4), notices)
+  expect history.present_at(5, notices) == unreturned
+  expect history.decide(2, made_at(6), notices) fails :not_returned
+}
+
+test "a date can follow a clerk's payment on that day, of an item from an earlier one" {
+  var history = presented([1, 3])
+  history.decide(1, made_at(26), bounced([2]))
+  expect history.present_at(27, each(bounced([2]), bounced([])) + bounced_on([1])) == :passed
+}

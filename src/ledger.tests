@@ -8,7 +8,7 @@ with Ledger = Histories.new()
 fn day(n: Int) -> Moment { Moment.epoch() + 24h * n }
 
 fn bounced(days: [Int]) -> List<ReturnNotice> {
-  days.map(n => ReturnNotice { reason: :insufficient_funds, at: day(n) })
+  days.map(n => ReturnNotice { reason: :insufficient_funds, came: :at(day(n)) })
 }
 
 // Presents a check on day n, with a window of ten days.

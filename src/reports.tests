@@ -43,7 +43,7 @@ test "no file name can hide a row of the review list, or forge one" (name: Text)
 
 test "a check that passes isn't listed, even if a copy of it was flagged before" {
   var history = check("70", [(1, "a"), (2, "b")]).history
-  bounce = ReturnNotice { reason: :insufficient_funds, at: hour(2) }
+  bounce = ReturnNotice { reason: :insufficient_funds, came: :at(hour(2)) }
   expect history.present(Sighting { batch: 3, file: "c", at: hour(3) }, [bounce]) == :passed
   decided = Batch { ..third_batch(), compared: [Compared { ..check("70", []), history }] }
   expect Report.review.rows(decided) == ""

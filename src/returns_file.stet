@@ -97,7 +97,7 @@ fn Returns.add(edit self, text: Str, positions: [Int], width: Int) {
 
   at = time.parse(returned_at)
     else fail BadLine { problem: "returned_at isn't a time such as 2027-01-07T09:30:00Z" }
-  @by_key.get_or_insert(key, []).push(ReturnNotice { reason: parse_reason(reason), at })
+  @by_key.get_or_insert(key, []).push(ReturnNotice { reason: parse_reason(reason), came: :at(at) })
 }
 
 // Each row is parsed by itself, so that a bad one doesn't cost the returns after it.

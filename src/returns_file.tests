@@ -2,7 +2,7 @@ import random
 
 const rent = Key { routing: "021000021", account: "12345", serial: "70", amount: 950.00 }
 const bounce = "021000021,12345,70,950.00,NSF,1970-01-01T09:00:00Z"
-const notice = ReturnNotice { reason: :insufficient_funds, at: Moment.epoch() + 9h }
+const notice = ReturnNotice { reason: :insufficient_funds, came: :at(Moment.epoch() + 9h) }
 
 test "a return is found by its own check's key" {
   parsed = parse("{columns}\n{bounce}\n\n,,,,,\n")
@@ -62,7 +62,7 @@ test "a file that's cut anywhere names no check that the whole file doesn't" {
   expect whole.by_key.size == 1 and whole.skipped.is_empty()
   for size in columns.size..file.size {
     for key, notices in parse(file[..size]).by_key {
-      expect notices.map(each => each.at) == whole.of(key).map(each => each.at)
+      expect notices.map(each => each.came) == whole.of(key).map(each => each.came)
     }
   }
 }
@@ -133,7 +133,7 @@ test "each check gets its own returns, in any order of columns" (lines: List<Lin
 
     at = Moment.epoch() + 1h * Int(hour)
     rows.push(["021000021", "12345", "{serial}", "950.00", word, time.format(at)])
-    expected[serial].push(ReturnNotice { reason, at })
+    expected[serial].push(ReturnNotice { reason, came: :at(at) })
   }
 
   parsed = parse(rows.map(row => "{order.map(at => row[at]).join(",")}\n").join(""))
