@@ -73,7 +73,8 @@ pub fn History.new() -> History { History { presentments: [] } }
 pub fn History.present(edit self, take sighting: Sighting, notices: [ReturnNotice]) -> Verdict {
   claim @presentments
     == old @presentments + [Presentment { sighting: old sighting, verdict: result }]
-  claim (result is :passed) == may_pass(old @presentments, notices, old sighting.at)
+  claim (result is :passed)
+    == may_pass(old @presentments, notices, old sighting.at, old sighting.at)
 
   // A new check is never held up, and one that never bounced is never paid again.
   claim if (old @presentments).size == 0 { result is :passed }
@@ -95,11 +96,18 @@ pub fn History.present(edit self, take sighting: Sighting, notices: [ReturnNotic
 
 fn History.judge(self, notices: [ReturnNotice], now: Moment) -> Verdict {
   if @presentments.is_empty() { return :passed }
-  if obstacle(@paid(), notices, now) is some(reason) { :flagged(reason) } else { :passed }
+  if obstacle(@paid(), notices, now, now) is some(reason) { :flagged(reason) } else { :passed }
 }
 
-// Records a clerk's decision about the presentment at this position, if it may be made.
-pub fn History.decide(edit self, position: Int, take decision: Decision, notices: [ReturnNotice]) {
+// Records a clerk's decision about the presentment at this position, if it may be made. `now` is
+// what the clock shows, which is before the decision's own time if the clock has been put back.
+pub fn History.decide(
+  edit self,
+  position: Int,
+  take decision: Decision,
+  notices: [ReturnNotice],
+  now: Moment,
+) {
   require 0 <= position < @presentments.size
   require decision.at >= @presentments[position].sighting.at
 
@@ -109,7 +117,7 @@ pub fn History.decide(edit self, position: Int, take decision: Decision, notices
     item.verdict is :flagged(_)
       and item.decision is none
       and ((old decision).choice is :refused
-        or may_pass(old @presentments, notices, item.sighting.at))
+        or may_pass(old @presentments, notices, item.sighting.at, now))
   }
 
   // That item gets the decision, and nothing else changes.
@@ -132,7 +140,8 @@ pub fn History.decide(edit self, position: Int, take decision: Decision, notices
   item = @presentments[position]
   if item.has_passed() { fail Denial.not_open }
   if item.decision is some(made) { fail Denial.already(made) }
-  if decision.choice is :paid and obstacle(@paid(), notices, item.sighting.at) is some(reason) {
+  if decision.choice is :paid
+      and obstacle(@paid(), notices, item.sighting.at, now) is some(reason) {
     match reason {
       :limit_reached => fail Denial.limit_reached
       :not_returned => fail Denial.not_returned
@@ -166,14 +175,18 @@ pub fn History.paid(self) -> List<Presentment> {
 }
 
 // Returns why a copy that came in at `seen_at` can't be paid as well as these, or none if it can.
-pub fn obstacle(paid: [Presentment], notices: [ReturnNotice], seen_at: Moment) -> FlagReason? {
+pub fn obstacle(
+  paid: [Presentment],
+  notices: [ReturnNotice],
+  seen_at: Moment,
+  now: Moment,
+) -> FlagReason? {
   if paid.size >= max_passes { return :limit_reached }
 
   used = used_return(paid, notices)
   for position, notice in notices {
-    if position != used and paid.all(each => notice.fits_between(each.counted_at(), seen_at)) {
-      return none
-    }
+    if position == used or notice.is_dated_after(now) { continue }
+    if paid.all(each => notice.fits_between(each.counted_at(), seen_at)) { return none }
   }
 
   :not_returned
@@ -189,6 +202,10 @@ fn used_return(paid: [Presentment], notices: [ReturnNotice]) -> Int? {
 
 fn ReturnNotice.could_have_allowed(self, paid: [Presentment]) -> Bool {
   paid.any(first => paid.any(second => @fits_between(first.counted_at(), second.sighting.at)))
+}
+
+fn ReturnNotice.is_dated_after(self, now: Moment) -> Bool {
+  @came is :on(day) and day > time.date(now)
 }
 
 // Whether it's for insufficient funds, and may have come after `start` and no later than `end`.
@@ -208,12 +225,19 @@ pub spec fn paid_at(presentment: Presentment) -> Moment {
   if presentment.decision is some(made) { made.at } else { presentment.sighting.at }
 }
 
-pub spec fn may_pass(earlier: [Presentment], notices: [ReturnNotice], now: Moment) -> Bool {
+pub spec fn may_pass(
+  earlier: [Presentment],
+  notices: [ReturnNotice],
+  seen_at: Moment,
+  now: Moment,
+) -> Bool {
   earlier.size == 0
     or (earlier.count(each => is_paid(each)) < 3 and any position, notice in notices {
-      not is_used(earlier, notices, position) and every each in earlier {
-        if is_paid(each) { may_be_between(notice, paid_at(each), now) }
-      }
+      (if notice.came is :on(day) { day.start_of_day() <= now })
+        and not is_used(earlier, notices, position)
+        and every each in earlier {
+          if is_paid(each) { may_be_between(notice, paid_at(each), seen_at) }
+        }
     })
 }
 

@@ -60,42 +60,47 @@ fn made_at(n: Int, choice: Choice = :paid) -> Decision {
   Decision { number: n, at: hour(n), choice, clerk: "Ann", note: "" }
 }
 
+// Decides while the clock shows the decision's own time.
+fn History.decide_on_time(edit self, position: Int, decision: Decision, notices: [ReturnNotice]) {
+  @decide(position, decision, notices, decision.at)
+}
+
 test "a payment needs a return after the last one, and no later than the item" {
   var history = presented([1, 3])
-  expect history.decide(1, made_at(5), bounced([0, 1, 4])) fails :not_returned
-  history.decide(1, made_at(5), bounced([each(2, 3)]))
+  expect history.decide_on_time(1, made_at(5), bounced([0, 1, 4])) fails :not_returned
+  history.decide_on_time(1, made_at(5), bounced([each(2, 3)]))
   expect history.paid().size == 2
 }
 
 test "a payment uses up every return to the time that it's made" {
   var history = presented([1, 3, 5])
   notices = bounced([2, 4, 6, 8])
-  history.decide(1, made_at(6), notices)
-  expect history.decide(2, made_at(7), notices) fails :not_returned
+  history.decide_on_time(1, made_at(6), notices)
+  expect history.decide_on_time(2, made_at(7), notices) fails :not_returned
   expect [7, 9].map(n => history.present_at(n, notices)) == [unreturned, :passed]
 }
 
 test "passes and payments count together toward the three" {
   notices = bounced([2, 5, 7])
   var history = presented([1, 3])
-  history.decide(1, made_at(4), notices)
+  history.decide_on_time(1, made_at(4), notices)
   expect [6, 8].map(n => history.present_at(n, notices)) == [:passed, :flagged(:limit_reached)]
-  expect history.decide(3, made_at(9), notices) fails :limit_reached
-  history.decide(3, made_at(9, :refused), [])
+  expect history.decide_on_time(3, made_at(9), notices) fails :limit_reached
+  history.decide_on_time(3, made_at(9, :refused), [])
 }
 
 test "a decision is final, and a refusal leaves the return for another copy" {
   var history = presented([1, 3])
   first = made_at(4, each(Choice.all))
-  history.decide(1, first, bounced([2]))
-  expect history.decide(1, made_at(5, each(Choice.all)), bounced([2])) fails :already(_)
+  history.decide_on_time(1, first, bounced([2]))
+  expect history.decide_on_time(1, made_at(5, each(Choice.all)), bounced([2])) fails :already(_)
   expect history.presentments[1].decision == first
   expect (history.present_at(6, bounced([2])) is :passed) == (first.choice is :refused)
 }
 
 test "an item that passed can't be decided" {
   var history = presented([1])
-  expect history.decide(0, made_at(3, each(Choice.all)), bounced([2])) fails :not_open
+  expect history.decide_on_time(0, made_at(3, each(Choice.all)), bounced([2])) fails :not_open
 }
 
 expect [2, 6].map(n => presented([1, 5, 3]).time_for_decision(hour(n))) == [hour(5), hour(6)]
@@ -137,20 +142,26 @@ test "no date comes between a payment and a copy that came in with it or before 
   expect verdicts([2, each(1, 2)], notices) == [:passed, unreturned]
 
   var history = presented([1, 2, 3])
-  history.decide(1, made_at(4), notices)
-  expect history.decide(2, made_at(5), notices) fails :not_returned
+  history.decide_on_time(1, made_at(4), notices)
+  expect history.decide_on_time(2, made_at(5), notices) fails :not_returned
 }
 
 test "a clerk's payment uses up the date that allowed it, whatever came after the item" {
   notices = bounced_on([0]) + each(bounced([]), bounced([3]))
   var history = presented([1, 2])
-  history.decide(1, made_at(4), notices)
+  history.decide_on_time(1, made_at(4), notices)
   expect history.present_at(5, notices) == unreturned
-  expect history.decide(2, made_at(6), notices) fails :not_returned
+  expect history.decide_on_time(2, made_at(6), notices) fails :not_returned
 }
 
 test "a date can follow a clerk's payment on that day, of an item from an earlier one" {
   var history = presented([1, 3])
-  history.decide(1, made_at(26), bounced([2]))
+  history.decide_on_time(1, made_at(26), bounced([2]))
   expect history.present_at(27, each(bounced([2]), bounced([])) + bounced_on([1])) == :passed
+}
+
+test "a date waits for its day, even for an item from before the clock was put back" {
+  var history = presented([1, 50])
+  expect history.decide(1, made_at(50), bounced_on([1]), hour(24) - 1us) fails :not_returned
+  history.decide(1, made_at(50), bounced_on([1]), hour(24))
 }

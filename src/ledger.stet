@@ -60,7 +60,8 @@ pub fn present(key: Key, sighting: Sighting, notices: [ReturnNotice]) -> Verdict
 
   // It judges by this check's own history.
   claim any Ledger.look_up(asked) returned known {
-    asked == key and (result is :passed) == may_pass(known.presentments, notices, sighting.at)
+    asked == key
+      and (result is :passed) == may_pass(known.presentments, notices, sighting.at, sighting.at)
   }
 
   // It keeps that history under the same key, with the verdict that it returns added at the end.

@@ -42,7 +42,12 @@ test "a clerk's payment keeps a check within the window, and a refusal doesn't" 
   expect [1, 3].map(n => passes_on(n)) == [true, false]
   choice: Choice = each(Choice.all)
   var known = Ledger.look_up(rent)
-  known.decide(1, Decision { number: 9, at: day(9), choice, clerk: "Ann", note: "" }, bounced([2]))
+  known.decide(
+    1,
+    Decision { number: 9, at: day(9), choice, clerk: "Ann", note: "" },
+    bounced([2]),
+    day(9),
+  )
   Ledger.record(rent, known)
 
   later = each(14, 19, 20)

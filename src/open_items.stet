@@ -35,7 +35,7 @@ fn Books.items_of(self, key: Key, known: History) -> List<OpenItem> {
     item.key == key
       and item.payments == known.presentments.count(each => is_paid(each))
       and item.is_payable
-        == may_pass(known.presentments, @returned.of(key), item.presentment.sighting.at)
+        == may_pass(known.presentments, @returned.of(key), item.presentment.sighting.at, @now)
   }
 
   paid = known.paid()
@@ -43,7 +43,7 @@ fn Books.items_of(self, key: Key, known: History) -> List<OpenItem> {
   undecided =
     known.presentments.filter(each => each.is_flagged_since(@cutoff) and each.decision is none)
   undecided.map(presentment => {
-    is_payable = history.obstacle(paid, notices, presentment.sighting.at) is none
+    is_payable = history.obstacle(paid, notices, presentment.sighting.at, @now) is none
     OpenItem { key, presentment, payments: paid.size, is_payable }
   })
 }
@@ -61,7 +61,7 @@ pub fn Books.decide(self, request: Request) -> Batch {
       is_open(item, @cutoff)
         and batch.first_location(item) == request.item
         and (request.choice is :refused
-          or may_pass(known.presentments, @returned.of(check.key), item.sighting.at))
+          or may_pass(known.presentments, @returned.of(check.key), item.sighting.at, @now))
         and check.history.presentments.get(position) is some(after)
         and after.decision is some(made)
         and made.choice == request.choice
@@ -97,6 +97,7 @@ pub fn Books.decide(self, request: Request) -> Batch {
       position,
       Decision { number: @next_number, at, choice, clerk, note },
       @returned.of(key),
+      @now,
     )
     return Batch {
       number: @next_number,
