@@ -3,7 +3,7 @@ import csv
 import system
 import time
 import ./checks { Key }
-import ./history { ReturnNotice, ReturnReason }
+import ./history { ReturnNotice, ReturnReason, ReturnTime }
 import ./returns_rows
 
 const columns = "routing,account,serial,amount,reason,returned_at"
@@ -32,16 +32,10 @@ pub fn parse(contents: [u8]) -> Returns {
     names.find_where(name => name.equals_no_case_ascii(column)) else fail BadColumns {}
   })
 
-  // The last row may be half written. Half of one of these cells would still read, as another
-  // check's.
-  may_end_in_half = not contents.ends_with("\n")
-    and names.last() is some(last)
-    and last.lower_ascii() is "account" | "serial" | "amount"
-
   var parsed = Returns { by_key: Map(), skipped: [] }
   for index in 1..rows.size {
     row = rows[index]
-    if may_end_in_half and index == rows.size - 1 {
+    if index == rows.size - 1 and not contents.ends_with("\n") and may_be_half(row.text, names) {
       parsed.skipped.push(SkippedLine { number: row.number, problem: "it has no line ending" })
       continue
     }
@@ -52,6 +46,16 @@ pub fn parse(contents: [u8]) -> Returns {
   }
 
   parsed
+}
+
+// Whether a row that has no ending yet could be the start of another return. Half of one of these
+// numbers would still read, as another check's, and half of a time would read as its whole day.
+fn may_be_half(text: Str, names: [Text]) -> Bool {
+  match (names.last() else panic("there are six columns")).lower_ascii() {
+    "account" | "serial" | "amount" => true
+    "returned_at" => text.cut_last(',').1 is some(cell) and time.Date.parse(cell.trim()) is not none
+    else => false
+  }
 }
 
 pub fn Returns.of(self, key: Key) -> List<ReturnNotice> {
@@ -95,9 +99,8 @@ fn Returns.add(edit self, text: Str, positions: [Int], width: Int) {
     fail BadLine { problem: bad.message }
   }
 
-  at = time.parse(returned_at)
-    else fail BadLine { problem: "returned_at isn't a time such as 2027-01-07T09:30:00Z" }
-  @by_key.get_or_insert(key, []).push(ReturnNotice { reason: parse_reason(reason), came: :at(at) })
+  came = parse_time(returned_at)
+  @by_key.get_or_insert(key, []).push(ReturnNotice { reason: parse_reason(reason), came })
 }
 
 // Each row is parsed by itself, so that a bad one doesn't cost the returns after it.
@@ -105,6 +108,14 @@ fn cells(text: Str) -> List<Text> {
   var reader = csv.reader(text, ',')
   _ = reader.next() catch e { fail BadLine { problem: "{e.kind.message()}" } }
   reader.row.map(cell => copy cell.trim())
+}
+
+fn parse_time(text: Str) -> ReturnTime {
+  if time.parse(text) is some(moment) { return :at(moment) }
+  if time.Date.parse(text) is some(day) { return :on(day) }
+  fail BadLine {
+    problem: "returned_at isn't a time such as 2027-01-07T09:30:00Z, or a date such as 2027-01-07",
+  }
 }
 
 fn parse_reason(text: Str) -> ReturnReason {

@@ -3,6 +3,11 @@ import random
 const rent = Key { routing: "021000021", account: "12345", serial: "70", amount: 950.00 }
 const bounce = "021000021,12345,70,950.00,NSF,1970-01-01T09:00:00Z"
 const notice = ReturnNotice { reason: :insufficient_funds, came: :at(Moment.epoch() + 9h) }
+const dated = "021000021,12345,70,950.00,NSF,1970-01-01"
+const dated_notice = ReturnNotice { ..notice, came: :on(time.date(Moment.epoch())) }
+
+const bad_time =
+  "returned_at isn't a time such as 2027-01-07T09:30:00Z, or a date such as 2027-01-07"
 
 test "a return is found by its own check's key" {
   parsed = parse("{columns}\n{bounce}\n\n,,,,,\n")
@@ -33,10 +38,19 @@ test "only NSF, its full name and R01 mean insufficient funds" {
     == [ReturnNotice { ..notice, reason }]
 }
 
+test "one file may mix dates and times" {
+  parsed = parse("{columns}\n{dated}\r\n{bounce}\n{dated.replace("NSF,", "R01, ")}\n")
+  expect parsed.of(rent) == [dated_notice, notice, dated_notice] and parsed.skipped.is_empty()
+}
+
 test "a bad line is skipped and named, and the next still counts" {
   (line, problem) = each(
     (bounce.replace("021,", "022,"), "the routing number fails its check digit"),
-    (bounce.replace("T09:00:00Z", ""), "returned_at isn't a time such as 2027-01-07T09:30:00Z"),
+    (bounce.replace("Z", ""), bad_time),
+    (dated.replace("1970-01-01", "2026-06-31"), bad_time),
+    (dated.replace("1970-01-01", "2026-02-29"), bad_time),
+    (dated.replace("1970-01-01", "06/03/2026"), bad_time),
+    (dated.replace("1970-01-01", "2026-6-3"), bad_time),
     (bounce.replace("950", "1,950"), "it has 7 cells, and not 6"),
     (bounce.replace("NSF", `N"SF`), "an unquoted cell contains a quote"),
   )
@@ -45,7 +59,23 @@ test "a bad line is skipped and named, and the next still counts" {
 }
 
 test "a line that's half written allows nothing" {
-  expect parse("{columns}\n{bounce[..each(0..bounce.size)]}").of(rent).is_empty()
+  whole = "1970-01-01T09:00:00Z"
+  line = bounce.replace(whole, each(whole, "1970-01-01 09:00:00Z", " {whole}", "\"{whole}\""))
+  expect parse("{columns}\n{line[..each(0..line.size)]}").of(rent).is_empty()
+}
+
+test "a last line with no ending is skipped and named if its date could be half of a time" {
+  parsed = parse("{columns}\n{dated}\n{dated}")
+  expect parsed.of(rent) == [dated_notice]
+  expect parsed.skipped == [SkippedLine { number: 3, problem: "it has no line ending" }]
+}
+
+test "a date that's in quotes, or isn't in the last column, needs no line ending" {
+  file = each(
+    "{columns}\n{dated.replace("1970-01-01", `"1970-01-01"`)}",
+    "{columns},keyed_on\n{dated},1970-01-02",
+  )
+  expect parse(file).of(rent) == [dated_notice] and parse(file).skipped.is_empty()
 }
 
 // A file of one return, with its columns turned so that this one is last.
