@@ -366,27 +366,16 @@ test "a payment uses up its return, even if the clock has been put back" with sc
   })
 }
 
-// The ticket's cases begin with these records, which the release before it wrote.
-fn write_old_records() {
-  days = ["01", "05", "09", "13"]
-  (passed, unreturned) = (`"passed"`, `{"flagged":"not_returned"}`)
-  seen: List<(Int, Int, Str, Str)> = [
-    (1, 70, "a70", passed),
-    (1, 71, "a71", passed),
-    (1, 72, "a72", passed),
-    (2, 70, "b70", unreturned),
-    (2, 70, "c70", unreturned),
-    (2, 71, "b71", unreturned),
-    (2, 72, "b72", passed),
-    (3, 72, "c72", passed),
-    (4, 72, "again72", `{"flagged":"limit_reached"}`),
-  ]
+const passed_json = `"passed"`
+const unreturned_json = `{"flagged":"not_returned"}`
 
-  for number in 1..=4 {
-    name = "2026-06-{days[number - 1]}_00000{number}"
+// Writes a batch for each time. Each of `seen` has its batch, serial number, file and verdict.
+fn write_records(times: [Text], seen: [(Int, Int, Str, Str)]) {
+  for number in 1..=times.size {
+    name = "{times[number - 1].cut('T').0}_00000{number}"
     var serials = List<Int>()
     for (_, serial, file, verdict) in seen.filter(each => each.0 == number) {
-      folder = if verdict == passed { "passed" } else { "flagged" }
+      folder = if verdict == passed_json { "passed" } else { "flagged" }
       write_file("out/{folder}/{name}/{file}", office.image(serial))
       serials.push_unique(serial)
     }
@@ -395,7 +384,7 @@ fn write_old_records() {
       history = seen
         .filter(each => each.1 == serial and each.0 <= number)
         .map(((batch, _, file, verdict)) => {
-          at = "2026-06-{days[batch - 1]}T09:00:00Z"
+          at = times[batch - 1]
           "\{\"sighting\":\{\"batch\":{batch},\"file\":\"{file}\",\"at\":\"{at}\"},\"verdict\":{verdict}}"
         })
 
@@ -406,13 +395,30 @@ fn write_old_records() {
       "\{\"key\":{key},\"history\":\{\"presentments\":[{history.join(",")}]}}"
     })
 
-    start = "\"number\":{number},\"at\":\"2026-06-{days[number - 1]}T09:00:00Z\""
+    start = "\"number\":{number},\"at\":\"{times[number - 1]}\""
     write_file(
       "out/journal/{name}.json",
       "\{{start},\"compared\":[{compared.join(",")}],\"rejected\":[]}",
     )
   }
+}
 
+// The ticket's cases begin with these records, which the release before it wrote.
+fn write_old_records() {
+  days = ["01", "05", "09", "13"]
+  seen: List<(Int, Int, Str, Str)> = [
+    (1, 70, "a70", passed_json),
+    (1, 71, "a71", passed_json),
+    (1, 72, "a72", passed_json),
+    (2, 70, "b70", unreturned_json),
+    (2, 70, "c70", unreturned_json),
+    (2, 71, "b71", unreturned_json),
+    (2, 72, "b72", passed_json),
+    (3, 72, "c72", passed_json),
+    (4, 72, "again72", `{"flagged":"limit_reached"}`),
+  ]
+
+  write_records(days.map(day => "2026-06-{day}T09:00:00Z"), seen)
   for (serial, day) in [(72, "03"), (72, "07"), (72, "11"), (70, "03"), (71, "06")] {
     office.key_in("021000021,12345,{serial},950.00,NSF,2026-06-{day}T09:00:00Z\n")
   }
@@ -443,6 +449,132 @@ test "items from before this change are listed, paid and refused" with scenarios
     for serial in [70, 71] { scan("d{serial}", serial) }
     expect run_once(window).stderr.contains("read=2 passed=1 flagged=1 rejected=0")
     expect open_list(window) == ["b70 2 no", "again72 3 no", "d70 2 no"]
+  })
+}
+
+const century = "--retention-days 36500"
+
+// Each is a reason and a time. The first is for serial number 70, the next for 71, and so on.
+fn key_in_from_70(returns: [Str]) {
+  for index, cells in returns {
+    office.key_in("021000021,12345,{70 + index},950.00,{cells}\n")
+  }
+}
+
+test "a check that passed on June 1 passes again by a date or by R01" with scenarios {
+  in_office(() => {
+    (returns, passed_again): (List<Str>, Str) = each(
+      (["NSF,2026-06-03", "NSF,2026-06-01", "NSF,2026-06-03T10:00:00Z"], "b70 b71 b72"),
+      (
+        ["NSF,2026-05-31", "NSF,2099-01-01", "stop payment,2026-06-03", "NSF,2026-06-01T08:00:00Z"],
+        "",
+      ),
+      (
+        [
+          "R01,2026-06-03T10:00:00Z",
+          "r01,2026-06-03",
+          "R08,2026-06-03",
+          "R09,2026-06-03T10:00:00Z",
+          "R10,2026-06-03",
+        ],
+        "b70 b71",
+      ),
+    )
+    names = List.filled_by(returns.size, index => "a{70 + index}")
+    write_records(
+      ["2026-06-01T09:00:00Z"],
+      List.filled_by(returns.size, index => (1, 70 + index, names[index][..], passed_json[..])),
+    )
+    key_in_from_70(returns)
+    for serial in 70..70 + returns.size { scan("b{serial}", serial) }
+
+    count = passed_again.words().count()
+    counts = "read={returns.size} passed={count} flagged={returns.size - count} rejected=0"
+    expect run_once(century) == CommandResult { stderr: "info: batch done batch=2 {counts}\n" }
+    expect names_in("out/passed") == "{names.join(" ")} {passed_again}".trim()
+  })
+}
+
+test "a day that doesn't exist, a date with slashes and a time with no zone are skipped"
+    with scenarios {
+  in_office(() => {
+    write_records(
+      ["2026-06-01T09:00:00Z", "2026-07-05T09:00:00Z"],
+      [
+        (1, 70, "a70", passed_json),
+        (1, 71, "a71", passed_json),
+        (1, 72, "a72", passed_json),
+        (1, 73, "a73", passed_json),
+        (2, 70, "b70", unreturned_json),
+        (2, 71, "b71", unreturned_json),
+        (2, 72, "b72", unreturned_json),
+        (2, 73, "b73", unreturned_json),
+      ],
+    )
+    key_in_from_70([
+      "NSF,2026-06-31", "NSF,06/03/2026", "NSF,2026-06-03T10:00:00", "NSF,2026-06-30",
+    ])
+    expect open_list(century) == ["b70 1 no", "b71 1 no", "b72 1 no", "b73 1 yes"]
+    expect run_form("--list-open {century}").stderr.count("skipped a return") == 3
+  })
+}
+
+test "an item from before dates counted is payable by one, to the edges of its day" with scenarios {
+  in_office(() => {
+    times: List<Text> = ["06-01T23:59:59", "06-02T00:00:00", "06-04T23:59:59", "06-05T00:00:00"]
+    write_records(times.map(at => "2026-{at}Z"), [
+      (1, 70, "a70", passed_json),
+      (1, 72, "a72", passed_json),
+      (1, 73, "a73", passed_json),
+      (2, 71, "a71", passed_json),
+      (3, 70, "b70", unreturned_json),
+      (3, 71, "b71", unreturned_json),
+      (3, 72, "b72", unreturned_json),
+      (4, 73, "b73", unreturned_json),
+    ])
+    key_in_from_70(["R01,2026-06-01", "R01,2026-06-01", "R01,2026-06-05", "R01,2026-06-05"])
+    expect open_list(century) == ["b70 1 yes", "b71 1 no", "b72 1 no", "b73 1 yes"]
+
+    (b72, b73) = (item("b72"), item("b73"))
+    expect_denied("no return", () => run_form("--pay {b72} --by 'desk 1' {century}"))
+    expect run_form("--pay {b73} --by 'desk 1' {century}")
+      == CommandResult { stdout: "paid {b73}\n" }
+  })
+}
+
+test "a clerk can't use a date before its day, even if the clock has been put back" with scenarios {
+  in_office(() => {
+    present("a")
+    move_clock(24h * 3)
+    present("b")
+    key_in_from_70(["R01,{time.date(Clock.now())}"])
+    move_clock(-24h)
+    expect open_list() == ["b 1 no"]
+    expect_denied("no return", () => pay(item("b")))
+    move_clock(24h)
+    expect open_list() == ["b 1 yes"] and pay(item("b")).exit_code == 0
+  })
+}
+
+test "clerks and a watch that act at once use one date once" with scenarios {
+  set_time_limit(120s)
+  in_office(() => {
+    for name in ["a", "b", "c"] { present(name) }
+    today = time.date(Clock.now())
+    key_in_from_70(["R01,{today}"])
+    _ = start_command(office.arguments)
+    wait(5s)
+
+    for name in ["d", "e"] { scan(name, 70) }
+    wait(each(900ms, 1s, 1100ms, 3s))
+    items = [item("b"), item("c")]
+    _ = simulate(only: [], () => tasks.map_index(2, at => pay(items[at])))
+    wait(5s)
+    scan("f", 70)
+    wait(5s)
+
+    expect paths_in("out/passed").size == 2 and time.date(Clock.now()) == today
+    expect open_list().map(row => copy row[2..]) == List.filled(4, "2 no")
   })
 }
 
