@@ -165,3 +165,59 @@ test "a date waits for its day, even for an item from before the clock was put b
   expect history.decide(1, made_at(50), bounced_on([1]), hour(24) - 1us) fails :not_returned
   history.decide(1, made_at(50), bounced_on([1]), hour(24))
 }
+
+// Four days, in steps of eight hours, so that ties and midnights are common.
+type Shift = Int where 0 <= it < 12
+type Act = lands(Shift) | pays_latest(Shift) | keys_time(Shift) | keys_date(Shift)
+type Acts = List<Act> where it.size <= 14
+
+// Tries each hour at which each return may have come, with no return in two of the gaps.
+fn can_fill(gaps: [(Int, Int)], returns: [List<Int>]) -> Bool {
+  (start, end) = gaps.first() else return true
+  for row, hours in returns {
+    others = returns[..row] + returns[row + 1..]
+    if hours.any(n => start < n <= end) and can_fill(gaps[1..], others) { return true }
+  }
+
+  false
+}
+
+test "with any dates, times and clock, each payment has a return of its own" (acts: Acts) {
+  var history = presented([0]), notices = List<ReturnNotice>()
+  var returns = List<List<Int>>(), gaps = List<(Int, Int)>(), last_paid = 0
+  var open_item: Int? = none
+  for act in acts {
+    match act {
+      :keys_time(shift) => {
+        notices += bounced([8 * shift])
+        returns.push([8 * shift])
+      }
+      :keys_date(shift) => {
+        day = shift / 3
+        notices += bounced_on([day])
+        returns.push(List.filled_by(24, n => 24 * day + n))
+      }
+      :lands(shift) => {
+        now = 8 * shift
+        wanted = gaps + [(last_paid, now)]
+        passes = gaps.size < 2 and can_fill(wanted, returns)
+        expect (history.present_at(now, notices) is :passed) == passes
+        open_item = if passes { none } else { now }
+        if passes { (gaps, last_paid) = (wanted, now) }
+      }
+      :pays_latest(shift) => {
+        seen = open_item else continue
+        now = max(seen, 8 * shift)
+        wanted = gaps + [(last_paid, seen)]
+        position = history.presentments.size - 1
+        if gaps.size < 2 and can_fill(wanted, returns) {
+          history.decide_on_time(position, made_at(now), notices)
+          (gaps, last_paid, open_item) = (wanted, now, none)
+        } else {
+          expect history.decide_on_time(position, made_at(now), notices) fails :not_returned
+            | :limit_reached
+        }
+      }
+    }
+  }
+}

@@ -1,4 +1,5 @@
 // Compares the real main with a simple model of the rules for paying and refusing.
+import time
 import server/scenarios { move_clock, start_command, wait }
 import ./main
 import ./office { column, names_in, open_list, run_form, scan }
@@ -15,6 +16,7 @@ type Event =
   | bounces
   | bounces_and_lands
   | keyed_in
+  | todays_date_keyed_in
   | pay(Back)
   | refuse(Back)
   | four_days_pass
@@ -25,23 +27,49 @@ type Events = List<Event> where it.size <= 16
 // The model tells the order of things by their steps, and their age by days. It has one check.
 data ModelItem { name: Text, step: Int, day: Int, decision: Text? = none }
 
+// The steps at which a return may have come, from `first` to `last`.
+data ModelReturn { first: Int, last: Int }
+
+// The steps at which an item came in and was paid.
+data ModelPayment { seen: Int, paid: Int }
+
+// Each day begins at a multiple of this, and has fewer steps.
+const steps_per_day = 1000
+
 data Model {
   step: Int = 100,
   day: Int = 0,
   active_day: Int = 0,
-  payments: List<Int> = [],
-  keyed_returns: List<Int> = [],
+  payments: List<ModelPayment> = [],
+  keyed_returns: List<ModelReturn> = [],
   items: List<ModelItem> = [],
   paid_files: List<Text> = [],
 }
 
+// Each payment after the first needs a return of its own.
 fn Model.is_payable(self, step: Int) -> Bool {
-  last = @payments.last() else return true
-  @payments.size < 3 and @keyed_returns.any(returned => last < returned <= step)
+  match @payments {
+    [] => true
+    [first] => @returns_between(first.paid, step).size > 0
+    [first, second] => @returns_between(first.paid, second.seen).any(used => {
+      @returns_between(second.paid, step).any(other => other != used)
+    })
+    else => false
+  }
 }
 
-fn Model.pay(edit self, name: Str) {
-  @payments.push(@step)
+// Returns the positions of those that may have come after `start`, and no later than `end`.
+fn Model.returns_between(self, start: Int, end: Int) -> List<Int> {
+  var rows = List<Int>()
+  for row, returned in @keyed_returns {
+    if max(start + 1, returned.first) <= min(end, returned.last) { rows.push(row) }
+  }
+
+  rows
+}
+
+fn Model.pay(edit self, name: Str, seen: Int) {
+  @payments.push(ModelPayment { seen, paid: @step })
   @paid_files.push(name)
   @active_day = @day
 }
@@ -50,7 +78,7 @@ fn Model.land(edit self) {
   if @day - @active_day > window_days { @payments.clear() }
   @active_day = @day
   if @is_payable(@step) {
-    @pay("{@step}")
+    @pay("{@step}", @step)
   } else {
     @items.push(ModelItem { name: "{@step}", step: @step, day: @day })
   }
@@ -64,7 +92,7 @@ fn Model.decide(edit self, position: Int, decision: Str) -> Text? {
   if decision == "paid" {
     if @payments.size == 3 { return "three times" }
     if not @is_payable(item.step) { return "no return" }
-    @pay(item.name)
+    @pay(item.name, item.step)
   }
 
   @items[position].decision = decision
@@ -93,16 +121,23 @@ fn decide(edit model: Model, back: Int, form: Str, decision: Str) {
 }
 
 // Every story begins with a payable item, since few would reach one by chance.
-const opening: List<Event> = [:lands, :bounces_and_lands, :keyed_in]
+fn opening(is_dated: Bool) -> List<Event> {
+  if is_dated {
+    [:lands, :lands, :todays_date_keyed_in]
+  } else {
+    [:lands, :bounces_and_lands, :keyed_in]
+  }
+}
 
-test "any day's work beside a watch matches a simple model" (events: Events) with scenarios {
+test "any day's work beside a watch matches a simple model" (events: Events, is_dated: Bool)
+    with scenarios {
   set_time_limit(120s)
   scenarios.run(main.main, autostart: false, () => {
     office.set_up()
     command = "{office.arguments} {window}"
     var watch = start_command(command), model = Model {}, unkeyed = List<(Int, Text)>()
     wait(5s)
-    for event in opening + events {
+    for event in opening(is_dated) + events {
       model.step += 1
       if event is :bounces | :bounces_and_lands {
         unkeyed.push((model.step, office.return_keyed_late(70)))
@@ -116,13 +151,19 @@ test "any day's work beside a watch matches a simple model" (events: Events) wit
         }
         :bounces | :keyed_in => for (step, row) in replace(edit unkeyed, []) {
           office.key_in(row)
-          model.keyed_returns.push(step)
+          model.keyed_returns.push(ModelReturn { first: step, last: step })
+        }
+        :todays_date_keyed_in => {
+          office.key_in("021000021,12345,70,950.00,R01,{time.date(Clock.now())}\n")
+          first = model.day * steps_per_day
+          model.keyed_returns.push(ModelReturn { first, last: first + steps_per_day - 1 })
         }
         :pay(back) => decide(edit model, back, "--pay", "paid")
         :refuse(back) => decide(edit model, back, "--refuse", "refused")
         :four_days_pass => {
           move_clock(24h * 4)
           model.day += 4
+          model.step = model.day * steps_per_day
         }
         :killed => {
           watch.signal(:kill)
