@@ -95,7 +95,10 @@ pub fn History.present(edit self, take sighting: Sighting, notices: [ReturnNotic
 }
 
 fn History.judge(self, notices: [ReturnNotice], now: Moment) -> Verdict {
+  claim (result is :passed) == may_pass(@presentments, notices, now, now)
+
   if @presentments.is_empty() { return :passed }
+  proof only_payments_matter(@presentments, notices, now, now)
   if obstacle(@paid(), notices, now, now) is some(reason) { :flagged(reason) } else { :passed }
 }
 
@@ -181,11 +184,15 @@ pub fn obstacle(
   seen_at: Moment,
   now: Moment,
 ) -> FlagReason? {
+  proved require every each in paid { is_paid(each) }
+  claim (result is none) == (paid.size < 3 and has_unused_return(paid, notices, seen_at, now))
+  claim (result is some(:limit_reached)) == (paid.size >= 3)
+
   if paid.size >= max_passes { return :limit_reached }
 
   used = used_return(paid, notices)
   for position, notice in notices {
-    if position == used or notice.is_dated_after(now) { continue }
+    if position == used or not notice.counts_for(seen_at, now) { continue }
     if paid.all(each => notice.fits_between(each.counted_at(), seen_at)) { return none }
   }
 
@@ -195,24 +202,40 @@ pub fn obstacle(
 // A date can fit both before and after the second payment, but its return came only once. So this
 // returns the position of the return that allowed that payment, if no other could have.
 fn used_return(paid: [Presentment], notices: [ReturnNotice]) -> Int? {
+  proved require every each in paid { is_paid(each) }
+  claim every position in 0..notices.size {
+    (result == position) == is_used(paid, notices, position)
+  }
+
   first = notices.find_where(notice => notice.could_have_allowed(paid))
   last = notices.find_last_where(notice => notice.could_have_allowed(paid))
   if first == last { first } else { none }
 }
 
 fn ReturnNotice.could_have_allowed(self, paid: [Presentment]) -> Bool {
+  proved require every each in paid { is_paid(each) }
+  claim result == explains_a_payment(self, paid)
+
   paid.any(first => paid.any(second => @fits_between(first.counted_at(), second.sighting.at)))
 }
 
-fn ReturnNotice.is_dated_after(self, now: Moment) -> Bool {
-  @came is :on(day) and day > time.date(now)
+// If the clock has been put back, a date can be before the copy and yet not have begun.
+fn ReturnNotice.counts_for(self, seen_at: Moment, now: Moment) -> Bool {
+  claim result == has_come(self, seen_at, now)
+
+  @reason is :insufficient_funds and match @came {
+    :at(moment) => moment <= seen_at
+    :on(day) => day.start_of_day() <= min(seen_at, now)
+  }
 }
 
 // Whether it's for insufficient funds, and may have come after `start` and no later than `end`.
 fn ReturnNotice.fits_between(self, start: Moment, end: Moment) -> Bool {
+  claim result == may_be_between(self, start, end)
+
   @reason is :insufficient_funds and match @came {
     :at(moment) => start < moment <= end
-    :on(day) => start < end and time.date(start) <= day <= time.date(end)
+    :on(day) => start < end and start - 24h < day.start_of_day() <= end
   }
 }
 
@@ -232,13 +255,30 @@ pub spec fn may_pass(
   now: Moment,
 ) -> Bool {
   earlier.size == 0
-    or (earlier.count(each => is_paid(each)) < 3 and any position, notice in notices {
-      (if notice.came is :on(day) { day.start_of_day() <= now })
-        and not is_used(earlier, notices, position)
-        and every each in earlier {
-          if is_paid(each) { may_be_between(notice, paid_at(each), seen_at) }
-        }
-    })
+    or (earlier.count(each => is_paid(each)) < 3
+      and has_unused_return(earlier, notices, seen_at, now))
+}
+
+spec fn has_unused_return(
+  earlier: [Presentment],
+  notices: [ReturnNotice],
+  seen_at: Moment,
+  now: Moment,
+) -> Bool {
+  any position, notice in notices {
+    has_come(notice, seen_at, now)
+      and not is_used(earlier, notices, position)
+      and every each in earlier {
+        if is_paid(each) { may_be_between(notice, paid_at(each), seen_at) }
+      }
+  }
+}
+
+spec fn has_come(notice: ReturnNotice, seen_at: Moment, now: Moment) -> Bool {
+  notice.reason is :insufficient_funds and match notice.came {
+    :at(moment) => moment <= seen_at
+    :on(day) => day.day_number() <= day_of(seen_at) and day.day_number() <= day_of(now)
+  }
 }
 
 // Whether the return at this position is the only one that could have allowed an earlier payment.
@@ -278,6 +318,89 @@ spec fn is_returned_between(notices: [ReturnNotice], start: Moment, end: Moment)
 spec fn may_be_between(notice: ReturnNotice, start: Moment, end: Moment) -> Bool {
   notice.reason is :insufficient_funds and start < end and match notice.came {
     :at(moment) => start < moment and moment <= end
-    :on(day) => start < day.start_of_day() + 24h and day.start_of_day() <= end
+    :on(day) => day_of(start) <= day.day_number() <= day_of(end)
   }
+}
+
+spec fn day_of(moment: Moment) -> Int { moment.micros().floor_div(86_400_000_000) }
+
+pub proof fn only_payments_matter(
+  earlier: [Presentment],
+  notices: [ReturnNotice],
+  seen_at: Moment,
+  now: Moment,
+) {
+  claim has_unused_return(earlier.filter(each => is_paid(each)), notices, seen_at, now)
+    == has_unused_return(earlier, notices, seen_at, now)
+
+  paid = earlier.filter(each => is_paid(each))
+  prove every notice in notices {
+    explains_a_payment(notice, paid) == explains_a_payment(notice, earlier)
+  }
+
+  prove every position in 0..notices.size {
+    is_used(paid, notices, position) == is_used(earlier, notices, position)
+  }
+}
+
+// What follows from `may_pass`, by which the watch, the open list and a payment all go.
+
+// A third payment never shares its return with the second.
+pub proof fn no_return_is_used_twice(
+  earlier: [Presentment],
+  notices: [ReturnNotice],
+  seen_at: Moment,
+  now: Moment,
+  first: Presentment,
+  second: Presentment,
+) {
+  require every each in earlier { each.sighting.at <= paid_at(each) }
+  require earlier.has(first) and earlier.has(second) and is_paid(first) and is_paid(second)
+  require is_returned_between(notices, paid_at(first), second.sighting.at)
+
+  claim if may_pass(earlier, notices, seen_at, now) {
+    any i, before in notices {
+      any j, after in notices {
+        i != j
+          and may_be_between(before, paid_at(first), second.sighting.at)
+          and may_be_between(after, paid_at(second), seen_at)
+      }
+    }
+  }
+}
+
+pub proof fn no_date_counts_early(
+  earlier: [Presentment],
+  notices: [ReturnNotice],
+  seen_at: Moment,
+  now: Moment,
+) {
+  require earlier.size > 0
+  require every notice in notices {
+    notice.reason is :other or (notice.came is :on(day) and min(seen_at, now) < day.start_of_day())
+  }
+
+  claim not may_pass(earlier, notices, seen_at, now)
+}
+
+// Where every return has a time, nothing matters but that one came in between.
+pub proof fn times_need_only_be_in_order(
+  earlier: [Presentment],
+  notices: [ReturnNotice],
+  seen_at: Moment,
+  now: Moment,
+) {
+  require every each in earlier { each.sighting.at <= paid_at(each) }
+  require earlier.size > 0
+  require every notice in notices { notice.came is :at(_) }
+
+  claim may_pass(earlier, notices, seen_at, now)
+    == (earlier.count(each => is_paid(each)) < 3 and any notice in notices {
+      notice.reason is :insufficient_funds
+        and notice.came is :at(moment)
+        and moment <= seen_at
+        and every each in earlier {
+          if is_paid(each) { paid_at(each) < moment }
+        }
+    })
 }

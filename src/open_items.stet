@@ -43,6 +43,7 @@ fn Books.items_of(self, key: Key, known: History) -> List<OpenItem> {
   undecided =
     known.presentments.filter(each => each.is_flagged_since(@cutoff) and each.decision is none)
   undecided.map(presentment => {
+    proof history.only_payments_matter(known.presentments, notices, presentment.sighting.at, @now)
     is_payable = history.obstacle(paid, notices, presentment.sighting.at, @now) is none
     OpenItem { key, presentment, payments: paid.size, is_payable }
   })
