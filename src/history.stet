@@ -337,10 +337,6 @@ pub proof fn only_payments_matter(
   prove every notice in notices {
     explains_a_payment(notice, paid) == explains_a_payment(notice, earlier)
   }
-
-  prove every position in 0..notices.size {
-    is_used(paid, notices, position) == is_used(earlier, notices, position)
-  }
 }
 
 // What follows from `may_pass`, by which the watch, the open list and a payment all go.
