@@ -190,10 +190,10 @@ pub fn obstacle(
 
   if paid.size >= max_passes { return :limit_reached }
 
-  used = used_return(paid, notices)
   for position, notice in notices {
-    if position == used or not notice.counts_for(seen_at, now) { continue }
-    if paid.all(each => notice.fits_between(each.counted_at(), seen_at)) { return none }
+    fits = notice.counts_for(seen_at, now)
+      and paid.all(each => notice.fits_between(each.counted_at(), seen_at))
+    if fits and position != used_return(paid, notices) { return none }
   }
 
   :not_returned
