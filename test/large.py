@@ -70,3 +70,12 @@ assert [row["payable"] for row in items] == ["no"] * COPIES + ["yes"] * (CHECKS 
 review("--refuse", items[0]["item"], "--by", "Ann")
 review("--pay", items[-1]["item"], "--by", "Ann")
 assert list(csv.DictReader(review("--list-open"))) == items[1:-1]
+
+# Every check is returned today, with only a date, and comes back.
+today = time.strftime("%Y-%m-%d", time.gmtime())
+with open("returns.csv", "a") as returns:
+    for serial in range(CHECKS):
+        returns.write(f"021000021,12345,{serial},950.00,R01,{today}\n")
+for serial in range(CHECKS):
+    scan(f"third{serial}", serial)
+run(f"read={CHECKS} passed={CHECKS} flagged=0 rejected=0")
