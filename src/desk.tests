@@ -542,6 +542,60 @@ test "an item from before dates counted is payable by one, to the edges of its d
   })
 }
 
+test "a dated return that's keyed twice allows one more payment" with scenarios {
+  in_office(() => {
+    present("a")
+    move_clock(24h)
+    today = time.date(Clock.now())
+    for returned_at in ["{today}", each("{today}", time.format(Clock.now()))] {
+      key_in_from_70(["NSF,{returned_at}"])
+    }
+
+    for name in ["b", "c"] { present(name) }
+    expect names_in("out/passed") == "a b"
+    expect_denied("no return", () => pay(item("c")))
+  })
+}
+
+test "a third payment needs a row of another day, or two rows with times" with scenarios {
+  in_office(() => {
+    var seen = List<(Int, Int, Str, Str)>()
+    for serial in 70..=76 {
+      seen.push((1, serial, "a", passed_json))
+      if serial < 76 { seen.push((2, serial, "b", passed_json)) }
+    }
+
+    names = List.filled_by(7, index => "c{70 + index}")
+    for index, name in names { seen.push((3, 70 + index, name, unreturned_json)) }
+    write_records(["01", "05", "08"].map(day => "2026-06-{day}T09:00:00Z"), seen)
+    for (serial, cells) in [
+      (70, "NSF,2026-06-05"),
+      (70, "R01,2026-06-05"),
+      (71, "NSF,2026-06-05"),
+      (71, "NSF,2026-06-05T08:00:00Z"),
+      (72, "NSF,2026-06-05"),
+      (72, "NSF,2026-06-05T15:00:00Z"),
+      (73, "NSF,2026-06-04T23:30:00-05:00"),
+      (73, "NSF,2026-06-05"),
+      (74, "NSF,2026-06-04"),
+      (74, "NSF,2026-06-05"),
+      (75, "NSF,2026-06-05T08:00:00Z"),
+      (75, "NSF,2026-06-05"),
+      (75, "NSF,2026-06-05T15:00:00Z"),
+      (76, "NSF,2026-06-01"),
+      (76, "NSF,2026-06-01T08:00:00Z"),
+    ] {
+      office.key_in("021000021,12345,{serial},950.00,{cells}\n")
+    }
+
+    expect open_list(century)
+      == ["c70 2 no", "c71 2 no", "c72 2 no", "c73 2 no", "c74 2 yes", "c75 2 yes", "c76 1 yes"]
+    for serial in 70..=76 { scan("d{serial}", serial) }
+    expect run_once(century).stderr.contains("read=7 passed=3 flagged=4 rejected=0")
+    expect names_in("out/passed") == "a b d74 d75 d76"
+  })
+}
+
 test "a clerk can't use a date before its day, even if the clock has been put back" with scenarios {
   in_office(() => {
     present("a")
