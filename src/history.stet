@@ -341,7 +341,7 @@ pub proof fn only_payments_matter(
 
 // What follows from `may_pass`, by which the watch, the open list and a payment all go.
 
-// A third payment never shares its return with the second.
+// A third payment never shares its return with the second, however many rows give it.
 pub proof fn no_return_is_used_twice(
   earlier: [Presentment],
   notices: [ReturnNotice],
@@ -355,13 +355,22 @@ pub proof fn no_return_is_used_twice(
   require is_returned_between(notices, paid_at(first), second.sighting.at)
 
   claim if may_pass(earlier, notices, seen_at, now) {
-    any i, before in notices {
-      any j, after in notices {
-        i != j
+    any before in notices {
+      any after in notices {
+        are_two_returns(before.came, after.came)
           and may_be_between(before, paid_at(first), second.sighting.at)
           and may_be_between(after, paid_at(second), seen_at)
       }
     }
+  }
+}
+
+// Nothing but another day, or another time, tells one return from another.
+spec fn are_two_returns(one: ReturnTime, other: ReturnTime) -> Bool {
+  match (one, other) {
+    (:at(first), :at(second)) => first != second
+    (:on(first), :on(second)) => first.day_number() != second.day_number()
+    (:at(moment), :on(day)) | (:on(day), :at(moment)) => day_of(moment) != day.day_number()
   }
 }
 

@@ -126,9 +126,15 @@ test "one date allows one more pass, on its day or later" {
 }
 
 test "a date can follow the second pass, if another return could have allowed that pass" {
-  other = each(bounced_on([0]), bounced_on([1]), bounced([2]), bounced([26]))
+  other = each(bounced_on([0]), bounced([2]))
   notices = each(other + bounced_on([1]), bounced_on([1]) + other)
   expect verdicts([1, 26, 27, 28], notices) == [:passed, :passed, :passed, :flagged(:limit_reached)]
+}
+
+test "a date and any other row of its day allow one more pass between them" {
+  other = each(bounced_on([1]), bounced([26]), bounced([27]), bounced([25, 26]), bounced([27, 28]))
+  notices = each(other + bounced_on([1]), bounced_on([1]) + other)
+  expect verdicts([1, 26, 27, 28], notices) == [:passed, :passed, unreturned, unreturned]
 }
 
 test "a return that couldn't have allowed the second pass doesn't free the date that did" {
@@ -171,11 +177,14 @@ type Shift = Int where 0 <= it < 12
 type Act = lands(Shift) | pays_latest(Shift) | keys_time(Shift) | keys_date(Shift)
 type Acts = List<Act> where it.size <= 14
 
+// A row is the hours at which its return may have come. A date has those of every row of its day.
+fn is_one_return(row: [Int], other: [Int]) -> Bool { row.any(n => other.has(n)) }
+
 // Tries each hour at which each return may have come, with no return in two of the gaps.
 fn can_fill(gaps: [(Int, Int)], returns: [List<Int>]) -> Bool {
   (start, end) = gaps.first() else return true
-  for row, hours in returns {
-    others = returns[..row] + returns[row + 1..]
+  for hours in returns {
+    others = returns.filter(other => not is_one_return(hours, other))
     if hours.any(n => start < n <= end) and can_fill(gaps[1..], others) { return true }
   }
 
@@ -219,5 +228,34 @@ test "with any dates, times and clock, each payment has a return of its own" (ac
         }
       }
     }
+  }
+}
+
+test "whichever rows give the returns around a midnight, each payment has one of its own" {
+  var notices = List<ReturnNotice>(), returns = List<List<Int>>()
+  for day in [0, 1, 1] {
+    if each(true, false) {
+      notices += bounced_on([day])
+      returns.push(List.filled_by(24, n => 24 * day + n))
+    }
+  }
+
+  for n in [23, 24, 26, 28] {
+    if each(true, false) {
+      notices += bounced([n])
+      returns.push([n])
+    }
+  }
+
+  if each(true, false) { notices.reverse() }
+  for (first, second, third) in [
+    (1, 23, 29),
+    (1, 25, 27),
+    (1, 27, 50),
+    (24, 27, 29),
+    (25, 26, 27),
+  ] {
+    expect (verdicts([first, second, third], notices) == [:passed, :passed, :passed])
+      == can_fill([(first, second), (second, third)], returns)
   }
 }

@@ -30,6 +30,11 @@ data ModelItem { name: Text, step: Int, day: Int, decision: Text? = none }
 // The steps at which a return may have come, from `first` to `last`.
 data ModelReturn { first: Int, last: Int }
 
+// A date has the steps of every other row of its day, and is the same return as each of them.
+fn ModelReturn.is_apart_from(self, other: ModelReturn) -> Bool {
+  @last < other.first or other.last < @first
+}
+
 // The steps at which an item came in and was paid.
 data ModelPayment { seen: Int, paid: Int }
 
@@ -52,20 +57,15 @@ fn Model.is_payable(self, step: Int) -> Bool {
     [] => true
     [first] => @returns_between(first.paid, step).size > 0
     [first, second] => @returns_between(first.paid, second.seen).any(used => {
-      @returns_between(second.paid, step).any(other => other != used)
+      @returns_between(second.paid, step).any(other => other.is_apart_from(used))
     })
     else => false
   }
 }
 
-// Returns the positions of those that may have come after `start`, and no later than `end`.
-fn Model.returns_between(self, start: Int, end: Int) -> List<Int> {
-  var rows = List<Int>()
-  for row, returned in @keyed_returns {
-    if max(start + 1, returned.first) <= min(end, returned.last) { rows.push(row) }
-  }
-
-  rows
+// Returns those that may have come after `start`, and no later than `end`.
+fn Model.returns_between(self, start: Int, end: Int) -> List<ModelReturn> {
+  @keyed_returns.filter(returned => max(start + 1, returned.first) <= min(end, returned.last))
 }
 
 fn Model.pay(edit self, name: Str, seen: Int) {
