@@ -1,10 +1,7 @@
 # Notes
 
-## Open questions about the spec
-- Can one check be returned twice on one day? Each row is taken to be one return, so two rows for one day, of which one or both have only a date, can allow two more payments. But a return that was keyed twice looks the same, and so does a dated row that a clerk once retyped with a made-up time, if both are still in the file. If a second return on one day never happens, such rows should count as one.
-
 ## Rules that must always hold
-1. No check is paid twice, unless it was returned for insufficient funds in between. One return allows one more payment. A pass and a clerk's payment both count, and there's no override.
+1. No check is paid twice, unless it was returned for insufficient funds in between. One return allows one more payment, however many rows give it. A pass and a clerk's payment both count, and there's no override.
 2. No check is paid more than three times, counting passes and clerks' payments together.
 3. A check that's new, or that lawfully comes back, is never held up.
 4. A check whose routing number fails its check digit is rejected, and never compared.
@@ -25,9 +22,9 @@
 - The reasons `NSF`, `insufficient funds` and `R01` count, in any case. No other code does.
 - A return comes at the time that its row gives, and a check passes at the time that its batch is compared. So a return from before this program first saw the check allows nothing.
 - A return with only a date may have come at any time on that day, in UTC. So it can follow a payment made on that day or earlier, and allow a copy that came in on that day or later. The copy still has to have come in after the check's last payment, and so not in the same batch.
-- A date that fits both before and after a check's second payment allows a third only if another return in the file could have allowed the second.
+- A third payment needs a row that isn't the same return as one that could have allowed the second, if the file has any such row. A date is the same return as every insufficient-funds row of its day. So if only that date could have allowed the second payment, no later time on that day allows a third, even if there are several.
 - A date's day has to have begun by the machine's clock, even for an item that came in before the clock was put back.
-- Two returns after one pass allow one more pass, not two, unless one has only a date and so could have followed the second pass.
+- Two returns after one pass allow one more pass, not two, unless they're on different days and one has only a date, and so could have followed the second pass.
 - The returns file is added to, and a return counts only while it's in the file.
 - A batch is the files that are ready together at one look at the incoming folder.
 - The machine's clock is trusted to be right to well within a window.
@@ -42,7 +39,7 @@
 - The folder is also listed every 30 seconds, for a network share that reports no changes.
 - Of two copies in one batch, the first presentment is the file that was modified earlier, or in a tie, the one whose name sorts first.
 - A return has to be later than the check's last pass or clerk's payment, and counts only once its time has come.
-- Each row of the returns file is one return, and extra columns are ignored. A quoted cell runs to its closing quote, across line breaks, with `""` for a quote inside it. A cell is quoted only if a quote is its very first character, with no space before it.
+- Each row of the returns file gives one return, and extra columns are ignored. A quoted cell runs to its closing quote, across line breaks, with `""` for a quote inside it. A cell is quoted only if a quote is its very first character, with no space before it.
 - A quoted cell that's open at a line ending has to close later, just before a comma or the end of its row. Otherwise the whole file can't be read, and the message gives the line on which that row begins.
 - Any other row that can't be read is skipped, with a warning that gives the line on which it begins. If the whole file can't be read, the command won't start, and one that's already watching leaves new files waiting until it can.
 - If the returns file's last column is the account, the serial number or the amount, its last row is skipped until it has a line ending, since half of it could name another check. So is a last row that ends in a date alone, with no quotes, in `returned_at`, since that could be half of a time. Any other last row counts without one.

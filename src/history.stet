@@ -190,26 +190,49 @@ pub fn obstacle(
 
   if paid.size >= max_passes { return :limit_reached }
 
-  for position, notice in notices {
-    fits = notice.counts_for(seen_at, now)
-      and paid.all(each => notice.fits_between(each.counted_at(), seen_at))
-    if fits and position != used_return(paid, notices) { return none }
+  if not notices.any(notice => notice.could_allow(paid, seen_at, now)) { return :not_returned }
+  used = used_return(paid, notices) else return none
+  for notice in notices {
+    if notice.could_allow(paid, seen_at, now) and not notice.came.shares_date_with(used) {
+      return none
+    }
   }
 
   :not_returned
 }
 
-// A date can fit both before and after the second payment, but its return came only once. So this
-// returns the position of the return that allowed that payment, if no other could have.
-fn used_return(paid: [Presentment], notices: [ReturnNotice]) -> Int? {
+fn ReturnNotice.could_allow(self, paid: [Presentment], seen_at: Moment, now: Moment) -> Bool {
+  @counts_for(seen_at, now) and paid.all(each => @fits_between(each.counted_at(), seen_at))
+}
+
+// One return can fit both before and after the second payment, by a date or by two rows. So this
+// gives the time or date of the one that allowed that payment, unless rows of two days could have.
+fn used_return(paid: [Presentment], notices: [ReturnNotice]) -> ReturnTime? {
   proved require every each in paid { is_paid(each) }
-  claim every position in 0..notices.size {
-    (result == position) == is_used(paid, notices, position)
+  claim every notice in notices {
+    (result is some(used) and notice.came.shares_date_with(used)) == is_used(paid, notices, notice)
   }
 
-  first = notices.find_where(notice => notice.could_have_allowed(paid))
-  last = notices.find_last_where(notice => notice.could_have_allowed(paid))
-  if first == last { first } else { none }
+  // A row with its time is preferred, since that tells it from a later return on the same day.
+  timed = notices.first_where(row => row.came is :at(_) and row.could_have_allowed(paid))
+  used = (try (timed else notices.first_where(row => row.could_have_allowed(paid)))).came
+  has_rival =
+    notices.any(row => row.came.day_number() != used.day_number() and row.could_have_allowed(paid))
+  if has_rival { none } else { used }
+}
+
+// A row with only a date is the same return as any other row of that day.
+fn ReturnTime.shares_date_with(self, other: ReturnTime) -> Bool {
+  claim result == ((self is :on(_) or other is :on(_)) and not are_two_returns(self, other))
+
+  (self is :on(_) or other is :on(_)) and @day_number() == other.day_number()
+}
+
+fn ReturnTime.day_number(self) -> Int {
+  match self {
+    :at(moment) => moment.micros().floor_div(24h.micros())
+    :on(day) => day.day_number()
+  }
 }
 
 fn ReturnNotice.could_have_allowed(self, paid: [Presentment]) -> Bool {
@@ -265,9 +288,9 @@ spec fn has_unused_return(
   seen_at: Moment,
   now: Moment,
 ) -> Bool {
-  any position, notice in notices {
+  any notice in notices {
     has_come(notice, seen_at, now)
-      and not is_used(earlier, notices, position)
+      and not is_used(earlier, notices, notice)
       and every each in earlier {
         if is_paid(each) { may_be_between(notice, paid_at(each), seen_at) }
       }
@@ -281,9 +304,12 @@ spec fn has_come(notice: ReturnNotice, seen_at: Moment, now: Moment) -> Bool {
   }
 }
 
-// Whether the return at this position is the only one that could have allowed an earlier payment.
-spec fn is_used(earlier: [Presentment], notices: [ReturnNotice], position: Int) -> Bool {
-  every other, notice in notices { explains_a_payment(notice, earlier) == (other == position) }
+// Whether this row's return is the only one that could have allowed an earlier payment. Two times
+// needn't be compared, since no time is both before that payment and after it.
+spec fn is_used(earlier: [Presentment], notices: [ReturnNotice], notice: ReturnNotice) -> Bool {
+  (any other in notices { explains_a_payment(other, earlier) }) and every other in notices {
+    if explains_a_payment(other, earlier) { notice.came.shares_date_with(other.came) }
+  }
 }
 
 spec fn explains_a_payment(notice: ReturnNotice, earlier: [Presentment]) -> Bool {
