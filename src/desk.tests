@@ -366,6 +366,26 @@ test "a payment uses up its return, even if the clock has been put back" with sc
   })
 }
 
+test "payments from after the clock was put back count while their check is in the window"
+    with scenarios {
+  in_office(() => {
+    present("a")
+    move_clock(24h * 9)
+    present("b")
+    for (name, days) in [("c", -6), ("d", 3)] {
+      move_clock(24h * days)
+      send_back(70, pause: 1s)
+      present(name)
+    }
+
+    move_clock(24h * 182)
+    expect open_list() == ["b 3 no"]
+    expect_denied("three times", () => pay(item("b")))
+    present("e")
+    expect names_in("out/passed") == "a c d"
+  })
+}
+
 const passed_json = `"passed"`
 const unreturned_json = `{"flagged":"not_returned"}`
 
@@ -539,6 +559,22 @@ test "an item from before dates counted is payable by one, to the edges of its d
     expect_denied("no return", () => run_form("--pay {b72} --by 'desk 1' {century}"))
     expect run_form("--pay {b73} --by 'desk 1' {century}")
       == CommandResult { stdout: "paid {b73}\n" }
+  })
+}
+
+test "records that were written while the clock was put back keep all three payments"
+    with scenarios {
+  in_office(() => {
+    write_records(["1982", "1994", "1983", "1984"].map(year => "{year}-06-01T09:00:00Z"), [
+      (1, 70, "a", passed_json),
+      (2, 70, "b", unreturned_json),
+      (3, 70, "c", passed_json),
+      (4, 70, "d", passed_json),
+    ])
+    for year in [1983, 1984] { key_in_from_70(["NSF,{year}-05-28T12:00:00Z"]) }
+    window = "--retention-days 14600"
+    expect open_list(window) == ["b 3 no"]
+    expect_denied("three times", () => run_form("--pay {item("b")} --by 'desk 1' {window}"))
   })
 }
 
