@@ -303,16 +303,6 @@ test "records from before the window can be archived, and their passes still cou
   })
 }
 
-// Leaves just the records in the journal that this window needs, and the rest in the archive.
-fn archive_for(window_days: Int) {
-  start = "{time.date(Clock.now() - 24h * window_days)}"
-  for path in paths_in("out/journal") + paths_in("archive") {
-    name = path.cut_last('/').1 else panic("it has a slash")
-    place = if name < start { "archive/{name}" } else { "out/journal/{name}" }
-    if place != path { office.move_file(path, place) }
-  }
-}
-
 test "a return isn't used again once the whole journal has been archived and brought back"
     with scenarios {
   in_office(() => {
@@ -324,7 +314,7 @@ test "a return isn't used again once the whole journal has been archived and bro
     send_back(70)
     move_clock(24h * 4)
     for (name, window_days) in [("c", 2), ("d", 30)] {
-      archive_for(window_days)
+      office.archive_for(window_days)
       scan(name, 70)
       expect run_once("--retention-days {window_days}").exit_code == 0
     }
@@ -346,7 +336,7 @@ test "archiving all that the window allows changes no verdict or batch" (chores:
       match chore {
         :presented(window) => {
           days = if window is :short { 2 } else { 30 }
-          archive_for(days)
+          office.archive_for(days)
 
           // The same file goes to a second records folder, where nothing is ever archived.
           [archived, whole] = ["out", "whole"].map(folder => {

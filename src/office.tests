@@ -34,6 +34,21 @@ pub fn move_file(from: Str, to: Str) {
   remove_file(from)
 }
 
+// Archives the journal's files in order of number, up to the first that's dated within this window,
+// and brings the rest back.
+pub fn archive_for(window_days: Int) {
+  start = "{time.date(Clock.now() - 24h * window_days)}"
+  var is_needed = false
+  for path in (paths_in("out/journal") + paths_in("archive")).sorted_by(each => number_in(each)) {
+    name = file_name(path)
+    if name >= start { is_needed = true }
+    place = if is_needed { "out/journal/{name}" } else { "archive/{name}" }
+    if place != path { move_file(path, place) }
+  }
+}
+
+fn number_in(path: Str) -> Text { path.cut_last('_').1 else panic("it's a batch's file") }
+
 pub fn run_once(more: Str = "") -> CommandResult { run_command("{arguments} --once {more}".trim()) }
 
 // Runs one of the clerk's forms.

@@ -1,0 +1,76 @@
+// These tests run the real main on journals whose dates are out of order, or that have lost files.
+import server/scenarios { move_clock, remove_file, start_command, wait }
+import ./main
+import ./office { item, open_list, paths_in, run_form, run_once, scan }
+
+const window_days = 6
+const window = "--retention-days {window_days}"
+
+fn in_office(scene: fn()) {
+  scenarios.run(main.main, autostart: false, () => {
+    office.set_up()
+    scene()
+  })
+}
+
+// A copy comes in while the clock shows this day. They're all within one window.
+type Day = Int where 0 <= it <= 5
+type Visit = copied(Day) | returned_first(Day) | paid_by_clerk(Day)
+type Visits = List<Visit> where it.size <= 5
+
+// Who compares the copies, and whether a clerk archives each file as soon as its own date is old.
+type Habit = single_runs | one_watch | hasty_archiving
+
+fn compare(name: Str, habit: Habit) {
+  scan(name, 70)
+  if habit is :one_watch { wait(3s) } else { expect run_once(window).exit_code == 0 }
+}
+
+test "however the clock has moved, a check that's in the window has all of its payments" (
+  visits: Visits,
+  last_day: Day,
+  habit: Habit,
+) with scenarios {
+  set_time_limit(120s)
+  in_office(() => {
+    if habit is :one_watch { _ = start_command("{office.arguments} {window}") }
+    wait(5s)
+    compare("first", habit)
+
+    // Few stories would have a flagged copy from a fast clock by chance.
+    var today = 0, latest = 0
+    for index, visit in [Visit.copied(3)] + visits {
+      :copied(day) | :returned_first(day) | :paid_by_clerk(day) = visit
+      move_clock(24h * (day - today))
+      (today, latest) = (day, max(latest, day))
+      row = office.return_keyed_late(70)
+      if visit is :returned_first(_) { office.key_in(row) }
+      compare("copy{index}", habit)
+      if visit is :paid_by_clerk(_) {
+        office.key_in(row)
+        _ = run_form("--pay {item("copy{index}")} --by Ann {window}")
+      }
+    }
+
+    // The window's start then passes the visits, a day at a time.
+    payments = paths_in("out/passed").size
+    move_clock(24h * (window_days - today) + 1h)
+    for _ in 0..=last_day {
+      if habit is :hasty_archiving {
+        start = "out/journal/{time.date(Clock.now() - 24h * window_days)}"
+        for path in paths_in("out/journal").filter(each => each < start) { remove_file(path) }
+        if run_form("--list-open {window}").stderr.contains("no record of batch") { return }
+      } else {
+        office.archive_for(window_days)
+      }
+
+      expect open_list(window).all(row => row.ends_with(" {payments} no"))
+      move_clock(24h)
+    }
+
+    move_clock(-24h)
+    compare("last", habit)
+    is_remembered = latest > last_day
+    expect paths_in("out/passed").size == payments + if is_remembered { 0 } else { 1 }
+  })
+}
