@@ -14,6 +14,7 @@
 11. Once a decision has exited with 0, every later batch knows of it. A refusal changes no later verdict.
 12. A return with only a date never counts before its day has begun.
 13. The watch, `--list-open` and `--pay` judge a return by the same rule.
+14. While a check is within the window, all of its payments count, even if the clock was put back.
 
 ## Other rules
 - An image file is one check: a few lines of text with its four fields, a blank line, and then the image.
@@ -44,7 +45,8 @@
 - Any other row that can't be read is skipped, with a warning that gives the line on which it begins. If the whole file can't be read, the command won't start, and one that's already watching leaves new files waiting until it can.
 - If the returns file's last column is the account, the serial number or the amount, its last row is skipped until it has a line ending, since half of it could name another check. So is a last row that ends in a date alone, with no quotes, in `returned_at`, since that could be half of a time. Any other last row counts without one.
 - A batch that wouldn't give each of its files exactly one verdict stops the command, and its files wait in the records folder's working/ for the next run.
-- A journal file within the window that can't be read, holds another batch or is missing stops the command. Restore it from a backup, or from the archive if the window has been made longer. A missing one is noticed by its batch's folder in passed/, flagged/, rejected/ or refused/, or by a gap after another. Those folders also keep an archived batch's number from being used again. So whatever pays the checks should leave them, even when they're empty.
+- The window's first batch is the lowest-numbered one that's dated within the window, and every later batch is in the window too.
+- A journal file in the window that can't be read, holds another batch or is missing stops the command. Restore it from a backup, or from the archive if the window has been made longer. A missing one is noticed by its batch's folder in passed/, flagged/, rejected/ or refused/, or by a gap after another. Those folders also keep an archived batch's number from being used again. So whatever pays the checks should leave them, even when they're empty.
 - A run that's refused for having or lacking `--new-records` moves no scan and creates nothing. With that option, a history is begun even if no files are waiting, and a lost journal file still stops the command.
 - The incoming folder can't hold the returns file or the records folder, or be inside the records folder.
 - Moving or replacing the records folder, or removing its working/ or journal/, stops a command that's using it, at its next batch.

@@ -154,8 +154,7 @@ pub fn History.decide(
   @presentments[position].decision = decision
 }
 
-// If the clock has been put back, a payment dated `now` might not use up its return, and its record
-// could leave the window before an older copy of this history does.
+// If the clock has been put back, a payment dated `now` might not use up its return.
 pub fn History.time_for_decision(self, now: Moment) -> Moment {
   claim result >= now
   claim every each in @presentments { result >= each.sighting.at }

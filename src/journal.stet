@@ -38,10 +38,10 @@ pub fn load(path: Path) -> Batch {
 
 pub fn path_of(folder: Path, decided: Batch) -> Path { "{folder}/{decided.name()}.json" }
 
-// Passes the batches from number `first` and the date `since` on to `restore`, oldest first, and
-// returns the number for the next one. Older batches aren't needed, because a batch has the whole
-// history of each of its checks. `batch_names` are the batches known by their folders, whose
-// records may have been lost or archived.
+// Passes the window's batches from number `first` on to `restore`, oldest first, and returns the
+// number for the next one. Older batches aren't needed, because a batch has the whole history of
+// each of its checks. `batch_names` are the batches known by their folders, whose records may have
+// been lost or archived.
 pub fn replay(
   folder: Path,
   first: Int,
@@ -52,8 +52,13 @@ pub fn replay(
   recorded = Set.of(io.list_names(folder))
   known = recorded.union(Set.of(batch_names.map(name => "{name}.json")))
   entries = known.filter_map(name => parse_name(name)).sorted_by(each => each.number)
+  next_number = max(first, (entries.last()?.number else 0) + 1)
+
+  // Once the clock has been put back, a newer history can have an older date. So the window has the
+  // first batch that's dated `since` or later, and every batch after that.
+  window_start = entries.first_where(each => each.date >= since)?.number else next_number
   for index, entry in entries {
-    if entry.number < first or entry.date < since { continue }
+    if entry.number < max(first, window_start) { continue }
     if not recorded.has(entry.file) { fail Damage.missing(entry.number) }
     if entries.get(index + 1) is some(next) and next.number > entry.number + 1 {
       fail Damage.missing(entry.number + 1)
@@ -68,7 +73,7 @@ pub fn replay(
     restore(earlier)
   }
 
-  max(first, (entries.last()?.number else 0) + 1)
+  next_number
 }
 
 // Returns none for a file that isn't a batch's, such as an editor's backup.
