@@ -1,7 +1,9 @@
 // These tests run the real main on journals whose dates are out of order, or that have lost files.
-import server/scenarios { move_clock, remove_file, start_command, wait }
+import io
+import system
+import server/scenarios { CommandResult, main_host, move_clock, remove_file, start_command, wait }
 import ./main
-import ./office { item, open_list, paths_in, run_form, run_once, scan }
+import ./office { item, names_in, open_list, paths_in, run_form, run_once, scan }
 
 const window_days = 6
 const window = "--retention-days {window_days}"
@@ -72,5 +74,56 @@ test "however the clock has moved, a check that's in the window has all of its p
     compare("last", habit)
     is_remembered = latest > last_day
     expect paths_in("out/passed").size == payments + if is_remembered { 0 } else { 1 }
+  })
+}
+
+// Removes the journal file of a batch that passed a check, and with it the batch's folder.
+fn lose(record: Str) {
+  remove_file(record)
+  folder = system.any_path(record.replace("journal", "passed").trim_suffix(".json"))
+  main_host().run_function(() => io.remove_tree(folder) catch e { panic("kept: {e}") })
+}
+
+fn no_record_of(number: Int) -> Text { "checkwatch: the journal has no record of batch {number}\n" }
+
+test "a watch stops at a lost payment that a refusal follows" with scenarios {
+  in_office(() => {
+    for (name, serial) in [("a", 70), ("x", 71)] { scan(name, serial) }
+    _ = run_once()
+    row = office.return_keyed_late(70)
+    for (name, serial) in [("b", 70), ("y", 71)] { scan(name, serial) }
+    _ = run_once()
+    office.key_in(row)
+
+    watch = start_command(office.arguments)
+    wait(5s)
+    expect run_form("--pay {item("b")} --by Ann").exit_code == 0
+    expect run_form("--refuse {item("y")} --by Ann").exit_code == 0
+    lose(paths_in("out/journal")[2])
+    scan("c", 70)
+    expect watch.wait_for_exit(5s) == 1 and watch.stderr() == no_record_of(3)
+    expect names_in("out/passed") == "a x"
+  })
+}
+
+test "a new run stops at a lost batch 1, or at one that follows a batch from before the window"
+    with scenarios {
+  in_office(() => {
+    lost = each(1, 2)
+    if lost == 2 {
+      scan("old", 71)
+      _ = run_once()
+      move_clock(24h * 190)
+    }
+
+    for serial in [70, 72] {
+      scan("a", serial)
+      _ = run_once()
+    }
+
+    lose(paths_in("out/journal")[lost - 1])
+    scan("b", 70)
+    expect run_once() == CommandResult { exit_code: 1, stderr: no_record_of(lost) }
+    expect names_in("in") == "b"
   })
 }
