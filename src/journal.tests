@@ -127,3 +127,68 @@ test "a new run stops at a lost batch 1, or at one that follows a batch from bef
     expect names_in("in") == "b"
   })
 }
+
+// An archived batch still has its folder, and a lost one has nothing.
+type Fate = kept | archived | lost
+type Reader = new_run | clerk | running_watch
+
+test "whichever batches are gone, a command stops at the first that it could need" with scenarios {
+  set_time_limit(120s)
+  in_office(() => {
+    reader: Reader = each(Reader.all)
+    watch = if reader is :running_watch { some(start_command(office.arguments)) } else { none }
+    old_count = each(0..=3)
+    for index in 0..4 {
+      if index == old_count { move_clock(24h * 190) }
+      scan("a", 70 + index)
+      if watch is none { expect run_once().exit_code == 0 } else { wait(3s) }
+    }
+
+    fates: [Fate; 4] = [each(Fate.all), each(Fate.all), each(Fate.all), :kept]
+    for index, record in paths_in("out/journal") {
+      match fates[index] {
+        :kept => {}
+        :archived => remove_file(record)
+        :lost => lose(record)
+      }
+    }
+
+    // A watch has no more use for a file that it has read.
+    var first_in_window = old_count, needed = List<Int>()
+    while fates[first_in_window] is :lost { first_in_window += 1 }
+    for index, fate in fates {
+      if fate is :lost and index >= first_in_window - 1 { needed.push(index + 1) }
+      if fate is :archived and index >= first_in_window and watch is none { needed.push(index + 1) }
+    }
+
+    scan("new", 69)
+    (exit_code, log) = if watch is some(process) {
+      (process.wait_for_exit(5s) else 0, process.stderr())
+    } else {
+      ended = if reader is :clerk { run_form("--list-open") } else { run_once() }
+      (ended.exit_code, ended.stderr)
+    }
+
+    if needed.first() is some(number) {
+      expect exit_code == 1 and log.ends_with(no_record_of(number))
+    } else {
+      expect exit_code == 0
+    }
+
+    expect names_in("out/passed").ends_with("new") == (needed.is_empty() and reader is not :clerk)
+  })
+}
+
+test "a watch stops at the loss of the newest batch, if it has seen that batch" with scenarios {
+  in_office(() => {
+    watch = start_command(office.arguments)
+    for serial in [70, 71] {
+      scan("a", serial)
+      wait(3s)
+    }
+
+    lose(paths_in("out/journal")[1])
+    scan("b", 71)
+    expect watch.wait_for_exit(5s) == 1 and watch.stderr().ends_with(no_record_of(2))
+  })
+}
