@@ -46,7 +46,8 @@
 - If the returns file's last column is the account, the serial number or the amount, its last row is skipped until it has a line ending, since half of it could name another check. So is a last row that ends in a date alone, with no quotes, in `returned_at`, since that could be half of a time. Any other last row counts without one.
 - A batch that wouldn't give each of its files exactly one verdict stops the command, and its files wait in the records folder's working/ for the next run.
 - The window's first batch is the lowest-numbered one that's dated within the window, and every later batch is in the window too.
-- A journal file in the window that can't be read, holds another batch or is missing stops the command. Restore it from a backup, or from the archive if the window has been made longer. A missing one is noticed by its batch's folder in passed/, flagged/, rejected/ or refused/, or by a gap after another. Those folders also keep an archived batch's number from being used again. So whatever pays the checks should leave them, even when they're empty.
+- A journal file in the window that can't be read, holds another batch or is missing stops the command. Restore it from a backup, or from the archive if the window has been made longer. A missing one is noticed by its batch's folder in passed/, flagged/, rejected/ or refused/, though a running watch doesn't need a file that it has already read. Those folders also keep an archived batch's number from being used again. So whatever pays the checks should leave them, even when they're empty.
+- Any command stops if the batch just before the window's first, or a later one, has neither file nor folder. It names the lowest such batch, and scans that a watch had taken wait in working/ for the next run.
 - A run that's refused for having or lacking `--new-records` moves no scan and creates nothing. With that option, a history is begun even if no files are waiting, and a lost journal file still stops the command.
 - The incoming folder can't hold the returns file or the records folder, or be inside the records folder.
 - Moving or replacing the records folder, or removing its working/ or journal/, stops a command that's using it, at its next batch.

@@ -57,12 +57,14 @@ pub fn replay(
   // Once the clock has been put back, a newer history can have an older date. So the window has the
   // first batch that's dated `since` or later, and every batch after that.
   window_start = entries.first_where(each => each.date >= since)?.number else next_number
-  for index, entry in entries {
+
+  // A batch with no file or folder has no date, so the one just before those could be among them.
+  var expected = max(window_start, 2) - 1
+  for entry in entries {
+    if entry.number > expected { break }
+    expected = max(expected, entry.number + 1)
     if entry.number < max(first, window_start) { continue }
     if not recorded.has(entry.file) { fail Damage.missing(entry.number) }
-    if entries.get(index + 1) is some(next) and next.number > entry.number + 1 {
-      fail Damage.missing(entry.number + 1)
-    }
 
     path: Path = "{folder}/{entry.file}"
     earlier = load(path)
@@ -73,6 +75,7 @@ pub fn replay(
     restore(earlier)
   }
 
+  if expected < next_number { fail Damage.missing(expected) }
   next_number
 }
 
