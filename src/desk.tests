@@ -578,6 +578,36 @@ test "records that were written while the clock was put back keep all three paym
   })
 }
 
+test "a last return that may be cut in its offset or its reason waits for its line ending"
+    with scenarios {
+  in_office(() => {
+    write_records(
+      ["2026-06-01T09:00:00Z", "2026-06-05T09:00:00Z"],
+      [
+        (1, 70, "a70", passed_json),
+        (1, 71, "a71", passed_json),
+        (2, 70, "b70", unreturned_json),
+        (2, 71, "b71", unreturned_json),
+      ],
+    )
+    (names, cells, rest) = each(
+      ("reason,returned_at", "NSF,2026-06-01T14:15:00+05", ":30"),
+      ("returned_at,reason", "2026-06-03T10:00:00Z,NSF", " fee refund"),
+    )
+    rows = [71, 70].map(serial => "021000021,12345,{serial},950.00,{cells}").join("\n")
+    write_file("returns.csv", "routing,account,serial,amount,{names}\n{rows}")
+    expect open_list(century) == ["b70 1 no", "b71 1 yes"]
+
+    scan("c70", 70)
+    expect run_once(century).stderr.contains("skipped a return")
+    expect names_in("out/passed") == "a70 a71"
+
+    was_whole = each(true, false)
+    office.key_in(if was_whole { "\n" } else { "{rest}\n" })
+    expect open_list(century)[0] == if was_whole { "b70 1 yes" } else { "b70 1 no" }
+  })
+}
+
 test "a dated return that's keyed twice allows one more payment" with scenarios {
   in_office(() => {
     present("a")
