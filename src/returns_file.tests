@@ -97,6 +97,31 @@ test "a file that's cut anywhere names no check that the whole file doesn't" {
   }
 }
 
+test "a last row that's cut anywhere gives the whole row's return, or a warning" {
+  reason = each("NSF", "NSF fee refund", "R010", "insufficient funds: no", "stop payment")
+  returned_at = each(
+    "1970-01-01",
+    "1970-01-01T09:00:00Z",
+    "1970-01-01T14:15:00+05",
+    "1970-01-01T14:15:00+05:30",
+    "1970-01-01 14:15:00.25-0330",
+  )
+  last = each(0..6)
+  var names = columns.split(',').list()
+  var row: List<Str> = ["021000021", "12345", "70", "950.25", reason, returned_at]
+  names.swap(last, 5)
+  row.swap(last, 5)
+  (open, close) = each(("", ""), (" ", " "), (`"`, `"`))
+  line = "{row[..5].join(",")},{open}{row[5]}{close}{each("\n", "\r\n")}"
+
+  whole = parse("{names.join(",")}\n{line}")
+  expect whole.by_key.size == 1 and whole.skipped.is_empty()
+  for size in 2..line.size {
+    cut = parse("{names.join(",")}\n{line[..size]}")
+    expect cut == whole or (cut.by_key.is_empty() and cut.skipped.size == 1)
+  }
+}
+
 test "a last line with no ending is skipped and named if it could be half of a key" {
   parsed = parse(file_ending_with(each("account", "serial", "amount")).trim_end())
   expect parsed.by_key.is_empty()
