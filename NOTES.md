@@ -43,7 +43,7 @@
 - Each row of the returns file gives one return, and extra columns are ignored. A quoted cell runs to its closing quote, across line breaks, with `""` for a quote inside it. A cell is quoted only if a quote is its very first character, with no space before it.
 - A quoted cell that's open at a line ending has to close later, just before a comma or the end of its row. Otherwise the whole file can't be read, and the message gives the line on which that row begins.
 - Any other row that can't be read is skipped, with a warning that gives the line on which it begins. If the whole file can't be read, the command won't start, and one that's already watching leaves new files waiting until it can.
-- If the returns file's last column is the account, the serial number or the amount, its last row is skipped until it has a line ending, since half of it could name another check. So is a last row that ends in a date alone, with no quotes, in `returned_at`, since that could be half of a time. Any other last row counts without one.
+- If the returns file's last column is the account, the serial number or the amount, its last row is skipped until it has a line ending, since half of it could name another check. So is a last row that ends, with no quotes, in any `reason`, or in a `returned_at` that's a date alone or has an offset of hours alone, since that could be half of another. Any other last row counts without one.
 - A batch that wouldn't give each of its files exactly one verdict stops the command, and its files wait in the records folder's working/ for the next run.
 - The window's first batch is the lowest-numbered one that's dated within the window, and every later batch is in the window too.
 - A journal file in the window that can't be read, holds another batch or is missing stops the command. Restore it from a backup, or from the archive if the window has been made longer. A missing one is noticed by its batch's folder in passed/, flagged/, rejected/ or refused/, though a running watch doesn't need a file that it has already read. Those folders also keep an archived batch's number from being used again. So whatever pays the checks should leave them, even when they're empty.

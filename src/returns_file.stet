@@ -49,13 +49,21 @@ pub fn parse(contents: [u8]) -> Returns {
 }
 
 // Whether a row that has no ending yet could be the start of another return. Half of one of these
-// numbers would still read, as another check's, and half of a time would read as its whole day.
+// numbers would still read, as another check's, and half of a reason could be one that counts.
 fn may_be_half(text: Str, names: [Text]) -> Bool {
+  last_cell = text.cut_last(',').1
   match (names.last() else panic("there are six columns")).lower_ascii() {
     "account" | "serial" | "amount" => true
-    "returned_at" => text.cut_last(',').1 is some(cell) and time.Date.parse(cell.trim()) is not none
+    "reason" => last_cell is some(cell) and not cell.has('"')
+    "returned_at" => last_cell is some(cell) and may_be_half_a_time(cell.trim())
     else => false
   }
+}
+
+// A time still reads if it's cut after its date, or after the hours of an offset such as +05:30.
+fn may_be_half_a_time(cell: Str) -> Bool {
+  time.Date.parse(cell) is not none
+    or (time.parse(cell) is not none and cell[cell.size - 3] is '+' | '-')
 }
 
 pub fn Returns.of(self, key: Key) -> List<ReturnNotice> {

@@ -122,14 +122,20 @@ test "a last row that's cut anywhere gives the whole row's return, or a warning"
   }
 }
 
-test "a last line with no ending is skipped and named if it could be half of a key" {
-  parsed = parse(file_ending_with(each("account", "serial", "amount")).trim_end())
+test "a last line with no ending is skipped and named if it could be half of a key or a reason" {
+  parsed = parse(file_ending_with(each("account", "serial", "amount", "reason")).trim_end())
   expect parsed.by_key.is_empty()
   expect parsed.skipped == [SkippedLine { number: 2, problem: "it has no line ending" }]
 }
 
 test "any other last line counts without its ending" {
-  file = file_ending_with(each("routing", "reason", "returned_at"))
+  file = each(
+    file_ending_with("routing"),
+    file_ending_with("reason").replace("NSF", `"NSF"`),
+    file_ending_with("reason").replace("NSF", `"NSF, or so"`),
+    file_ending_with("returned_at").replace("Z", each("Z", "+05:30", "-0330")),
+    file_ending_with("returned_at").replace("1970", `"1970`).replace("Z", `+05"`),
+  )
   expect parse(file.trim_end()) == parse(file)
 }
 
@@ -308,13 +314,13 @@ test "a column's name may have a line break, and a first cell may follow a byte-
   expect problem_with("{columns},\"note\n{bounce},x\n") == open_quote_at(1)
 }
 
-test "a last row of several lines needs its ending only if it could be half of a key" {
+test "a last row of several lines needs its ending only if it could be half of another" {
   last = each("routing", "account", "serial", "amount", "reason", "returned_at")
   [names, line] = file_ending_with(last).lines() else panic("it has two")
   file = "note,{names}\n\"a\nb\",{line}"
   whole = parse("{file}\n")
   expect whole.by_key.size == 1 and whole.skipped.is_empty()
-  if last is "account" | "serial" | "amount" {
+  if last is "account" | "serial" | "amount" | "reason" {
     expect parse(file).by_key.is_empty()
     expect parse(file).skipped == [SkippedLine { number: 2, problem: "it has no line ending" }]
   } else {
