@@ -1,5 +1,6 @@
 // These tests run the real main, and send a scan again while it's at work.
-import server/scenarios { main_host, read_file, start_command, wait }
+import sim
+import server/scenarios { main_host, read_file, run_command, start_command, wait, write_file }
 import ./main
 import ./office { image, names_in, paths_in, scan }
 
@@ -44,5 +45,71 @@ test "a scan that's sent again while the watch waits for its turn waits until it
     write_rest(file, 70)
     wait(3s)
     expect paths_in("out/passed").map(path => read_file(path)) == [image(70)]
+  })
+}
+
+type Change = cut_short | only_opened
+
+test "a scan that's changed or opened during the wait settles again, and holds up no other"
+    with scenarios {
+  in_office(() => {
+    change: Change = each(Change.all)
+    _ = start_command(office.arguments)
+    wait(5s)
+    file = office.during_another_turn(() => {
+      for (name, serial) in [("a", 70), ("b", 71)] { scan(name, serial) }
+      wait(2s)
+      match change {
+        :cut_short => {
+          write_file("in/a", image(70)[..20])
+          none
+        }
+        :only_opened => some(main_host()
+          .run_function(() => io.open_to_write("in/a") catch e { panic("shut: {e}") }))
+      }
+    })
+
+    wait(500ms)
+    expect names_in("in") == "a" and names_in("out/passed") == "b"
+    if file is none { scan("a", 70) }
+    _ = take file
+    wait(3s)
+    expect names_in("out/passed") == "b a"
+  })
+}
+
+test "wherever a run is paused before it moves a scan, one that's begun again is left to finish"
+    with scenarios {
+  set_time_limit(120s)
+  in_office(() => {
+    // After a crash, older files are taken in to join the one that was left in working/.
+    has_crashed = each(false, true)
+    var passed = List<Bool>(), operation = 0
+    loop {
+      operation += 1
+      records = "out{operation}"
+      command = "in --returns returns.csv --records {records} --once"
+      office.make_folder("./{records}/journal")
+      for (name, serial) in [("a", 70), ("b", 71)] { scan(name, serial) }
+      if has_crashed { write_file("{records}/working/c", image(72)) }
+
+      (ended, begun) = sim.pause_at_file_operation(
+        operation,
+        1m,
+        () => run_command(command),
+        _ => {
+          if read_file("in/b") is none { none } else { some(begin_again("b", 71)) }
+        },
+      )
+
+      expect ended.exit_code == 0
+      some(some(file)) = take begun else break
+      write_rest(file, 71)
+      expect run_command(command).exit_code == 0
+      passed.push(names_in("{records}/passed").words().has("b"))
+    }
+
+    // Nothing can keep the scanner out between the last look and the move, which is the last step.
+    expect passed.size > 10 and passed[..passed.size - 1].all(has_passed => has_passed)
   })
 }

@@ -140,6 +140,11 @@ fn Records.pending(self) -> Path { "{@top}/pending.json" }
 // Moves these files to working/, and returns the names that they have there. One that has been
 // removed is left out.
 pub fn Records.take_in(self, incoming: Path, names: [Text]) -> List<Text> {
+  // However long ago it was listed, a file isn't moved if the latest look found it open.
+  claim before io.rename_new(from, _, _) {
+    last io.is_open_for_writing(from) returned is_open and is_open != true
+  }
+
   @require_locked()
   moved = names.filter_map(name => @move_in(incoming, name))
   io.sync_all([@working(), incoming])
