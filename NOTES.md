@@ -34,7 +34,7 @@
 - An amount has digits on both sides of its point. A part of a cent is refused, and never rounded.
 - A header has to end within 4,096 bytes. Its lines may be in any order and any case, and unknown ones are ignored. The image itself is never looked at.
 - A file with a missing, repeated or unreadable field is rejected, and so is one that the program may not read.
-- A file is taken once it has been unchanged for a second and, where the system can tell, nobody has it open for writing. A scanner that may stall for longer should write under a temporary name, and then rename the file.
+- A file is taken once it has been unchanged for a second and, where the system can tell, nobody has it open for writing. One that's changed or opened after that, and before its move, is left out of the batch and has to settle again. A scanner that may stall for longer should write under a temporary name, and then rename the file.
 - Names that begin with a dot or end in `~`, `.tmp` or `.part` are temporary. They're left in the incoming folder, and so are folders, links and pipes. All of those are also left alone in working/, and aren't counted.
 - If something in working/ has a scan's name, the scan is sorted and reported as `renamed1_NAME`, or with the first number that's free. NAME is at most the last 220 bytes of its own.
 - The folder is also listed every 30 seconds, for a network share that reports no changes.

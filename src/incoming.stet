@@ -1,5 +1,7 @@
 // The incoming folder, where a scanner may still be writing some of the files.
+import file_details
 import io
+import system
 import tasks
 
 // How long a file has to stay as it is. Files that land within this time make one batch.
@@ -10,15 +12,24 @@ pub fn ready_files(folder: Path) -> List<io.Entry> {
   before = Map.of(scans_in(folder), entry => (entry.name, entry.stat))
   if before.is_empty() or tasks.sleep(settle_time) is not :woke { return [] }
 
-  // The system can't always say whether a file is open, as when another user owns it.
   scans_in(folder).filter(entry => {
-    before.get(entry.name) == entry.stat and io.is_open_for_writing("{folder}/{entry.name}") != true
+    before.get(entry.name) == entry.stat and not is_known_open("{folder}/{entry.name}")
   })
 }
 
-// Returns their names in the order that they landed, which decides which of two copies passes.
-pub fn oldest_first(entries: [io.Entry]) -> List<Text> {
-  entries.sorted_by(entry => entry.stat.modified).map(entry => entry.name)
+// Whether a file that was ready still is. The scanner may have begun to send it again.
+pub fn is_still_ready(path: Path, settled: system.Stat) -> Bool {
+  found = file_details.metadata(path, follow: false) else return false
+  (found.inode, found.size, found.modified) == (settled.inode, settled.size, settled.modified)
+    and not is_known_open(path)
+}
+
+// The system can't always say whether a file is open, as when another user owns it.
+fn is_known_open(path: Path) -> Bool { io.is_open_for_writing(path) == true }
+
+// Returns them in the order that they landed, which decides which of two copies passes.
+pub fn oldest_first(entries: [io.Entry]) -> List<io.Entry> {
+  entries.sorted_by(entry => entry.stat.modified)
 }
 
 pub fn waiting_count(folder: Path) -> Int { scans_in(folder).size }

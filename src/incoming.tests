@@ -109,7 +109,7 @@ test "wherever a run is paused before it moves a scan, one that's begun again is
       passed.push(names_in("{records}/passed").words().has("b"))
     }
 
-    // Nothing can keep the scanner out between the last look and the move, which is the last step.
-    expect passed.size > 10 and passed[..passed.size - 1].all(has_passed => has_passed)
+    // Nothing keeps the scanner out during the move, which opens both folders and then renames.
+    expect passed.size > 10 and passed[..passed.size - 3].all(has_passed => has_passed)
   })
 }

@@ -12,7 +12,7 @@ import system
 import time
 import ./batch { Batch, Item, Outcome }
 import ./history { Presentment }
-import ./incoming { oldest_first, ready_files, scans_in }
+import ./incoming { is_still_ready, oldest_first, ready_files, scans_in }
 import ./journal
 import ./reports { Report }
 
@@ -138,15 +138,15 @@ fn Records.journal(self) -> Path { journal_in(@top) }
 fn Records.pending(self) -> Path { "{@top}/pending.json" }
 
 // Moves these files to working/, and returns the names that they have there. One that has been
-// removed is left out.
-pub fn Records.take_in(self, incoming: Path, names: [Text]) -> List<Text> {
+// removed, changed or opened since it was ready is left out.
+pub fn Records.take_in(self, incoming: Path, ready: [io.Entry]) -> List<Text> {
   // However long ago it was listed, a file isn't moved if the latest look found it open.
   claim before io.rename_new(from, _, _) {
     last io.is_open_for_writing(from) returned is_open and is_open != true
   }
 
   @require_locked()
-  moved = names.filter_map(name => @move_in(incoming, name))
+  moved = ready.filter_map(scan => @move_in(incoming, scan))
   io.sync_all([@working(), incoming])
   moved
 }
@@ -162,7 +162,7 @@ pub fn Records.undecided(self, incoming: Path) -> List<Text> {
   left_behind = ready_files(incoming)
     .filter(entry => entry.stat.modified <= newest and not taken.has(entry.name))
   _ = @take_in(incoming, oldest_first(left_behind))
-  oldest_first(scans_in(@working()))
+  oldest_first(scans_in(@working())).map(entry => entry.name)
 }
 
 // Each of these files in working/ came in under its own name, or under a spare one.
@@ -187,15 +187,18 @@ fn finish_move(from: Path, to: Path) {
   io.remove(from)
 }
 
-// Returns the file's name in working/, or none if someone has removed it since it was listed.
-fn Records.move_in(self, incoming: Path, name: Str) -> Text? {
-  var file: Text = name, clashes = 0
+// Returns the file's name in working/, or none if it's gone or no longer ready.
+fn Records.move_in(self, incoming: Path, scan: io.Entry) -> Text? {
+  from: Path = "{incoming}/{scan.name}"
+  var file = scan.name, clashes = 0
   loop {
-    io.rename_new("{incoming}/{name}", "{@working()}/{file}", durable: false) catch e {
+    // Each file is looked at just before its own move, since moving a large batch takes a while.
+    if not is_still_ready(from, scan.stat) { return none }
+    io.rename_new(from, "{@working()}/{file}", durable: false) catch e {
       match e.reason {
         :exists => {
           clashes += 1
-          file = spare_name(name, clashes)
+          file = spare_name(scan.name, clashes)
           continue
         }
         :missing => {

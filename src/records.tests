@@ -146,7 +146,11 @@ test "a passed image survives a power cut, even if the scanner never synced it" 
 test "a file that's removed after it was listed is left out of the batch" with scenarios {
   with_files_waiting(() => {
     taken = main_host().run_function(() => {
-      Records.open("out", is_new: false).take_in("in", ["gone", "b70"]) catch e {
+      {
+        listed = scans_in("in").filter(entry => entry.name is "b70" | "c71")
+        io.remove("in/c71")
+        Records.open("out", is_new: false).take_in("in", listed.reversed())
+      } catch e {
         panic("not moved: {e}")
       }
     })

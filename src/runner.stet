@@ -109,8 +109,8 @@ fn Runner.work_on_ready_files(edit self) {
   claim before Records.unfinished(_) { Records.wait_for_turn returned _ }
   claim before Records.take_in(_, _, _) { finish_interrupted returned _ }
 
-  names = incoming.oldest_first(incoming.ready_files(@config.incoming))
-  if names.is_empty() { return }
+  ready = incoming.oldest_first(incoming.ready_files(@config.incoming))
+  if ready.is_empty() { return }
 
   // The wait may be long, so it comes before the returns are read.
   _turn = @records.wait_for_turn()
@@ -124,7 +124,7 @@ fn Runner.work_on_ready_files(edit self) {
   // A signal lets a batch finish, so that its files don't wait in working/ for the next run.
   tasks.uncanceled(forever, () => {
     finish_interrupted(@records)
-    @run_batch(@records.take_in(@config.incoming, names))
+    @run_batch(@records.take_in(@config.incoming, ready))
   })
 }
 

@@ -38,6 +38,20 @@ printf 'account: 12345\nserial: 71\namount: 950.00\n\n' >&3
 exec 3>&-
 await passed slow
 
+# Nor is one that's begun again while the watch waits for its turn.
+exec 4< out/turn
+flock 4
+image 021000021 74 > in/resent
+sleep 2
+exec 3> in/resent
+image 021000021 74 | head -c 20 >&3
+flock -u 4
+sleep 2
+test -e in/resent
+image 021000021 74 | tail -c +21 >&3
+exec 3>&- 4<&-
+await passed resent
+
 echo "021000021,12345,70,950.00,NSF,$(date -u +%FT%TZ)" >> returns.csv
 image 021000021 70 > in/.again
 mv in/.again in/again
