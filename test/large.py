@@ -50,10 +50,11 @@ rows = [row for path in glob.glob("out/reports/*/review.csv") for row in csv.Dic
 listed = sorted(f"out/{row['file']}" for row in rows if row["status"] == "REVIEW")
 assert listed == sorted(glob.glob("out/flagged/*/*"))
 
-# The other returns are keyed late, so every item of the second batch can be paid by a clerk.
+# The other returns are keyed late, by date, so every item of the second batch can be paid by a clerk.
+today = now[:10]
 with open("returns.csv", "a") as returns:
     for serial in range(1, CHECKS, 2):
-        returns.write(f"021000021,12345,{serial},950.00,NSF,{now}\n")
+        returns.write(f"021000021,12345,{serial},950.00,NSF,{today}\n")
 
 
 def review(*form):
@@ -71,11 +72,10 @@ review("--refuse", items[0]["item"], "--by", "Ann")
 review("--pay", items[-1]["item"], "--by", "Ann")
 assert list(csv.DictReader(review("--list-open"))) == items[1:-1]
 
-# Every check is returned today, with only a date, and comes back.
-today = time.strftime("%Y-%m-%d", time.gmtime())
+# Every return is keyed again by its date, one of them very often. Only the unused ones allow a pass.
 with open("returns.csv", "a") as returns:
-    for serial in range(CHECKS):
+    for serial in [*range(CHECKS), *[CHECKS - 1] * 10 * CHECKS]:
         returns.write(f"021000021,12345,{serial},950.00,R01,{today}\n")
 for serial in range(CHECKS):
     scan(f"third{serial}", serial)
-run(f"read={CHECKS} passed={CHECKS} flagged=0 rejected=0")
+run(f"read={CHECKS} passed={CHECKS // 2 - 1} flagged={CHECKS // 2 + 1} rejected=0")
