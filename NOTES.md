@@ -23,7 +23,7 @@
 - The reasons `NSF`, `insufficient funds` and `R01` count, in any case. No other code does.
 - A return comes at the time that its row gives, and a check passes at the time that its batch is compared. So a return from before this program first saw the check allows nothing.
 - A return with only a date may have come at any time on that day, in UTC. So it can follow a payment made on that day or earlier, and allow a copy that came in on that day or later. The copy still has to have come in after the check's last payment, and so not in the same batch.
-- A third payment needs a row that isn't the same return as one that could have allowed the second, if the file has any such row. A date is the same return as every insufficient-funds row of its day. So if only that date could have allowed the second payment, no later time on that day allows a third, even if there are several.
+- A date is the same return as every insufficient-funds row of its day. So if only that date could have allowed a check's second payment, no row of that day allows a third, even if several have later times.
 - A date's day has to have begun by the machine's clock, even for an item that came in before the clock was put back.
 - Two returns after one pass allow one more pass, not two, unless they're on different days and one has only a date, and so could have followed the second pass.
 - The returns file is added to, and a return counts only while it's in the file.
