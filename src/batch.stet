@@ -1,4 +1,4 @@
-// What was decided about one batch of files. A clerk's decision is saved as a batch of its own,
+// The verdicts on one batch of files. A clerk's decision is saved as a batch of its own,
 // which has no files, and the history of just that item's check.
 import json { Json }
 import time
@@ -20,9 +20,9 @@ pub data Item { file: Text, outcome: Outcome }
 pub data Counts { read_in: Int, passed: Int, flagged: Int, rejected: Int }
 
 // As in 2027-01-07_000012. It names the batch's record, and the folders that its files go to.
-pub fn name(number: Int, at: Moment) -> Text { "{time.date(at)}_{number.zero_pad(6)}" }
+pub fn record_name(number: Int, at: Moment) -> Text { "{time.date(at)}_{number.zero_pad(6)}" }
 
-pub fn Batch.name(self) -> Text { name(@number, @at) }
+pub fn Batch.name(self) -> Text { record_name(@number, @at) }
 
 pub fn outcome_of(presentment: Presentment) -> Outcome {
   if presentment.has_passed() { :passed } else { :flagged }
@@ -31,13 +31,13 @@ pub fn outcome_of(presentment: Presentment) -> Outcome {
 // Returns where the presentment's own batch put its image, below the records folder.
 pub fn first_location(presentment: Presentment) -> Text {
   seen = presentment.sighting
-  "{outcome_of(presentment).name}/{name(seen.batch, seen.at)}/{seen.file}"
+  "{outcome_of(presentment).name}/{record_name(seen.batch, seen.at)}/{seen.file}"
 }
 
 // Returns where its image is now. A clerk's payment moves it to the folder for that decision.
 pub fn location(presentment: Presentment) -> Text {
   payment = presentment.clerk_payment() else return first_location(presentment)
-  "passed/{name(payment.number, payment.at)}/{presentment.sighting.file}"
+  "passed/{record_name(payment.number, payment.at)}/{presentment.sighting.file}"
 }
 
 // Returns none for a batch of files.

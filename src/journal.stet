@@ -19,15 +19,15 @@ pub Damage is Shown {
 
 data Entry { file: Text, number: Int, date: time.Date }
 
-pub fn save(path: Path, decided: Batch) {
+pub fn save(path: Path, batch: Batch) {
   // It's saved durably, in a form that reads back as the same batch.
   claim if succeeds {
     any io.save(to, contents, durable) returned _ {
-      to == path and durable and json.spells(contents, decided)
+      to == path and durable and json.spells(contents, batch)
     }
   }
 
-  io.save(path, json.encode(decided))
+  io.save(path, json.encode(batch))
 }
 
 pub fn load(path: Path) -> Batch {
@@ -36,7 +36,7 @@ pub fn load(path: Path) -> Batch {
   }
 }
 
-pub fn path_of(folder: Path, decided: Batch) -> Path { "{folder}/{decided.name()}.json" }
+pub fn path_of(folder: Path, batch: Batch) -> Path { "{folder}/{batch.name()}.json" }
 
 // Passes the window's batches from number `first` on to `restore`, oldest first, and returns the
 // number for the next one. Older batches aren't needed, because a batch has the whole history of

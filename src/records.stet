@@ -1,7 +1,7 @@
 // The records folder, and the steps that take a batch through it:
 //
 // 1. `take_in` moves the files to working/.
-// 2. `commit` saves their verdicts as pending.json. Until then, a crash leaves them undecided.
+// 2. `commit` saves their verdicts as pending.json. Until then, a crash leaves them with none.
 // 3. `finish` sorts the files, adds to the reports, and moves pending.json into the journal. It can
 //    be repeated.
 //
@@ -10,7 +10,7 @@ import file_details
 import io
 import system
 import time
-import ./batch { Batch, Item, Outcome }
+import ./batch { Batch, Item, Outcome, record_name }
 import ./history { Presentment }
 import ./incoming { is_still_ready, oldest_first, ready_files, scans_in }
 import ./journal
@@ -152,7 +152,7 @@ pub fn Records.take_in(self, incoming: Path, ready: [io.Entry]) -> List<Text> {
 }
 
 // Returns the files of a batch that an interrupted run didn't commit, oldest first.
-pub fn Records.undecided(self, incoming: Path) -> List<Text> {
+pub fn Records.left_in_working(self, incoming: Path) -> List<Text> {
   taken = Map.of(scans_in(@working()), entry => (entry.name, entry.stat.modified))
   @finish_moves_in(incoming, taken.keys())
   io.sync_all([@working(), incoming])
@@ -222,33 +222,31 @@ fn tail_in_spare_name(file: Str) -> Str? { (try file.strip_prefix("renamed")).cu
 // A name can have 255 bytes, and this leaves room for the prefix.
 fn tail(name: Str) -> Str { name.last_bytes(220) }
 
-pub fn Records.commit(self, decided: Batch) {
-  claim if succeeds { journal.save(@pending(), decided) returned _ }
+pub fn Records.commit(self, batch: Batch) {
+  claim if succeeds { journal.save(@pending(), batch) returned _ }
 
   // A check that's on record as paid mustn't lose its image in a power cut.
-  passed = decided.items().filter(item => item.outcome is :passed)
+  passed = batch.items().filter(item => item.outcome is :passed)
   var images = passed.map(item => @unsorted_path(item))
-  if decided.paid_item() is some(item) { images.push(@flagged_path(item)) }
+  if batch.paid_item() is some(item) { images.push(@flagged_path(item)) }
   io.sync_all(images)
   @require_locked()
-  journal.save(@pending(), decided)
+  journal.save(@pending(), batch)
 }
 
 // Returns the batch that was committed and not finished, if there is one.
 pub fn Records.unfinished(self) -> Batch? {
   if not io.exists(@pending()) { return none }
-  decided = journal.load(@pending())
-  finish_move(@pending(), journal.path_of(@journal(), decided))
+  batch = journal.load(@pending())
+  finish_move(@pending(), journal.path_of(@journal(), batch))
   if not io.exists(@pending()) { return none }
 
   unsorted = @unsorted_files()
-  for item in decided.items() {
-    if unsorted.has(item.file) {
-      finish_move(@unsorted_path(item), @sorted_path(decided, item))
-    }
+  for item in batch.items() {
+    if unsorted.has(item.file) { finish_move(@unsorted_path(item), @sorted_path(batch, item)) }
   }
 
-  decided
+  batch
 }
 
 // A folder, a link or a pipe may have taken the name of a file that has already been sorted.
@@ -268,67 +266,67 @@ fn Records.sorted_batches(self) -> List<Text> {
   })
 }
 
-fn Records.folder_for(self, decided: Batch, outcome: Outcome) -> Path {
-  "{@top}/{outcome.name}/{decided.name()}"
+fn Records.folder_for(self, batch: Batch, outcome: Outcome) -> Path {
+  "{@top}/{outcome.name}/{batch.name()}"
 }
 
 fn Records.unsorted_path(self, item: Item) -> Path { "{@working()}/{item.file}" }
 
-fn Records.sorted_path(self, decided: Batch, item: Item) -> Path {
-  "{@folder_for(decided, item.outcome)}/{item.file}"
+fn Records.sorted_path(self, batch: Batch, item: Item) -> Path {
+  "{@folder_for(batch, item.outcome)}/{item.file}"
 }
 
 fn Records.flagged_path(self, item: Presentment) -> Path {
-  "{@top}/flagged/{batch.name(item.sighting.batch, item.sighting.at)}/{item.sighting.file}"
+  "{@top}/flagged/{record_name(item.sighting.batch, item.sighting.at)}/{item.sighting.file}"
 }
 
 pub fn Records.has_flagged_image(self, item: Presentment) -> Bool {
   file_details.metadata(@flagged_path(item), follow: false) is some(found) and found.kind is :file
 }
 
-pub fn Records.finish(self, decided: Batch) {
+pub fn Records.finish(self, batch: Batch) {
   // A batch stays pending, for the next run to finish, until it has been sorted and reported.
   claim before io.rename_new(_, _, _) {
-    Records.sort_files(_, decided) returned _ and Records.add_to_reports(_, decided) returned _
+    Records.sort_files(_, batch) returned _ and Records.add_to_reports(_, batch) returned _
   }
 
   claim before io.rename_new(_, _, _) {
-    decided.paid_item() is none or Records.hand_over(_, decided, _) returned _
+    batch.paid_item() is none or Records.hand_over(_, batch, _) returned _
   }
 
   claim if succeeds {
-    io.rename_new(@pending(), journal.path_of(@journal(), decided)) returned _
+    io.rename_new(@pending(), journal.path_of(@journal(), batch)) returned _
   }
 
-  @sort_files(decided)
-  if decided.paid_item() is some(item) {
-    @hand_over(decided, item)
-  } else if decided.reviewed() is not none {
-    io.make_folders("{@top}/{refusals}/{decided.name()}")
+  @sort_files(batch)
+  if batch.paid_item() is some(item) {
+    @hand_over(batch, item)
+  } else if batch.reviewed() is not none {
+    io.make_folders("{@top}/{refusals}/{batch.name()}")
   }
 
-  @add_to_reports(decided)
-  io.rename_new(@pending(), journal.path_of(@journal(), decided))
+  @add_to_reports(batch)
+  io.rename_new(@pending(), journal.path_of(@journal(), batch))
 }
 
-fn Records.sort_files(self, decided: Batch) {
+fn Records.sort_files(self, batch: Batch) {
   // A file only goes to the folder for its own verdict.
   claim before io.rename(from, to, _) {
-    any item in decided.items() {
-      from == @unsorted_path(item) and to == @sorted_path(decided, item)
+    any item in batch.items() {
+      from == @unsorted_path(item) and to == @sorted_path(batch, item)
     }
   }
 
-  items = decided.items()
+  items = batch.items()
   unsorted = @unsorted_files()
   for outcome in Outcome.all {
     group = items.filter(item => item.outcome == outcome)
     if group.is_empty() { continue }
-    folder = @folder_for(decided, outcome)
+    folder = @folder_for(batch, outcome)
     io.make_folders(folder)
     for item in group {
       if unsorted.has(item.file) {
-        io.rename(@unsorted_path(item), @sorted_path(decided, item), durable: false)
+        io.rename(@unsorted_path(item), @sorted_path(batch, item), durable: false)
       }
     }
 
@@ -339,8 +337,8 @@ fn Records.sort_files(self, decided: Batch) {
 }
 
 // If the image has left flagged/, an earlier try moved it, and it may since have been collected.
-fn Records.hand_over(self, decided: Batch, item: Presentment) {
-  folder = @folder_for(decided, :passed)
+fn Records.hand_over(self, batch: Batch, item: Presentment) {
+  folder = @folder_for(batch, :passed)
   from = @flagged_path(item)
   to: Path = "{folder}/{item.sighting.file}"
   io.make_folders(folder)
@@ -352,20 +350,18 @@ fn Records.hand_over(self, decided: Batch, item: Presentment) {
 
 // Each file is replaced whole, so that nobody sees half a row. A folder for each day keeps them
 // small enough for that.
-fn Records.add_to_reports(self, decided: Batch) {
+fn Records.add_to_reports(self, batch: Batch) {
   // A batch's rows are added to the review list, unless it has none.
   claim if succeeds {
     any Report.rows(report, of) returned rows {
-      report is :review
-        and of == decided
-        and (rows.size == 0 or add_rows(_, report, rows) returned _)
+      report is :review and of == batch and (rows.size == 0 or add_rows(_, report, rows) returned _)
     }
   }
 
-  folder: Path = "{@top}/reports/{time.date(decided.at)}"
+  folder: Path = "{@top}/reports/{time.date(batch.at)}"
   io.make_folders(folder)
   for report in Report.all {
-    rows = report.rows(decided)
+    rows = report.rows(batch)
     if not rows.is_empty() { add_rows(folder, report, rows) }
   }
 }

@@ -1,7 +1,7 @@
 // The rows that a batch adds to each of the clerk's CSV files, and the list of open items.
 import csv
 import time
-import ./batch { Batch, Compared, Reviewed, first_location, location }
+import ./batch { Batch, Compared, Reviewed, first_location, location, outcome_of, presented_in }
 import ./checks { Key }
 import ./history { Presentment }
 import ./open_items { OpenItem }
@@ -13,14 +13,14 @@ pub table Report | columns: Str {
   decisions      | "decided_at,decision,by,item,routing,account,serial,amount,file,note"
 }
 
-pub fn Report.rows(self, decided: Batch) -> Text {
-  claim if self is :review { result == @as_csv(review_list(decided)) }
+pub fn Report.rows(self, batch: Batch) -> Text {
+  claim if self is :review { result == @as_csv(review_list(batch)) }
 
   rows = match self {
-    :review => review_list(decided)
-    :rejected => rejected_rows(decided)
-    :batches => if decided.reviewed() is none { [summary_row(decided)] } else { [] }
-    :decisions => if decided.reviewed() is some(reviewed) { [decision_row(reviewed)] } else { [] }
+    :review => review_list(batch)
+    :rejected => rejected_rows(batch)
+    :batches => if batch.reviewed() is none { [summary_row(batch)] } else { [] }
+    :decisions => if batch.reviewed() is some(reviewed) { [decision_row(reviewed)] } else { [] }
   }
 
   @as_csv(rows)
@@ -44,35 +44,35 @@ fn column_formats(report: Report) -> List<csv.ColumnFormat> {
   }
 }
 
-fn review_list(decided: Batch) -> List<List<Text>> {
+fn review_list(batch: Batch) -> List<List<Text>> {
   // Each flagged item has a row, right below those of all the earlier presentments of its check.
-  claim every check in decided.compared {
-    if has_flagged(decided, check) {
-      any top in 0..result.size { shows_history(result, top, decided, check) }
+  claim every check in batch.compared {
+    if has_flagged(batch, check) {
+      any top in 0..result.size { shows_history(result, top, batch, check) }
     }
   }
 
   // As many rows are marked for review as the batch flagged.
   claim result.count(row => is_marked(row))
-    == decided.presented().count(each => each.verdict is :flagged(_))
+    == batch.presented().count(each => each.verdict is :flagged(_))
 
   var rows = List<List<Text>>()
   spec var tops = List<Int>()
-  for done, check in decided.compared {
+  for done, check in batch.compared {
     invariant tops.size == done
     invariant every at in 0..done {
       0 <= tops[at] <= rows.size
-        and if has_flagged(decided, decided.compared[at]) {
-          shows_history(rows, tops[at], decided, decided.compared[at])
+        and if has_flagged(batch, batch.compared[at]) {
+          shows_history(rows, tops[at], batch, batch.compared[at])
         }
     }
 
     invariant rows.count(row => is_marked(row))
-      == batch.presented_in(decided.number, decided.compared[..done])
+      == presented_in(batch.number, batch.compared[..done])
         .count(each => each.verdict is :flagged(_))
 
     spec tops = tops + [rows.size]
-    rows.append(review_rows(decided, check))
+    rows.append(review_rows(batch, check))
   }
 
   rows
@@ -80,57 +80,57 @@ fn review_list(decided: Batch) -> List<List<Text>> {
 
 // If the batch flagged this check, lists all of its presentments, oldest first. So a flagged item
 // matches the rows above it, and many copies in one batch don't each repeat the others.
-fn review_rows(decided: Batch, check: Compared) -> List<List<Text>> {
-  claim if has_flagged(decided, check) {
-    result.size == check.history.presentments.size and shows_history(result, 0, decided, check)
+fn review_rows(batch: Batch, check: Compared) -> List<List<Text>> {
+  claim if has_flagged(batch, check) {
+    result.size == check.history.presentments.size and shows_history(result, 0, batch, check)
   } else {
     result.size == 0
   }
 
   claim result.count(row => is_marked(row))
-    == batch.presented_in(decided.number, [check]).count(each => each.verdict is :flagged(_))
+    == presented_in(batch.number, [check]).count(each => each.verdict is :flagged(_))
 
   all = check.history.presentments
-  if not all.any(each => needs_review(decided, each)) { return [] }
-  all.map(each => review_row(decided, check.key, each))
+  if not all.any(each => needs_review(batch, each)) { return [] }
+  all.map(each => review_row(batch, check.key, each))
 }
 
-fn review_row(decided: Batch, key: Key, presentment: Presentment) -> List<Text> {
-  claim shows(result, decided, key, presentment)
+fn review_row(batch: Batch, key: Key, presentment: Presentment) -> List<Text> {
+  claim shows(result, batch, key, presentment)
 
   [
-    decided.name(),
+    batch.name(),
     key.routing,
     key.account,
     key.serial,
     key.amount.text(),
-    status(decided, presentment),
+    status(batch, presentment),
     time.format(presentment.sighting.at),
     location(presentment),
     if presentment.verdict is :flagged(reason) { reason.message } else { "" },
   ]
 }
 
-fn needs_review(decided: Batch, presentment: Presentment) -> Bool {
-  decided.includes(presentment) and not presentment.has_passed()
+fn needs_review(batch: Batch, presentment: Presentment) -> Bool {
+  batch.includes(presentment) and not presentment.has_passed()
 }
 
-fn status(decided: Batch, presentment: Presentment) -> Text {
-  if needs_review(decided, presentment) { return "REVIEW" }
+fn status(batch: Batch, presentment: Presentment) -> Text {
+  if needs_review(batch, presentment) { return "REVIEW" }
   if presentment.decision is some(made) { return "{made.choice.name} by clerk" }
-  "{batch.outcome_of(presentment).name} earlier"
+  "{outcome_of(presentment).name} earlier"
 }
 
-fn rejected_rows(decided: Batch) -> List<List<Text>> {
-  name = decided.name()
-  decided.rejected.map(each => [name, "rejected/{name}/{each.file}", each.reason])
+fn rejected_rows(batch: Batch) -> List<List<Text>> {
+  name = batch.name()
+  batch.rejected.map(each => [name, "rejected/{name}/{each.file}", each.reason])
 }
 
-fn summary_row(decided: Batch) -> List<Text> {
-  counts = decided.counts()
+fn summary_row(batch: Batch) -> List<Text> {
+  counts = batch.counts()
   [
-    decided.name(),
-    time.format(decided.at),
+    batch.name(),
+    time.format(batch.at),
     "{counts.read_in}",
     "{counts.passed}",
     "{counts.flagged}",
@@ -183,30 +183,30 @@ pub fn Report.with_rows(self, existing: [u8], rows: Str) -> List<u8> {
   concat([existing, if existing.ends_with("\n") { "" } else { "\n" }, rows])
 }
 
-spec fn is_flagged_by(decided: Batch, presentment: Presentment) -> Bool {
-  presentment.sighting.batch == decided.number and presentment.verdict is :flagged(_)
+spec fn is_flagged_by(batch: Batch, presentment: Presentment) -> Bool {
+  presentment.sighting.batch == batch.number and presentment.verdict is :flagged(_)
 }
 
-spec fn has_flagged(decided: Batch, check: Compared) -> Bool {
-  check.history.presentments.any(each => is_flagged_by(decided, each))
+spec fn has_flagged(batch: Batch, check: Compared) -> Bool {
+  check.history.presentments.any(each => is_flagged_by(batch, each))
 }
 
 spec fn is_marked(row: [Text]) -> Bool { row.size == 9 and row[5] == "REVIEW" }
 
 // Whether the rows from `top` on have one for each of the check's presentments, in order.
-spec fn shows_history(rows: [List<Text>], top: Int, decided: Batch, check: Compared) -> Bool {
+spec fn shows_history(rows: [List<Text>], top: Int, batch: Batch, check: Compared) -> Bool {
   all = check.history.presentments
   0 <= top <= rows.size - all.size
-    and every at, each in all { shows(rows[top + at], decided, check.key, each) }
+    and every at, each in all { shows(rows[top + at], batch, check.key, each) }
 }
 
-spec fn shows(row: [Text], decided: Batch, key: Key, presentment: Presentment) -> Bool {
+spec fn shows(row: [Text], batch: Batch, key: Key, presentment: Presentment) -> Bool {
   row.size == 9
     and row[1] == key.routing
     and row[2] == key.account
     and row[3] == key.serial
     and row[4] == fixed_point_text(key.amount.units, 2)
-    and is_marked(row) == is_flagged_by(decided, presentment)
+    and is_marked(row) == is_flagged_by(batch, presentment)
     and row[7].starts_with(if history.is_paid(presentment) { "passed/" } else { "flagged/" })
     and row[7].ends_with("/{presentment.sighting.file}")
 }

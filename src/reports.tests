@@ -36,8 +36,8 @@ test "flagged items are listed below the presentments that they match" {
 
 test "no file name can hide a row of the review list, or forge one" (name: Text) {
   file = "{name}{each("", "\n", `"`, ",REVIEW,", "\r=1")}"
-  decided = Batch { ..third_batch(), compared: [check("70", [(1, file), (3, file)])] }
-  rows = csv.rows(Report.review.rows(decided), ',')
+  batch = Batch { ..third_batch(), compared: [check("70", [(1, file), (3, file)])] }
+  rows = csv.rows(Report.review.rows(batch), ',')
   expect rows.map(row => (row.size, row[5])) == [(9, "passed earlier"), (9, "REVIEW")]
 }
 
@@ -45,8 +45,8 @@ test "a check that passes isn't listed, even if a copy of it was flagged before"
   var history = check("70", [(1, "a"), (2, "b")]).history
   bounce = ReturnNotice { reason: :insufficient_funds, came: :at(hour(2)) }
   expect history.present(Sighting { batch: 3, file: "c", at: hour(3) }, [bounce]) == :passed
-  decided = Batch { ..third_batch(), compared: [Compared { ..check("70", []), history }] }
-  expect Report.review.rows(decided) == ""
+  batch = Batch { ..third_batch(), compared: [Compared { ..check("70", []), history }] }
+  expect Report.review.rows(batch) == ""
 }
 
 expect Report.rejected.rows(third_batch())

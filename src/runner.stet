@@ -59,7 +59,7 @@ pub fn run(config: Config) {
     Records.open,
     Records.wait_for_turn,
     Records.take_in,
-    Records.undecided,
+    Records.left_in_working,
     Records.commit,
     Records.unfinished,
     Records.finish,
@@ -100,7 +100,7 @@ fn Runner.resume(edit self) {
   tasks.uncanceled(forever, () => {
     finish_interrupted(@records)
     @move_window(Clock.now())
-    @run_batch(@records.undecided(@config.incoming))
+    @run_batch(@records.left_in_working(@config.incoming))
   })
 }
 
@@ -140,7 +140,7 @@ fn Runner.run_batch(edit self, files: [Text]) {
   claim before Records.finish(_, sorted) { Records.commit(_, sorted) returned _ }
 
   // What's saved has one verdict for each of these files, and a batch that succeeds is finished.
-  claim before Records.commit(_, decided) { is_permutation(decided.judged_files(), files) }
+  claim before Records.commit(_, batch) { is_permutation(batch.judged_files(), files) }
   claim if succeeds and files.size > 0 { Records.finish returned _ }
 
   // The files are compared against the window that ends at the batch's own time.
@@ -150,20 +150,20 @@ fn Runner.run_batch(edit self, files: [Text]) {
   now = Clock.now()
   @move_window(now)
   job = Job { number: @next_number, at: now, folder: @records.working(), files }
-  decided = workers.compare(job, @returned, @config.worker_count)
-  @records.commit(decided)
+  batch = workers.compare(job, @returned, @config.worker_count)
+  @records.commit(batch)
   @next_number += 1
-  finish(@records, decided)
+  finish(@records, batch)
 }
 
 // Finishes what an earlier turn saved, if that was interrupted.
 pub fn finish_interrupted(records: Records) {
-  if records.unfinished() is some(decided) { finish(records, decided) }
+  if records.unfinished() is some(batch) { finish(records, batch) }
 }
 
-fn finish(records: Records, decided: Batch) {
-  records.finish(decided)
-  if decided.reviewed() is none { log_counts(decided) }
+fn finish(records: Records, batch: Batch) {
+  records.finish(batch)
+  if batch.reviewed() is none { log_counts(batch) }
 }
 
 // Makes the ledger hold the checks that are within the window before `now`, with the decisions that

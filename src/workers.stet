@@ -59,11 +59,11 @@ pub fn compare(job: Job, returned: Returns, worker_count: Int) -> Batch {
   }
 
   compared = keys.map(key => Compared { key, history: Ledger.look_up(key) })
-  decided = Batch { number: job.number, at: job.at, compared, rejected }
+  batch = Batch { number: job.number, at: job.at, compared, rejected }
 
   // The verdicts come back through the ledger, where a proof can't follow them between tasks.
-  if not decided.covers(job.files) { fail Miscounted { number: job.number } }
-  decided
+  if not batch.covers(job.files) { fail Miscounted { number: job.number } }
+  batch
 }
 
 fn judge_file(job: Job, position: Int, file: Str, returned: Returns) -> Reading {

@@ -13,27 +13,27 @@ fn compare_files(files: List<Text>, number: Int = 1, returns_text: Str = no_retu
 
 test "whatever order the workers go in, one copy of each check passes" {
   for index in 0..6 { Fs.files["working/{index}"] = image(index % 2).into_bytes() }
-  decided = simulate(only: [], () => compare_files(["0", "1", "2", "3", "4", "5"]))
-  expect decided.compared.size == 2
-  for check in decided.compared {
+  batch = simulate(only: [], () => compare_files(["0", "1", "2", "3", "4", "5"]))
+  expect batch.compared.size == 2
+  for check in batch.compared {
     expect check.history.presentments.map(each => each.has_passed()) == [true, false, false]
   }
 }
 
 test "the earlier of two copies passes, even if the later one is read sooner" {
   for name in ["first", "copy"] { Fs.files["working/{name}"] = image(70).into_bytes() }
-  decided = simulate(only: [], () => compare_files(["first", "copy"]))
-  expect decided.items().map(item => (item.file, item.outcome))
+  batch = simulate(only: [], () => compare_files(["first", "copy"]))
+  expect batch.items().map(item => (item.file, item.outcome))
     == [("first", :passed), ("copy", :flagged)]
 }
 
 test "a file that may not be read is rejected, and doesn't hold up the others" {
   for name in ["a", "b"] { Fs.files["working/{name}"] = image(70).into_bytes() }
   Fs.denied = ["working/a"]
-  decided = compare_files(["a", "b"])
-  expect decided.rejected
+  batch = compare_files(["a", "b"])
+  expect batch.rejected
     == [Rejection { file: "a", reason: "the file's permissions don't let it be read" }]
-  expect decided.counts().passed == 1
+  expect batch.counts().passed == 1
 }
 
 test "a header has to end within the size limit" {
