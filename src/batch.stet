@@ -1,25 +1,19 @@
-// The verdicts on one batch of files. A clerk's decision is saved as a batch of its own,
-// which has no files, and the history of just that item's check.
-import json { Json }
+// The verdicts on one batch of scans.
 import time
 import ./checks { Key }
-import ./history { Decision, History, Presentment }
+import ./history { History, Presentment }
 
 pub data Batch { number: Int, at: Moment, compared: List<Compared>, rejected: List<Rejection> }
-pub Batch is Json { is_saved = true }
 
 // A check that the batch presented at least once, and its whole history after that.
 pub data Compared { key: Key, history: History }
 pub data Rejection { file: Text, reason: Text }
 
-// A clerk's decision, with the item that it's about.
-pub data Reviewed { key: Key, presentment: Presentment, decision: Decision }
-
 pub type Outcome = passed | flagged | rejected
 pub data Item { file: Text, outcome: Outcome }
 pub data Counts { read_in: Int, passed: Int, flagged: Int, rejected: Int }
 
-// As in 2027-01-07_000012. It names the batch's record, and the folders that its files go to.
+// As in 2027-01-07_000012. It names a record's file in the journal, and its folders of images.
 pub fn record_name(number: Int, at: Moment) -> Text { "{time.date(at)}_{number.zero_pad(6)}" }
 
 pub fn Batch.name(self) -> Text { record_name(@number, @at) }
@@ -38,28 +32,6 @@ pub fn first_location(presentment: Presentment) -> Text {
 pub fn location(presentment: Presentment) -> Text {
   payment = presentment.clerk_payment() else return first_location(presentment)
   "passed/{record_name(payment.number, payment.at)}/{presentment.sighting.file}"
-}
-
-// Returns none for a batch of files.
-pub fn Batch.reviewed(self) -> Reviewed? {
-  [check] = @compared else return none
-  for presentment in check.history.presentments {
-    if presentment.decision is some(decision) and decision.number == @number {
-      return Reviewed { key: check.key, presentment, decision }
-    }
-  }
-
-  none
-}
-
-// Returns the item that a clerk paid, if that's what this batch is.
-pub fn Batch.paid_item(self) -> Presentment? {
-  claim if result is some(item) {
-    item.decision is some(made) and made.choice is :paid and made.number == @number
-  }
-
-  reviewed = try @reviewed()
-  if reviewed.decision.choice is :paid { reviewed.presentment } else { none }
 }
 
 pub fn Batch.includes(self, presentment: Presentment) -> Bool {

@@ -5,6 +5,7 @@ import system
 import tasks
 import time
 import ./history { Denial }
+import ./journal_record { Record }
 import ./ledger { Histories }
 import ./open_items { Books, Request }
 import ./records { Records }
@@ -40,9 +41,12 @@ pub fn Desk.decide(self, request: Request) {
   claim before Records.replay(_, _, _, _) { runner.finish_interrupted returned _ }
 
   // It saves just what the rules allow, and moves no image until that has been saved.
-  claim before Records.commit(_, saved) { Books.decide(_, request) returned saved }
-  claim before Records.finish(_, sorted) {
-    Records.commit(_, sorted) returned _ or Records.unfinished returned some(sorted)
+  claim before Records.commit(_, saved) {
+    saved is :decision(allowed) and Books.decide(_, request) returned allowed
+  }
+
+  claim before Records.finish(_, finished) {
+    Records.commit(_, finished) returned _ or Records.unfinished returned some(finished)
   }
 
   // It succeeds only once the decision has been saved and carried out.
@@ -53,13 +57,14 @@ pub fn Desk.decide(self, request: Request) {
   records = Records.visit(@records)
   _turn = records.wait_for_turn()
   decided = @read_books(records).decide(request)
-  if decided.paid_item() is some(item) and not records.has_flagged_image(item) {
+  if request.choice is :paid and not records.has_flagged_image(decided.item) {
     fail Denial.image_gone
   }
 
+  record = Record.decision(decided)
   tasks.uncanceled(forever, () => {
-    records.commit(decided)
-    records.finish(decided)
+    records.commit(record)
+    records.finish(record)
   }) catch io.Error(cause) {
     fail Interrupted { cause }
   }

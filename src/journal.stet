@@ -1,9 +1,9 @@
-// The journal: a JSON file for each batch, from which a new run rebuilds the ledger.
+// The journal: a JSON file for each record, from which a new run rebuilds the ledger.
 import io
 import json
 import system
 import time
-import ./batch { Batch }
+import ./journal_record { Record, SavedRecord }
 
 // Going on without a batch's record could pay its checks again, so that stops the run.
 pub type Damage = unreadable(file: Text, why: Text) | missing(number: Int)
@@ -19,24 +19,24 @@ pub Damage is Shown {
 
 data Entry { file: Text, number: Int, date: time.Date }
 
-pub fn save(path: Path, batch: Batch) {
-  // It's saved durably, in a form that reads back as the same batch.
+pub fn save(path: Path, record: Record) {
+  // It's saved durably, in JSON that reads back the same.
   claim if succeeds {
     any io.save(to, contents, durable) returned _ {
-      to == path and durable and json.spells(contents, batch)
+      to == path and durable and json.spells(contents, record.to_saved())
     }
   }
 
-  io.save(path, json.encode(batch))
+  io.save(path, json.encode(record.to_saved()))
 }
 
-pub fn load(path: Path) -> Batch {
-  json.decode_saved<Batch>(io.read(path)) catch json.Error(e) {
+pub fn load(path: Path) -> SavedRecord {
+  json.decode_saved<SavedRecord>(io.read(path)) catch json.Error(e) {
     fail Damage.unreadable("{path.display()}", "{e}")
   }
 }
 
-pub fn path_of(folder: Path, batch: Batch) -> Path { "{folder}/{batch.name()}.json" }
+pub fn path_of(folder: Path, name: Str) -> Path { "{folder}/{name}.json" }
 
 // Passes the window's batches from number `first` on to `restore`, oldest first, and returns the
 // number for the next one. Older batches aren't needed, because a batch has the whole history of
@@ -47,7 +47,7 @@ pub fn replay(
   first: Int,
   since: time.Date,
   batch_names: [Text],
-  restore: fn(take Batch),
+  restore: fn(take SavedRecord),
 ) -> Int {
   recorded = Set.of(io.list_names(folder))
   known = recorded.union(Set.of(batch_names.map(name => "{name}.json")))

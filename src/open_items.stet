@@ -1,7 +1,8 @@
 // The flagged items that are still waiting for a clerk.
-import ./batch { Batch, Compared }
+import ./batch
 import ./checks { Key }
 import ./history { Choice, Decision, Denial, History, Presentment, is_lawful, is_paid, may_pass }
+import ./journal_record { DecidedItem }
 import ./ledger { Histories }
 import ./returns_file { Returns }
 
@@ -49,40 +50,39 @@ fn Books.items_of(self, key: Key, known: History) -> List<OpenItem> {
   })
 }
 
-// Returns the record to save for this decision, or fails with the reason that it can't be made.
-pub fn Books.decide(self, request: Request) -> Batch {
+// Returns the item with this decision made, or fails with the reason that it can't be.
+pub fn Books.decide(self, request: Request) -> DecidedItem {
+  // It's the decision that was asked for, under the next number.
   claim if succeeds {
-    result.number == @next_number and result.at >= @now and result.compared.size == 1
+    made = result.decision
+    made.number == @next_number
+      and made.at >= @now
+      and made.choice == request.choice
+      and made.clerk == request.clerk
+      and made.note == request.note
   }
 
   // It's about the open item that was named, and a payment is judged by that check's own returns.
   claim if succeeds {
-    check = result.compared[0]
-    @histories.by_key.get(check.key) is some(known) and any position, item in known.presentments {
+    @histories.by_key.get(result.key) is some(known) and any position, item in known.presentments {
       is_open(item, @cutoff)
         and batch.first_location(item) == request.item
         and (request.choice is :refused
-          or may_pass(known.presentments, @returned.of(check.key), item.sighting.at, @now))
-        and check.history.presentments.get(position) is some(after)
-        and after.decision is some(made)
-        and made.choice == request.choice
-        and made.clerk == request.clerk
-        and made.note == request.note
-        and made.number == result.number
-        and made.at == result.at
+          or may_pass(known.presentments, @returned.of(result.key), item.sighting.at, @now))
+        and result.item == Presentment { ..item, decision: result.decision }
+        and result.history.presentments.get(position) == result.item
     }
   }
 
   // No check is paid twice without a return in between, and no earlier decision is changed.
   claim if succeeds {
-    check = result.compared[0]
-    notices = @returned.of(check.key)
-    @histories.by_key.get(check.key) is some(known)
+    notices = @returned.of(result.key)
+    @histories.by_key.get(result.key) is some(known)
       and (if is_lawful(known.presentments, notices) {
-        is_lawful(check.history.presentments, notices)
+        is_lawful(result.history.presentments, notices)
       })
       and every at, each in known.presentments {
-        if each.decision is not none { check.history.presentments.get(at) == each }
+        if each.decision is not none { result.history.presentments.get(at) == each }
       }
   }
 
@@ -93,19 +93,11 @@ pub fn Books.decide(self, request: Request) -> Batch {
 
     Request { choice, clerk, note, .. } = request
     at = known.time_for_decision(@now)
+    decision = Decision { number: @next_number, at, choice, clerk, note }
     var updated = known
-    updated.decide(
-      position,
-      Decision { number: @next_number, at, choice, clerk, note },
-      @returned.of(key),
-      @now,
-    )
-    return Batch {
-      number: @next_number,
-      at,
-      compared: [Compared { key, history: updated }],
-      rejected: [],
-    }
+    updated.decide(position, decision, @returned.of(key), @now)
+    item = updated.presentments[position]
+    return DecidedItem { key, history: updated, item, decision }
   }
 
   fail Denial.not_open

@@ -8,12 +8,14 @@
 // A command takes all of those steps in one turn. A clerk's decision takes the last two.
 import file_details
 import io
+import logging
 import system
 import time
 import ./batch { Batch, Item, Outcome, record_name }
 import ./history { Presentment }
 import ./incoming { is_still_ready, oldest_first, ready_files, scans_in }
 import ./journal
+import ./journal_record { DecidedItem, Record, SavedRecord }
 import ./reports { Report }
 
 // A refusal moves no image. It leaves an empty folder in this one, so that the loss of its record
@@ -222,31 +224,44 @@ fn tail_in_spare_name(file: Str) -> Str? { (try file.strip_prefix("renamed")).cu
 // A name can have 255 bytes, and this leaves room for the prefix.
 fn tail(name: Str) -> Str { name.last_bytes(220) }
 
-pub fn Records.commit(self, batch: Batch) {
-  claim if succeeds { journal.save(@pending(), batch) returned _ }
+pub fn Records.commit(self, record: Record) {
+  claim if succeeds { journal.save(@pending(), record) returned _ }
 
   // A check that's on record as paid mustn't lose its image in a power cut.
-  passed = batch.items().filter(item => item.outcome is :passed)
-  var images = passed.map(item => @unsorted_path(item))
-  if batch.paid_item() is some(item) { images.push(@flagged_path(item)) }
-  io.sync_all(images)
+  io.sync_all(@images_to_pay(record))
   @require_locked()
-  journal.save(@pending(), batch)
+  journal.save(@pending(), record)
 }
 
-// Returns the batch that was committed and not finished, if there is one.
-pub fn Records.unfinished(self) -> Batch? {
+fn Records.images_to_pay(self, record: Record) -> List<Path> {
+  match record {
+    :batch(batch) =>
+      batch.items().filter(item => item.outcome is :passed).map(item => @unsorted_path(item))
+    :decision(decided) => if decided.decision.choice is :paid {
+      [@flagged_path(decided.item)]
+    } else {
+      []
+    }
+  }
+}
+
+// Returns the record that was committed and not finished, if there is one.
+pub fn Records.unfinished(self) -> Record? {
   if not io.exists(@pending()) { return none }
-  batch = journal.load(@pending())
-  finish_move(@pending(), journal.path_of(@journal(), batch))
+  saved = journal.load(@pending())
+  finish_move(@pending(), journal.path_of(@journal(), saved.name()))
   if not io.exists(@pending()) { return none }
 
+  record = saved.to_record()
+  if record is :batch(batch) { @finish_moves_out(batch) }
+  record
+}
+
+fn Records.finish_moves_out(self, batch: Batch) {
   unsorted = @unsorted_files()
   for item in batch.items() {
     if unsorted.has(item.file) { finish_move(@unsorted_path(item), @sorted_path(batch, item)) }
   }
-
-  batch
 }
 
 // A folder, a link or a pipe may have taken the name of a file that has already been sorted.
@@ -255,7 +270,7 @@ fn Records.unsorted_files(self) -> Set<Text> {
 }
 
 // Reads the journal as `journal.replay` does, and returns the number for the next batch.
-pub fn Records.replay(self, first: Int, since: time.Date, restore: fn(take Batch)) -> Int {
+pub fn Records.replay(self, first: Int, since: time.Date, restore: fn(take SavedRecord)) -> Int {
   journal.replay(@journal(), first, since, @sorted_batches(), restore)
 }
 
@@ -284,29 +299,65 @@ pub fn Records.has_flagged_image(self, item: Presentment) -> Bool {
   file_details.metadata(@flagged_path(item), follow: false) is some(found) and found.kind is :file
 }
 
-pub fn Records.finish(self, batch: Batch) {
-  // A batch stays pending, for the next run to finish, until it has been sorted and reported.
-  claim before io.rename_new(_, _, _) {
-    Records.sort_files(_, batch) returned _ and Records.add_to_reports(_, batch) returned _
+pub fn Records.finish(self, record: Record) {
+  claim if succeeds {
+    match record {
+      :batch(batch) => Records.finish_batch(_, batch) returned _
+      :decision(decided) => Records.finish_decision(_, decided) returned _
+    }
   }
 
+  match record {
+    :batch(batch) => @finish_batch(batch)
+    :decision(decided) => @finish_decision(decided)
+  }
+}
+
+fn Records.finish_batch(self, batch: Batch) {
+  // A batch stays pending, for the next run to finish, until it has been sorted and reported.
   claim before io.rename_new(_, _, _) {
-    batch.paid_item() is none or Records.hand_over(_, batch, _) returned _
+    Records.sort_files(_, batch) returned _ and Records.report_batch(_, batch) returned _
   }
 
   claim if succeeds {
-    io.rename_new(@pending(), journal.path_of(@journal(), batch)) returned _
+    io.rename_new(@pending(), journal.path_of(@journal(), batch.name())) returned _
   }
 
   @sort_files(batch)
-  if batch.paid_item() is some(item) {
-    @hand_over(batch, item)
-  } else if batch.reviewed() is not none {
-    io.make_folders("{@top}/{refusals}/{batch.name()}")
+  @report_batch(batch)
+  io.rename_new(@pending(), journal.path_of(@journal(), batch.name()))
+  log_counts(batch)
+}
+
+fn Records.finish_decision(self, decided: DecidedItem) {
+  // A decision stays pending until it has been reported, and a paid image has been handed over.
+  claim before io.rename_new(_, _, _) {
+    Records.report_decision(_, decided) returned _
+      and (decided.decision.choice is :refused or Records.hand_over(_, decided) returned _)
   }
 
-  @add_to_reports(batch)
-  io.rename_new(@pending(), journal.path_of(@journal(), batch))
+  claim if succeeds {
+    io.rename_new(@pending(), journal.path_of(@journal(), decided.name())) returned _
+  }
+
+  match decided.decision.choice {
+    :paid => @hand_over(decided)
+    :refused => io.make_folders("{@top}/{refusals}/{decided.name()}")
+  }
+
+  @report_decision(decided)
+  io.rename_new(@pending(), journal.path_of(@journal(), decided.name()))
+}
+
+fn log_counts(batch: Batch) {
+  counts = batch.counts()
+  logging.log(:info, "batch done", numbers: [
+    ("batch", batch.number),
+    ("read", counts.read_in),
+    ("passed", counts.passed),
+    ("flagged", counts.flagged),
+    ("rejected", counts.rejected),
+  ])
 }
 
 fn Records.sort_files(self, batch: Batch) {
@@ -337,8 +388,9 @@ fn Records.sort_files(self, batch: Batch) {
 }
 
 // If the image has left flagged/, an earlier try moved it, and it may since have been collected.
-fn Records.hand_over(self, batch: Batch, item: Presentment) {
-  folder = @folder_for(batch, :passed)
+fn Records.hand_over(self, decided: DecidedItem) {
+  item = decided.item
+  folder: Path = "{@top}/passed/{decided.name()}"
   from = @flagged_path(item)
   to: Path = "{folder}/{item.sighting.file}"
   io.make_folders(folder)
@@ -348,24 +400,35 @@ fn Records.hand_over(self, batch: Batch, item: Presentment) {
   io.sync_parent(from) catch io.Error { reason: :missing, .. } {}
 }
 
-// Each file is replaced whole, so that nobody sees half a row. A folder for each day keeps them
-// small enough for that.
-fn Records.add_to_reports(self, batch: Batch) {
+fn Records.report_batch(self, batch: Batch) {
   // A batch's rows are added to the review list, unless it has none.
   claim if succeeds {
-    any Report.rows(report, of) returned rows {
-      report is :review and of == batch and (rows.size == 0 or add_rows(_, report, rows) returned _)
+    any reports.review_csv(of) returned rows {
+      of == batch and (rows.size == 0 or add_rows(_, Report.review, rows) returned _)
     }
   }
 
-  folder: Path = "{@top}/reports/{time.date(batch.at)}"
-  io.make_folders(folder)
-  for report in Report.all {
-    rows = report.rows(batch)
-    if not rows.is_empty() { add_rows(folder, report, rows) }
-  }
+  folder = @make_reports_folder(batch.at)
+  add_rows(folder, :review, reports.review_csv(batch))
+  add_rows(folder, :rejected, reports.rejected_csv(batch))
+  add_rows(folder, :batches, reports.summary_csv(batch))
 }
 
+fn Records.report_decision(self, decided: DecidedItem) {
+  add_rows(@make_reports_folder(decided.decision.at), :decisions, reports.decision_csv(decided))
+}
+
+fn Records.make_reports_folder(self, at: Moment) -> Path {
+  folder: Path = "{@top}/reports/{time.date(at)}"
+  io.make_folders(folder)
+  folder
+}
+
+// Each file is replaced whole, so that nobody sees half a row. A folder for each day keeps them
+// small enough for that.
 fn add_rows(folder: Path, report: Report, rows: Str) {
+  claim if succeeds and rows.size > 0 { io.update returned _ }
+
+  if rows.is_empty() { return }
   io.update("{folder}/{report.name}.csv", existing => report.with_rows(existing else [], rows))
 }

@@ -1,9 +1,11 @@
-// The rows that a batch adds to each of the clerk's CSV files, and the list of open items.
+// The rows that a batch or a decision adds to each of the clerk's CSV files, and the list of open
+// items.
 import csv
 import time
-import ./batch { Batch, Compared, Reviewed, first_location, location, outcome_of, presented_in }
+import ./batch { Batch, Compared, first_location, location, outcome_of, presented_in }
 import ./checks { Key }
 import ./history { Presentment }
+import ./journal_record { DecidedItem }
 import ./open_items { OpenItem }
 
 pub table Report | columns: Str {
@@ -13,17 +15,17 @@ pub table Report | columns: Str {
   decisions      | "decided_at,decision,by,item,routing,account,serial,amount,file,note"
 }
 
-pub fn Report.rows(self, batch: Batch) -> Text {
-  claim if self is :review { result == @as_csv(review_list(batch)) }
+pub fn review_csv(batch: Batch) -> Text {
+  claim result == Report.review.as_csv(review_list(batch))
 
-  rows = match self {
-    :review => review_list(batch)
-    :rejected => rejected_rows(batch)
-    :batches => if batch.reviewed() is none { [summary_row(batch)] } else { [] }
-    :decisions => if batch.reviewed() is some(reviewed) { [decision_row(reviewed)] } else { [] }
-  }
+  Report.review.as_csv(review_list(batch))
+}
 
-  @as_csv(rows)
+pub fn rejected_csv(batch: Batch) -> Text { Report.rejected.as_csv(rejected_rows(batch)) }
+pub fn summary_csv(batch: Batch) -> Text { Report.batches.as_csv([summary_row(batch)]) }
+
+pub fn decision_csv(decided: DecidedItem) -> Text {
+  Report.decisions.as_csv([decision_row(decided)])
 }
 
 fn Report.as_csv(self, rows: [List<Text>]) -> Text {
@@ -138,18 +140,18 @@ fn summary_row(batch: Batch) -> List<Text> {
   ]
 }
 
-fn decision_row(reviewed: Reviewed) -> List<Text> {
-  Reviewed { key, presentment, decision } = reviewed
+fn decision_row(decided: DecidedItem) -> List<Text> {
+  DecidedItem { key, item, decision, .. } = decided
   [
     time.format(decision.at),
     decision.choice.name,
     decision.clerk,
-    first_location(presentment),
+    first_location(item),
     key.routing,
     key.account,
     key.serial,
     key.amount.text(),
-    location(presentment),
+    location(item),
     decision.note,
   ]
 }
@@ -173,7 +175,7 @@ fn open_row(item: OpenItem) -> List<Text> {
   ]
 }
 
-// Returns a report's file with a batch's rows at its end. After a crash they may be there already.
+// Returns a report's file with a record's rows at its end. After a crash they may be there already.
 pub fn Report.with_rows(self, existing: [u8], rows: Str) -> List<u8> {
   // The rows that were there are kept.
   claim result.starts_with(existing) and result.ends_with(rows)

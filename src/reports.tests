@@ -25,7 +25,7 @@ fn third_batch() -> Batch {
 test "flagged items are listed below the presentments that they match" {
   start = "1970-01-01_000003,'021000021,12345,70,9.50"
   why = "not returned for insufficient funds since it last passed"
-  rows = csv.rows(Report.review.rows(third_batch()), ',')
+  rows = csv.rows(review_csv(third_batch()), ',')
   expect rows.map(row => row.join(",")) == [
     "{start},passed earlier,1970-01-01T01:00:00.000Z,passed/1970-01-01_000001/a,",
     "{start},flagged earlier,1970-01-01T02:00:00.000Z,flagged/1970-01-01_000002/b,{why}",
@@ -37,7 +37,7 @@ test "flagged items are listed below the presentments that they match" {
 test "no file name can hide a row of the review list, or forge one" (name: Text) {
   file = "{name}{each("", "\n", `"`, ",REVIEW,", "\r=1")}"
   batch = Batch { ..third_batch(), compared: [check("70", [(1, file), (3, file)])] }
-  rows = csv.rows(Report.review.rows(batch), ',')
+  rows = csv.rows(review_csv(batch), ',')
   expect rows.map(row => (row.size, row[5])) == [(9, "passed earlier"), (9, "REVIEW")]
 }
 
@@ -46,13 +46,13 @@ test "a check that passes isn't listed, even if a copy of it was flagged before"
   bounce = ReturnNotice { reason: :insufficient_funds, came: :at(hour(2)) }
   expect history.present(Sighting { batch: 3, file: "c", at: hour(3) }, [bounce]) == :passed
   batch = Batch { ..third_batch(), compared: [Compared { ..check("70", []), history }] }
-  expect Report.review.rows(batch) == ""
+  expect review_csv(batch) == ""
 }
 
-expect Report.rejected.rows(third_batch())
+expect rejected_csv(third_batch())
   == "1970-01-01_000003,\"rejected/1970-01-01_000003/f, g\",the header has no serial\n"
 
-expect Report.batches.rows(third_batch()) == "1970-01-01_000003,1970-01-01T03:00:00.000Z,4,1,2,1\n"
+expect summary_csv(third_batch()) == "1970-01-01_000003,1970-01-01T03:00:00.000Z,4,1,2,1\n"
 
 test "rows are added once, and on a line of their own" {
   before = each("batch,file,reason\n1,a,x\n", "batch,file,reason\n1,a,x")

@@ -5,8 +5,8 @@ import io
 import logging
 import tasks
 import time
-import ./batch { Batch }
 import ./incoming
+import ./journal_record { Record }
 import ./ledger { Histories, Ledger }
 import ./records { Records }
 import ./returns_file { Returns }
@@ -48,9 +48,9 @@ pub fn run(config: Config) {
   claim before Records.open(top, is_new) { top == config.records and is_new == config.new_records }
   claim before workers.compare(_, _, _) { Records.open returned _ }
 
-  // Only a batch that this run saved, or found saved, is sorted.
-  claim before Records.finish(_, sorted) {
-    Records.commit(_, sorted) returned _ or Records.unfinished returned some(sorted)
+  // Only a record that this run saved, or found saved, is carried out.
+  claim before Records.finish(_, finished) {
+    Records.commit(_, finished) returned _ or Records.unfinished returned some(finished)
   }
 
   // Only the records' own steps change a file, and only two of those move an image.
@@ -137,10 +137,13 @@ fn Runner.refresh_returns(edit self) {
 // A failure ends the run, because the ledger then holds presentments that weren't saved.
 fn Runner.run_batch(edit self, files: [Text]) {
   // No file is handed over for payment until its verdict has been saved.
-  claim before Records.finish(_, sorted) { Records.commit(_, sorted) returned _ }
+  claim before Records.finish(_, finished) { Records.commit(_, finished) returned _ }
 
   // What's saved has one verdict for each of these files, and a batch that succeeds is finished.
-  claim before Records.commit(_, batch) { is_permutation(batch.judged_files(), files) }
+  claim before Records.commit(_, saved) {
+    saved is :batch(batch) and is_permutation(batch.judged_files(), files)
+  }
+
   claim if succeeds and files.size > 0 { Records.finish returned _ }
 
   // The files are compared against the window that ends at the batch's own time.
@@ -150,20 +153,15 @@ fn Runner.run_batch(edit self, files: [Text]) {
   now = Clock.now()
   @move_window(now)
   job = Job { number: @next_number, at: now, folder: @records.working(), files }
-  batch = workers.compare(job, @returned, @config.worker_count)
-  @records.commit(batch)
+  record = Record.batch(workers.compare(job, @returned, @config.worker_count))
+  @records.commit(record)
   @next_number += 1
-  finish(@records, batch)
+  @records.finish(record)
 }
 
 // Finishes what an earlier turn saved, if that was interrupted.
 pub fn finish_interrupted(records: Records) {
-  if records.unfinished() is some(batch) { finish(records, batch) }
-}
-
-fn finish(records: Records, batch: Batch) {
-  records.finish(batch)
-  if batch.reviewed() is none { log_counts(batch) }
+  if records.unfinished() is some(record) { records.finish(record) }
 }
 
 // Makes the ledger hold the checks that are within the window before `now`, with the decisions that
@@ -204,15 +202,4 @@ pub fn log_skipped(returned: Returns) {
   for line in returned.skipped {
     logging.log(:warn, "skipped a return", [("problem", "{line.problem}")], [("line", line.number)])
   }
-}
-
-fn log_counts(done: Batch) {
-  counts = done.counts()
-  logging.log(:info, "batch done", numbers: [
-    ("batch", done.number),
-    ("read", counts.read_in),
-    ("passed", counts.passed),
-    ("flagged", counts.flagged),
-    ("rejected", counts.rejected),
-  ])
 }
