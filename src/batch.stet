@@ -1,7 +1,7 @@
 // The verdicts on one batch of scans.
-import time
 import ./checks { Key }
 import ./history { History, Presentment }
+import ./layout { record_name }
 
 pub data Batch { number: Int, at: Moment, compared: List<Compared>, rejected: List<Rejection> }
 
@@ -13,25 +13,10 @@ pub type Outcome = passed | flagged | rejected
 pub data Item { file: Text, outcome: Outcome }
 pub data Counts { read_in: Int, passed: Int, flagged: Int, rejected: Int }
 
-// As in 2027-01-07_000012. It names a record's file in the journal, and its folders of images.
-pub fn record_name(number: Int, at: Moment) -> Text { "{time.date(at)}_{number.zero_pad(6)}" }
-
 pub fn Batch.name(self) -> Text { record_name(@number, @at) }
 
 pub fn outcome_of(presentment: Presentment) -> Outcome {
   if presentment.has_passed() { :passed } else { :flagged }
-}
-
-// Returns where the presentment's own batch put its image, below the records folder.
-pub fn first_location(presentment: Presentment) -> Text {
-  seen = presentment.sighting
-  "{outcome_of(presentment).name}/{record_name(seen.batch, seen.at)}/{seen.file}"
-}
-
-// Returns where its image is now. A clerk's payment moves it to the folder for that decision.
-pub fn location(presentment: Presentment) -> Text {
-  payment = presentment.clerk_payment() else return first_location(presentment)
-  "passed/{record_name(payment.number, payment.at)}/{presentment.sighting.file}"
 }
 
 pub fn Batch.includes(self, presentment: Presentment) -> Bool {

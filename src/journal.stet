@@ -36,8 +36,6 @@ pub fn load(path: Path) -> SavedRecord {
   }
 }
 
-pub fn path_of(folder: Path, name: Str) -> Path { "{folder}/{name}.json" }
-
 // Passes the window's batches from number `first` on to `restore`, oldest first, and returns the
 // number for the next one. Older batches aren't needed, because a batch has the whole history of
 // each of its checks. `batch_names` are the batches known by their folders, whose records may have

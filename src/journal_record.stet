@@ -1,9 +1,10 @@
 // What the journal keeps. A record is either a batch, which gives scans their verdicts, or a
 // clerk's decision about one flagged item. The two kinds share one run of numbers.
 import json { Json }
-import ./batch { Batch, Compared, Rejection, record_name }
+import ./batch { Batch, Compared, Rejection }
 import ./checks { Key }
 import ./history { Decision, History, Presentment }
+import ./layout { record_name }
 
 pub type Record = batch(Batch) | decision(DecidedItem)
 

@@ -1,7 +1,7 @@
 // The flagged items that are still waiting for a clerk.
-import ./batch
 import ./checks { Key }
 import ./history { Choice, Decision, Denial, History, Presentment, is_lawful, is_paid, may_pass }
+import ./image_place { current_place, first_place }
 import ./journal_record { DecidedItem }
 import ./ledger { Histories }
 import ./returns_file { Returns }
@@ -66,7 +66,7 @@ pub fn Books.decide(self, request: Request) -> DecidedItem {
   claim if succeeds {
     @histories.by_key.get(result.key) is some(known) and any position, item in known.presentments {
       is_open(item, @cutoff)
-        and batch.first_location(item) == request.item
+        and first_place(item).relative() == request.item
         and (request.choice is :refused
           or may_pass(known.presentments, @returned.of(result.key), item.sighting.at, @now))
         and result.item == Presentment { ..item, decision: result.decision }
@@ -105,7 +105,7 @@ pub fn Books.decide(self, request: Request) -> DecidedItem {
 
 // The review list shows an item at one path until it's paid, and at another after that.
 fn is_named(presentment: Presentment, path: Str) -> Bool {
-  batch.first_location(presentment) == path or batch.location(presentment) == path
+  first_place(presentment).relative() == path or current_place(presentment).relative() == path
 }
 
 spec fn is_open(presentment: Presentment, cutoff: Moment) -> Bool {

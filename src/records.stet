@@ -11,16 +11,14 @@ import io
 import logging
 import system
 import time
-import ./batch { Batch, Item, Outcome, record_name }
+import ./batch { Batch, Item, Outcome }
 import ./history { Presentment }
+import ./image_place { current_place, first_place, outcome_folder, sorted_place }
 import ./incoming { is_still_ready, oldest_first, ready_files, scans_in }
 import ./journal
 import ./journal_record { DecidedItem, Record, SavedRecord }
+import ./layout
 import ./reports { Report }
-
-// A refusal moves no image. It leaves an empty folder in this one, so that the loss of its record
-// is noticed, and its number isn't used again.
-const refusals = "refused"
 
 // A watch's locks keep out a second one. A clerk's command has none, and only takes a turn.
 pub type Records { top: Path, locked: system.Stat, watch_locks: Locks? }
@@ -54,7 +52,7 @@ pub WrongFolder is Shown {
 // Opens the folder's history, or with `is_new`, begins one in a folder that has none.
 pub fn Records.open(top: Path, is_new: Bool) -> Records {
   // A history is begun only on request, and a folder is used only if it's as the clerk said.
-  claim before io.make_folders(folder, _) { is_new or folder == working_in(top) }
+  claim before io.make_folders(folder, _) { is_new or folder == layout.working(top) }
   claim if succeeds { last has_history(top) returned found and found != is_new }
 
   // Nothing is created for a folder that's refused at first sight.
@@ -74,8 +72,8 @@ pub fn Records.open(top: Path, is_new: Bool) -> Records {
 
   // Another run may have begun a history before this one had the locks.
   require_as_asked(top, is_new)
-  io.make_folders(opened.working())
-  if is_new { io.make_folders(opened.journal()) }
+  io.make_folders(layout.working(top))
+  if is_new { io.make_folders(layout.journal(top)) }
   opened
 }
 
@@ -83,11 +81,11 @@ pub fn Records.open(top: Path, is_new: Bool) -> Records {
 pub fn Records.visit(top: Path) -> Records {
   claim if succeeds { has_history(top) returned true }
   claim before io.make_folders(folder, _) {
-    has_history(top) returned true and folder == working_in(top)
+    has_history(top) returned true and folder == layout.working(top)
   }
 
   require_as_asked(top, is_new: false)
-  io.make_folders(working_in(top))
+  io.make_folders(layout.working(top))
   Records { top, locked: io.stat(top) else fail NotOurs.replaced, watch_locks: none }
 }
 
@@ -98,7 +96,7 @@ fn require_as_asked(top: Path, is_new: Bool) {
 }
 
 fn has_history(top: Path) -> Bool {
-  io.stat(journal_in(top)) is some(found) and found.kind is :folder
+  io.stat(layout.journal(top)) is some(found) and found.kind is :folder
 }
 
 fn lock(path: Path) -> io.Lock {
@@ -117,13 +115,13 @@ pub fn Records.wait_for_turn(self) -> Locks {
   // A file that `io.lock` created would be closed to other users.
   file: Path = "{@top}/turn"
   _ = io.open_to_write(file, durable: false)
-  turn = Locks { folder: io.lock("{@journal()}/"), file: io.lock(file) }
+  turn = Locks { folder: io.lock("{layout.journal(@top)}/"), file: io.lock(file) }
 
   // The folder may have been replaced during the wait.
   @require_locked()
 
   // A command that was killed may have left names that aren't on the disk yet.
-  io.sync_all([@journal(), @top])
+  io.sync_all([layout.journal(@top), @top])
   turn
 }
 
@@ -132,12 +130,7 @@ fn Records.require_locked(self) {
   if io.stat(@top) is not some(found) or not found.is_same_file(@locked) { fail NotOurs.replaced }
 }
 
-fn working_in(top: Path) -> Path { "{top}/working" }
-fn journal_in(top: Path) -> Path { "{top}/journal" }
-
-pub fn Records.working(self) -> Path { working_in(@top) }
-fn Records.journal(self) -> Path { journal_in(@top) }
-fn Records.pending(self) -> Path { "{@top}/pending.json" }
+pub fn Records.working(self) -> Path { layout.working(@top) }
 
 // Moves these files to working/, and returns the names that they have there. One that has been
 // removed, changed or opened since it was ready is left out.
@@ -225,12 +218,12 @@ fn tail_in_spare_name(file: Str) -> Str? { (try file.strip_prefix("renamed")).cu
 fn tail(name: Str) -> Str { name.last_bytes(220) }
 
 pub fn Records.commit(self, record: Record) {
-  claim if succeeds { journal.save(@pending(), record) returned _ }
+  claim if succeeds { journal.save(layout.pending(@top), record) returned _ }
 
   // A check that's on record as paid mustn't lose its image in a power cut.
   io.sync_all(@images_to_pay(record))
   @require_locked()
-  journal.save(@pending(), record)
+  journal.save(layout.pending(@top), record)
 }
 
 fn Records.images_to_pay(self, record: Record) -> List<Path> {
@@ -238,7 +231,7 @@ fn Records.images_to_pay(self, record: Record) -> List<Path> {
     :batch(batch) =>
       batch.items().filter(item => item.outcome is :passed).map(item => @unsorted_path(item))
     :decision(decided) => if decided.decision.choice is :paid {
-      [@flagged_path(decided.item)]
+      [first_place(decided.item).path(@top)]
     } else {
       []
     }
@@ -247,10 +240,10 @@ fn Records.images_to_pay(self, record: Record) -> List<Path> {
 
 // Returns the record that was committed and not finished, if there is one.
 pub fn Records.unfinished(self) -> Record? {
-  if not io.exists(@pending()) { return none }
-  saved = journal.load(@pending())
-  finish_move(@pending(), journal.path_of(@journal(), saved.name()))
-  if not io.exists(@pending()) { return none }
+  if not io.exists(layout.pending(@top)) { return none }
+  saved = journal.load(layout.pending(@top))
+  finish_move(layout.pending(@top), layout.journal_file(@top, saved.name()))
+  if not io.exists(layout.pending(@top)) { return none }
 
   record = saved.to_record()
   if record is :batch(batch) { @finish_moves_out(batch) }
@@ -260,7 +253,9 @@ pub fn Records.unfinished(self) -> Record? {
 fn Records.finish_moves_out(self, batch: Batch) {
   unsorted = @unsorted_files()
   for item in batch.items() {
-    if unsorted.has(item.file) { finish_move(@unsorted_path(item), @sorted_path(batch, item)) }
+    if unsorted.has(item.file) {
+      finish_move(@unsorted_path(item), sorted_place(batch, item).path(@top))
+    }
   }
 }
 
@@ -271,32 +266,22 @@ fn Records.unsorted_files(self) -> Set<Text> {
 
 // Reads the journal as `journal.replay` does, and returns the number for the next batch.
 pub fn Records.replay(self, first: Int, since: time.Date, restore: fn(take SavedRecord)) -> Int {
-  journal.replay(@journal(), first, since, @sorted_batches(), restore)
+  journal.replay(layout.journal(@top), first, since, @sorted_batches(), restore)
 }
 
 // Returns the names of the batches' folders, for every verdict and for refusals.
 fn Records.sorted_batches(self) -> List<Text> {
-  (Outcome.all.map(outcome => outcome.name) + [refusals]).flat_map(folder => {
-    io.list_names("{@top}/{folder}") catch io.Error { reason: :missing, .. } { [] }
+  parents = Outcome.all.map(outcome => outcome_folder(@top, outcome)) + [layout.refusals(@top)]
+  parents.flat_map(parent => {
+    io.list_names(parent) catch io.Error { reason: :missing, .. } { [] }
   })
-}
-
-fn Records.folder_for(self, batch: Batch, outcome: Outcome) -> Path {
-  "{@top}/{outcome.name}/{batch.name()}"
 }
 
 fn Records.unsorted_path(self, item: Item) -> Path { "{@working()}/{item.file}" }
 
-fn Records.sorted_path(self, batch: Batch, item: Item) -> Path {
-  "{@folder_for(batch, item.outcome)}/{item.file}"
-}
-
-fn Records.flagged_path(self, item: Presentment) -> Path {
-  "{@top}/flagged/{record_name(item.sighting.batch, item.sighting.at)}/{item.sighting.file}"
-}
-
 pub fn Records.has_flagged_image(self, item: Presentment) -> Bool {
-  file_details.metadata(@flagged_path(item), follow: false) is some(found) and found.kind is :file
+  file_details.metadata(first_place(item).path(@top), follow: false) is some(found)
+    and found.kind is :file
 }
 
 pub fn Records.finish(self, record: Record) {
@@ -320,12 +305,12 @@ fn Records.finish_batch(self, batch: Batch) {
   }
 
   claim if succeeds {
-    io.rename_new(@pending(), journal.path_of(@journal(), batch.name())) returned _
+    io.rename_new(layout.pending(@top), layout.journal_file(@top, batch.name())) returned _
   }
 
   @sort_files(batch)
   @report_batch(batch)
-  io.rename_new(@pending(), journal.path_of(@journal(), batch.name()))
+  io.rename_new(layout.pending(@top), layout.journal_file(@top, batch.name()))
   log_counts(batch)
 }
 
@@ -337,16 +322,16 @@ fn Records.finish_decision(self, decided: DecidedItem) {
   }
 
   claim if succeeds {
-    io.rename_new(@pending(), journal.path_of(@journal(), decided.name())) returned _
+    io.rename_new(layout.pending(@top), layout.journal_file(@top, decided.name())) returned _
   }
 
   match decided.decision.choice {
     :paid => @hand_over(decided)
-    :refused => io.make_folders("{@top}/{refusals}/{decided.name()}")
+    :refused => io.make_folders("{layout.refusals(@top)}/{decided.name()}")
   }
 
   @report_decision(decided)
-  io.rename_new(@pending(), journal.path_of(@journal(), decided.name()))
+  io.rename_new(layout.pending(@top), layout.journal_file(@top, decided.name()))
 }
 
 fn log_counts(batch: Batch) {
@@ -364,7 +349,7 @@ fn Records.sort_files(self, batch: Batch) {
   // A file only goes to the folder for its own verdict.
   claim before io.rename(from, to, _) {
     any item in batch.items() {
-      from == @unsorted_path(item) and to == @sorted_path(batch, item)
+      from == @unsorted_path(item) and to == sorted_place(batch, item).path(@top)
     }
   }
 
@@ -372,12 +357,12 @@ fn Records.sort_files(self, batch: Batch) {
   unsorted = @unsorted_files()
   for outcome in Outcome.all {
     group = items.filter(item => item.outcome == outcome)
-    if group.is_empty() { continue }
-    folder = @folder_for(batch, outcome)
+    first = group.first() else continue
+    folder = sorted_place(batch, first).folder(@top)
     io.make_folders(folder)
     for item in group {
       if unsorted.has(item.file) {
-        io.rename(@unsorted_path(item), @sorted_path(batch, item), durable: false)
+        io.rename(@unsorted_path(item), sorted_place(batch, item).path(@top), durable: false)
       }
     }
 
@@ -390,9 +375,9 @@ fn Records.sort_files(self, batch: Batch) {
 // If the image has left flagged/, an earlier try moved it, and it may since have been collected.
 fn Records.hand_over(self, decided: DecidedItem) {
   item = decided.item
-  folder: Path = "{@top}/passed/{decided.name()}"
-  from = @flagged_path(item)
-  to: Path = "{folder}/{item.sighting.file}"
+  folder = current_place(item).folder(@top)
+  from = first_place(item).path(@top)
+  to = current_place(item).path(@top)
   io.make_folders(folder)
   finish_move(from, to)
   if @has_flagged_image(item) { io.rename(from, to, durable: false) }
@@ -419,7 +404,7 @@ fn Records.report_decision(self, decided: DecidedItem) {
 }
 
 fn Records.make_reports_folder(self, at: Moment) -> Path {
-  folder: Path = "{@top}/reports/{time.date(at)}"
+  folder = layout.reports(@top, at)
   io.make_folders(folder)
   folder
 }

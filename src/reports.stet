@@ -2,9 +2,10 @@
 // items.
 import csv
 import time
-import ./batch { Batch, Compared, first_location, location, outcome_of, presented_in }
+import ./batch { Batch, Compared, outcome_of, presented_in }
 import ./checks { Key }
 import ./history { Presentment }
+import ./image_place { ImagePlace, current_place, first_place }
 import ./journal_record { DecidedItem }
 import ./open_items { OpenItem }
 
@@ -108,7 +109,7 @@ fn review_row(batch: Batch, key: Key, presentment: Presentment) -> List<Text> {
     key.amount.text(),
     status(batch, presentment),
     time.format(presentment.sighting.at),
-    location(presentment),
+    current_place(presentment).relative(),
     if presentment.verdict is :flagged(reason) { reason.message } else { "" },
   ]
 }
@@ -125,7 +126,9 @@ fn status(batch: Batch, presentment: Presentment) -> Text {
 
 fn rejected_rows(batch: Batch) -> List<List<Text>> {
   name = batch.name()
-  batch.rejected.map(each => [name, "rejected/{name}/{each.file}", each.reason])
+  batch.rejected.map(each => {
+    [name, ImagePlace { outcome: :rejected, record: name, file: each.file }.relative(), each.reason]
+  })
 }
 
 fn summary_row(batch: Batch) -> List<Text> {
@@ -146,12 +149,12 @@ fn decision_row(decided: DecidedItem) -> List<Text> {
     time.format(decision.at),
     decision.choice.name,
     decision.clerk,
-    first_location(item),
+    first_place(item).relative(),
     key.routing,
     key.account,
     key.serial,
     key.amount.text(),
-    location(item),
+    current_place(item).relative(),
     decision.note,
   ]
 }
@@ -164,7 +167,7 @@ pub fn open_list(items: [OpenItem]) -> Text {
 
 fn open_row(item: OpenItem) -> List<Text> {
   [
-    first_location(item.presentment),
+    first_place(item.presentment).relative(),
     item.key.routing,
     item.key.account,
     item.key.serial,
