@@ -1,6 +1,6 @@
 // The records folder, and the steps that take a batch through it:
 //
-// 1. `take_in` moves the files to working/.
+// 1. `intake.take_in` moves the files to working/.
 // 2. `commit` saves their verdicts as pending.json. Until then, a crash leaves them with none.
 // 3. `finish` sorts the files, adds to the reports, and moves pending.json into the journal. It can
 //    be repeated.
@@ -14,10 +14,10 @@ import time
 import ./batch { Batch, Item, Outcome }
 import ./history { Presentment }
 import ./image_place { current_place, first_place, outcome_folder, sorted_place }
-import ./incoming { is_still_ready, oldest_first, ready_files, scans_in }
 import ./journal
 import ./journal_record { DecidedItem, Record, SavedRecord }
 import ./layout
+import ./moves { finish_move }
 import ./reports { Report }
 
 // A watch's locks keep out a second one. A clerk's command has none, and only takes a turn.
@@ -126,96 +126,11 @@ pub fn Records.wait_for_turn(self) -> Locks {
 }
 
 // Another run may be using a folder that has taken the locked one's place.
-fn Records.require_locked(self) {
+pub fn Records.require_locked(self) {
   if io.stat(@top) is not some(found) or not found.is_same_file(@locked) { fail NotOurs.replaced }
 }
 
 pub fn Records.working(self) -> Path { layout.working(@top) }
-
-// Moves these files to working/, and returns the names that they have there. One that has been
-// removed, changed or opened since it was ready is left out.
-pub fn Records.take_in(self, incoming: Path, ready: [io.Entry]) -> List<Text> {
-  // However long ago it was listed, a file isn't moved if the latest look found it open.
-  claim before io.rename_new(from, _, _) {
-    last io.is_open_for_writing(from) returned is_open and is_open != true
-  }
-
-  @require_locked()
-  moved = ready.filter_map(scan => @move_in(incoming, scan))
-  io.sync_all([@working(), incoming])
-  moved
-}
-
-// Returns the files of a batch that an interrupted run didn't commit, oldest first.
-pub fn Records.left_in_working(self, incoming: Path) -> List<Text> {
-  taken = Map.of(scans_in(@working()), entry => (entry.name, entry.stat.modified))
-  @finish_moves_in(incoming, taken.keys())
-  io.sync_all([@working(), incoming])
-  newest = taken.values().max() else return []
-
-  // A power cut can undo an older file's move, and keep that of its later copy.
-  left_behind = ready_files(incoming)
-    .filter(entry => entry.stat.modified <= newest and not taken.has(entry.name))
-  _ = @take_in(incoming, oldest_first(left_behind))
-  oldest_first(scans_in(@working())).map(entry => entry.name)
-}
-
-// Each of these files in working/ came in under its own name, or under a spare one.
-fn Records.finish_moves_in(self, incoming: Path, files: [Text]) {
-  if files.is_empty() { return }
-  by_tail = scans_in(incoming).group_by(entry => copy tail(entry.name))
-  for file in files {
-    finish_move("{incoming}/{file}", "{@working()}/{file}")
-    if tail_in_spare_name(file) is some(kept) and by_tail.get(kept) is some(sources) {
-      for source in sources {
-        finish_move("{incoming}/{source.name}", "{@working()}/{file}")
-      }
-    }
-  }
-}
-
-// A power cut in the middle of a move can leave a file with both names. The old one has to go, or
-// the file would be dealt with twice, and a check flagged as a copy of itself.
-fn finish_move(from: Path, to: Path) {
-  if not io.is_same_file(from, to) { return }
-  io.sync_parent(to)
-  io.remove(from)
-}
-
-// Returns the file's name in working/, or none if it's gone or no longer ready.
-fn Records.move_in(self, incoming: Path, scan: io.Entry) -> Text? {
-  from: Path = "{incoming}/{scan.name}"
-  var file = scan.name, clashes = 0
-  loop {
-    // Each file is looked at just before its own move, since moving a large batch takes a while.
-    if not is_still_ready(from, scan.stat) { return none }
-    io.rename_new(from, "{@working()}/{file}", durable: false) catch e {
-      match e.reason {
-        :exists => {
-          clashes += 1
-          file = spare_name(scan.name, clashes)
-          continue
-        }
-        :missing => {
-          // The failure is the same if there's nowhere to move it to.
-          if not io.exists(@working()) { fail io.error(@working(), :missing) }
-          return none
-        }
-        else => fail e
-      }
-    }
-
-    return file
-  }
-}
-
-// What a scan is called if something in working/ has its own name.
-fn spare_name(name: Str, number: Int) -> Text { "renamed{number}_{tail(name)}" }
-
-fn tail_in_spare_name(file: Str) -> Str? { (try file.strip_prefix("renamed")).cut('_').1 }
-
-// A name can have 255 bytes, and this leaves room for the prefix.
-fn tail(name: Str) -> Str { name.last_bytes(220) }
 
 pub fn Records.commit(self, record: Record) {
   claim if succeeds { journal.save(layout.pending(@top), record) returned _ }

@@ -4,6 +4,8 @@ import tasks
 import server/scenarios {
   CommandResult, main_host, power_loss, read_file, run_command, start_command, wait, write_file,
 }
+import ./incoming { scans_in }
+import ./intake
 import ./main
 import ./office {
   column, everything_in, image, make_folder, names_in, paths_in, run_once, scan, send_back,
@@ -149,7 +151,7 @@ test "a file that's removed after it was listed is left out of the batch" with s
       {
         listed = scans_in("in").filter(entry => entry.name is "b70" | "c71")
         io.remove("in/c71")
-        Records.open("out", is_new: false).take_in("in", listed.reversed())
+        intake.take_in(Records.open("out", is_new: false), "in", listed.reversed())
       } catch e {
         panic("not moved: {e}")
       }
@@ -393,7 +395,10 @@ test "a scan that a power cut left under both its own name and a spare one is co
     name = each("a", "a_b", "a".repeat(255))
     scan(name, 70)
     main_host().run_function(() => {
-      file_details.make_hard_link("in/{name}", "out/working/{spare_name(name, 12)}") catch e {
+      file_details.make_hard_link(
+        "in/{name}",
+        "out/working/renamed12_{name.last_bytes(220)}",
+      ) catch e {
         panic("not linked: {e}")
       }
     })

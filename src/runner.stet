@@ -6,6 +6,7 @@ import logging
 import tasks
 import time
 import ./incoming
+import ./intake
 import ./journal_record { Record }
 import ./ledger { Histories, Ledger }
 import ./records { Records }
@@ -58,13 +59,13 @@ pub fn run(config: Config) {
     files.read,
     Records.open,
     Records.wait_for_turn,
-    Records.take_in,
-    Records.left_in_working,
+    intake.take_in,
+    intake.left_in_working,
     Records.commit,
     Records.unfinished,
     Records.finish,
   ]
-  claim never uses io.rename_new except [Records.take_in, Records.finish]
+  claim never uses io.rename_new except [intake.take_in, Records.finish]
 
   // Taking a file in can't replace anything in working/.
   claim never uses io.rename except [Records.finish]
@@ -100,14 +101,14 @@ fn Runner.resume(edit self) {
   tasks.uncanceled(forever, () => {
     finish_interrupted(@records)
     @move_window(Clock.now())
-    @run_batch(@records.left_in_working(@config.incoming))
+    @run_batch(intake.left_in_working(@records, @config.incoming))
   })
 }
 
 fn Runner.work_on_ready_files(edit self) {
   // It takes a turn, and finishes a decision that was interrupted, before it takes any file.
   claim before Records.unfinished(_) { Records.wait_for_turn returned _ }
-  claim before Records.take_in(_, _, _) { finish_interrupted returned _ }
+  claim before intake.take_in(_, _, _) { finish_interrupted returned _ }
 
   ready = incoming.oldest_first(incoming.ready_files(@config.incoming))
   if ready.is_empty() { return }
@@ -124,7 +125,7 @@ fn Runner.work_on_ready_files(edit self) {
   // A signal lets a batch finish, so that its files don't wait in working/ for the next run.
   tasks.uncanceled(forever, () => {
     finish_interrupted(@records)
-    @run_batch(@records.take_in(@config.incoming, ready))
+    @run_batch(intake.take_in(@records, @config.incoming, ready))
   })
 }
 
