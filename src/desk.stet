@@ -5,6 +5,7 @@ import system
 import tasks
 import time
 import ./history { Denial }
+import ./images
 import ./journal_record { Record }
 import ./ledger { Histories }
 import ./open_items { Books, Request }
@@ -57,7 +58,7 @@ pub fn Desk.decide(self, request: Request) {
   records = Records.visit(@records)
   _turn = records.wait_for_turn()
   decided = @read_books(records).decide(request)
-  if request.choice is :paid and not records.has_flagged_image(decided.item) {
+  if request.choice is :paid and not images.is_in_flagged(records.top, decided.item) {
     fail Denial.image_gone
   }
 

@@ -6,22 +6,21 @@
 //    be repeated.
 //
 // A command takes all of those steps in one turn. A clerk's decision takes the last two.
-import file_details
 import io
 import logging
 import system
 import time
-import ./batch { Batch, Item, Outcome }
-import ./history { Presentment }
-import ./image_place { current_place, first_place, outcome_folder, sorted_place }
+import ./batch { Batch, Outcome }
+import ./image_place { outcome_folder }
+import ./images
 import ./journal
 import ./journal_record { DecidedItem, Record, SavedRecord }
 import ./layout
 import ./moves { finish_move }
-import ./reports { Report }
+import ./report_files
 
 // A watch's locks keep out a second one. A clerk's command has none, and only takes a turn.
-pub type Records { top: Path, locked: system.Stat, watch_locks: Locks? }
+pub type Records { pub readonly top: Path, locked: system.Stat, watch_locks: Locks? }
 
 // The folder's lock can't be removed, and the file's also holds on a network share.
 pub type Locks { folder: io.Lock, file: io.Lock }
@@ -136,21 +135,9 @@ pub fn Records.commit(self, record: Record) {
   claim if succeeds { journal.save(layout.pending(@top), record) returned _ }
 
   // A check that's on record as paid mustn't lose its image in a power cut.
-  io.sync_all(@images_to_pay(record))
+  io.sync_all(images.to_be_paid(@top, record))
   @require_locked()
   journal.save(layout.pending(@top), record)
-}
-
-fn Records.images_to_pay(self, record: Record) -> List<Path> {
-  match record {
-    :batch(batch) =>
-      batch.items().filter(item => item.outcome is :passed).map(item => @unsorted_path(item))
-    :decision(decided) => if decided.decision.choice is :paid {
-      [first_place(decided.item).path(@top)]
-    } else {
-      []
-    }
-  }
 }
 
 // Returns the record that was committed and not finished, if there is one.
@@ -161,22 +148,8 @@ pub fn Records.unfinished(self) -> Record? {
   if not io.exists(layout.pending(@top)) { return none }
 
   record = saved.to_record()
-  if record is :batch(batch) { @finish_moves_out(batch) }
+  if record is :batch(batch) { images.finish_moves(@top, batch) }
   record
-}
-
-fn Records.finish_moves_out(self, batch: Batch) {
-  unsorted = @unsorted_files()
-  for item in batch.items() {
-    if unsorted.has(item.file) {
-      finish_move(@unsorted_path(item), sorted_place(batch, item).path(@top))
-    }
-  }
-}
-
-// A folder, a link or a pipe may have taken the name of a file that has already been sorted.
-fn Records.unsorted_files(self) -> Set<Text> {
-  Set.of(io.list(@working()).filter(entry => entry.stat.kind is :file).map(entry => entry.name))
 }
 
 // Reads the journal as `journal.replay` does, and returns the number for the next batch.
@@ -190,13 +163,6 @@ fn Records.sorted_batches(self) -> List<Text> {
   parents.flat_map(parent => {
     io.list_names(parent) catch io.Error { reason: :missing, .. } { [] }
   })
-}
-
-fn Records.unsorted_path(self, item: Item) -> Path { "{@working()}/{item.file}" }
-
-pub fn Records.has_flagged_image(self, item: Presentment) -> Bool {
-  file_details.metadata(first_place(item).path(@top), follow: false) is some(found)
-    and found.kind is :file
 }
 
 pub fn Records.finish(self, record: Record) {
@@ -216,15 +182,15 @@ pub fn Records.finish(self, record: Record) {
 fn Records.finish_batch(self, batch: Batch) {
   // A batch stays pending, for the next run to finish, until it has been sorted and reported.
   claim before io.rename_new(_, _, _) {
-    Records.sort_files(_, batch) returned _ and Records.report_batch(_, batch) returned _
+    images.sort(@top, batch) returned _ and report_files.add_batch(@top, batch) returned _
   }
 
   claim if succeeds {
     io.rename_new(layout.pending(@top), layout.journal_file(@top, batch.name())) returned _
   }
 
-  @sort_files(batch)
-  @report_batch(batch)
+  images.sort(@top, batch)
+  report_files.add_batch(@top, batch)
   io.rename_new(layout.pending(@top), layout.journal_file(@top, batch.name()))
   log_counts(batch)
 }
@@ -232,8 +198,8 @@ fn Records.finish_batch(self, batch: Batch) {
 fn Records.finish_decision(self, decided: DecidedItem) {
   // A decision stays pending until it has been reported, and a paid image has been handed over.
   claim before io.rename_new(_, _, _) {
-    Records.report_decision(_, decided) returned _
-      and (decided.decision.choice is :refused or Records.hand_over(_, decided) returned _)
+    report_files.add_decision(@top, decided) returned _
+      and (decided.decision.choice is :refused or images.hand_over(@top, decided.item) returned _)
   }
 
   claim if succeeds {
@@ -241,11 +207,11 @@ fn Records.finish_decision(self, decided: DecidedItem) {
   }
 
   match decided.decision.choice {
-    :paid => @hand_over(decided)
+    :paid => images.hand_over(@top, decided.item)
     :refused => io.make_folders("{layout.refusals(@top)}/{decided.name()}")
   }
 
-  @report_decision(decided)
+  report_files.add_decision(@top, decided)
   io.rename_new(layout.pending(@top), layout.journal_file(@top, decided.name()))
 }
 
@@ -258,77 +224,4 @@ fn log_counts(batch: Batch) {
     ("flagged", counts.flagged),
     ("rejected", counts.rejected),
   ])
-}
-
-fn Records.sort_files(self, batch: Batch) {
-  // A file only goes to the folder for its own verdict.
-  claim before io.rename(from, to, _) {
-    any item in batch.items() {
-      from == @unsorted_path(item) and to == sorted_place(batch, item).path(@top)
-    }
-  }
-
-  items = batch.items()
-  unsorted = @unsorted_files()
-  for outcome in Outcome.all {
-    group = items.filter(item => item.outcome == outcome)
-    first = group.first() else continue
-    folder = sorted_place(batch, first).folder(@top)
-    io.make_folders(folder)
-    for item in group {
-      if unsorted.has(item.file) {
-        io.rename(@unsorted_path(item), sorted_place(batch, item).path(@top), durable: false)
-      }
-    }
-
-    io.sync(folder)
-  }
-
-  io.sync(@working())
-}
-
-// If the image has left flagged/, an earlier try moved it, and it may since have been collected.
-fn Records.hand_over(self, decided: DecidedItem) {
-  item = decided.item
-  folder = current_place(item).folder(@top)
-  from = first_place(item).path(@top)
-  to = current_place(item).path(@top)
-  io.make_folders(folder)
-  finish_move(from, to)
-  if @has_flagged_image(item) { io.rename(from, to, durable: false) }
-  io.sync(folder)
-  io.sync_parent(from) catch io.Error { reason: :missing, .. } {}
-}
-
-fn Records.report_batch(self, batch: Batch) {
-  // A batch's rows are added to the review list, unless it has none.
-  claim if succeeds {
-    any reports.review_csv(of) returned rows {
-      of == batch and (rows.size == 0 or add_rows(_, Report.review, rows) returned _)
-    }
-  }
-
-  folder = @make_reports_folder(batch.at)
-  add_rows(folder, :review, reports.review_csv(batch))
-  add_rows(folder, :rejected, reports.rejected_csv(batch))
-  add_rows(folder, :batches, reports.summary_csv(batch))
-}
-
-fn Records.report_decision(self, decided: DecidedItem) {
-  add_rows(@make_reports_folder(decided.decision.at), :decisions, reports.decision_csv(decided))
-}
-
-fn Records.make_reports_folder(self, at: Moment) -> Path {
-  folder = layout.reports(@top, at)
-  io.make_folders(folder)
-  folder
-}
-
-// Each file is replaced whole, so that nobody sees half a row. A folder for each day keeps them
-// small enough for that.
-fn add_rows(folder: Path, report: Report, rows: Str) {
-  claim if succeeds and rows.size > 0 { io.update returned _ }
-
-  if rows.is_empty() { return }
-  io.update("{folder}/{report.name}.csv", existing => report.with_rows(existing else [], rows))
 }
