@@ -9,6 +9,7 @@ import ./images
 import ./journal_record { Record }
 import ./ledger { Histories }
 import ./open_items { Books, Request }
+import ./pending
 import ./records { Records }
 import ./reports
 import ./returns_file
@@ -38,21 +39,21 @@ pub fn Desk.list_open(self) {
 
 pub fn Desk.decide(self, request: Request) {
   // It takes a turn and finishes what was interrupted before it reads the history.
-  claim before Records.unfinished(_) { Records.wait_for_turn returned _ }
-  claim before Records.replay(_, _, _, _) { runner.finish_interrupted returned _ }
+  claim before pending.unfinished(_) { Records.wait_for_turn returned _ }
+  claim before Records.replay(_, _, _, _) { pending.finish_interrupted returned _ }
 
   // It saves just what the rules allow, and moves no image until that has been saved.
-  claim before Records.commit(_, saved) {
+  claim before pending.commit(_, saved) {
     saved is :decision(allowed) and Books.decide(_, request) returned allowed
   }
 
-  claim before Records.finish(_, finished) {
-    Records.commit(_, finished) returned _ or Records.unfinished returned some(finished)
+  claim before pending.finish(_, finished) {
+    pending.commit(_, finished) returned _ or pending.unfinished returned some(finished)
   }
 
   // It succeeds only once the decision has been saved and carried out.
   claim if succeeds {
-    any Records.commit(_, saved) returned _ { Records.finish(_, saved) returned _ }
+    any pending.commit(_, saved) returned _ { pending.finish(_, saved) returned _ }
   }
 
   records = Records.visit(@records)
@@ -64,8 +65,8 @@ pub fn Desk.decide(self, request: Request) {
 
   record = Record.decision(decided)
   tasks.uncanceled(forever, () => {
-    records.commit(record)
-    records.finish(record)
+    pending.commit(records, record)
+    pending.finish(records, record)
   }) catch io.Error(cause) {
     fail Interrupted { cause }
   }
@@ -80,7 +81,7 @@ pub fn path_in_cell(argument: Str) -> Text {
 fn Desk.read_books(self, records: Records) -> Books {
   returned = returns_file.parse(io.read(@returns_path))
   runner.log_skipped(returned)
-  tasks.uncanceled(forever, () => runner.finish_interrupted(records))
+  tasks.uncanceled(forever, () => pending.finish_interrupted(records))
 
   now = Clock.now()
   cutoff = now - @retention

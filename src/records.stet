@@ -1,23 +1,12 @@
-// The records folder, and the steps that take a batch through it:
-//
-// 1. `intake.take_in` moves the files to working/.
-// 2. `commit` saves their verdicts as pending.json. Until then, a crash leaves them with none.
-// 3. `finish` sorts the files, adds to the reports, and moves pending.json into the journal. It can
-//    be repeated.
-//
-// A command takes all of those steps in one turn. A clerk's decision takes the last two.
+// Opening the records folder, and the locks by which commands share it.
 import io
-import logging
 import system
 import time
-import ./batch { Batch, Outcome }
+import ./batch { Outcome }
 import ./image_place { outcome_folder }
-import ./images
 import ./journal
-import ./journal_record { DecidedItem, Record, SavedRecord }
+import ./journal_record { SavedRecord }
 import ./layout
-import ./moves { finish_move }
-import ./report_files
 
 // A watch's locks keep out a second one. A clerk's command has none, and only takes a turn.
 pub type Records { pub readonly top: Path, locked: system.Stat, watch_locks: Locks? }
@@ -131,27 +120,6 @@ pub fn Records.require_locked(self) {
 
 pub fn Records.working(self) -> Path { layout.working(@top) }
 
-pub fn Records.commit(self, record: Record) {
-  claim if succeeds { journal.save(layout.pending(@top), record) returned _ }
-
-  // A check that's on record as paid mustn't lose its image in a power cut.
-  io.sync_all(images.to_be_paid(@top, record))
-  @require_locked()
-  journal.save(layout.pending(@top), record)
-}
-
-// Returns the record that was committed and not finished, if there is one.
-pub fn Records.unfinished(self) -> Record? {
-  if not io.exists(layout.pending(@top)) { return none }
-  saved = journal.load(layout.pending(@top))
-  finish_move(layout.pending(@top), layout.journal_file(@top, saved.name()))
-  if not io.exists(layout.pending(@top)) { return none }
-
-  record = saved.to_record()
-  if record is :batch(batch) { images.finish_moves(@top, batch) }
-  record
-}
-
 // Reads the journal as `journal.replay` does, and returns the number for the next batch.
 pub fn Records.replay(self, first: Int, since: time.Date, restore: fn(take SavedRecord)) -> Int {
   journal.replay(layout.journal(@top), first, since, @sorted_batches(), restore)
@@ -163,65 +131,4 @@ fn Records.sorted_batches(self) -> List<Text> {
   parents.flat_map(parent => {
     io.list_names(parent) catch io.Error { reason: :missing, .. } { [] }
   })
-}
-
-pub fn Records.finish(self, record: Record) {
-  claim if succeeds {
-    match record {
-      :batch(batch) => Records.finish_batch(_, batch) returned _
-      :decision(decided) => Records.finish_decision(_, decided) returned _
-    }
-  }
-
-  match record {
-    :batch(batch) => @finish_batch(batch)
-    :decision(decided) => @finish_decision(decided)
-  }
-}
-
-fn Records.finish_batch(self, batch: Batch) {
-  // A batch stays pending, for the next run to finish, until it has been sorted and reported.
-  claim before io.rename_new(_, _, _) {
-    images.sort(@top, batch) returned _ and report_files.add_batch(@top, batch) returned _
-  }
-
-  claim if succeeds {
-    io.rename_new(layout.pending(@top), layout.journal_file(@top, batch.name())) returned _
-  }
-
-  images.sort(@top, batch)
-  report_files.add_batch(@top, batch)
-  io.rename_new(layout.pending(@top), layout.journal_file(@top, batch.name()))
-  log_counts(batch)
-}
-
-fn Records.finish_decision(self, decided: DecidedItem) {
-  // A decision stays pending until it has been reported, and a paid image has been handed over.
-  claim before io.rename_new(_, _, _) {
-    report_files.add_decision(@top, decided) returned _
-      and (decided.decision.choice is :refused or images.hand_over(@top, decided.item) returned _)
-  }
-
-  claim if succeeds {
-    io.rename_new(layout.pending(@top), layout.journal_file(@top, decided.name())) returned _
-  }
-
-  match decided.decision.choice {
-    :paid => images.hand_over(@top, decided.item)
-    :refused => io.make_folders("{layout.refusals(@top)}/{decided.name()}")
-  }
-
-  report_files.add_decision(@top, decided)
-  io.rename_new(layout.pending(@top), layout.journal_file(@top, decided.name()))
-}
-
-fn log_counts(batch: Batch) {
-  counts = batch.counts()
-  logging.log(:info, "batch done", numbers: [
-    ("batch", batch.number),
-    ("read", counts.read_in),
-    ("passed", counts.passed),
-    ("flagged", counts.flagged),
-    ("rejected", counts.rejected),
-  ])
 }

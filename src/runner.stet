@@ -9,6 +9,7 @@ import ./incoming
 import ./intake
 import ./journal_record { Record }
 import ./ledger { Histories, Ledger }
+import ./pending
 import ./records { Records }
 import ./returns_file { Returns }
 import ./workers { Job }
@@ -43,15 +44,15 @@ pub fn run(config: Config) {
 
   // Nothing is presented or saved but by a batch that's checked against its files.
   claim never uses ledger.present except [workers.compare]
-  claim never uses Records.commit except [Runner.run_batch]
+  claim never uses pending.commit except [Runner.run_batch]
 
   // Nothing is compared until the folder that was named has been opened in the way that was asked.
   claim before Records.open(top, is_new) { top == config.records and is_new == config.new_records }
   claim before workers.compare(_, _, _) { Records.open returned _ }
 
   // Only a record that this run saved, or found saved, is carried out.
-  claim before Records.finish(_, finished) {
-    Records.commit(_, finished) returned _ or Records.unfinished returned some(finished)
+  claim before pending.finish(_, finished) {
+    pending.commit(_, finished) returned _ or pending.unfinished returned some(finished)
   }
 
   // Only the records' own steps change a file, and only two of those move an image.
@@ -61,14 +62,14 @@ pub fn run(config: Config) {
     Records.wait_for_turn,
     intake.take_in,
     intake.left_in_working,
-    Records.commit,
-    Records.unfinished,
-    Records.finish,
+    pending.commit,
+    pending.unfinished,
+    pending.finish,
   ]
-  claim never uses io.rename_new except [intake.take_in, Records.finish]
+  claim never uses io.rename_new except [intake.take_in, pending.finish]
 
   // Taking a file in can't replace anything in working/.
-  claim never uses io.rename except [Records.finish]
+  claim never uses io.rename except [pending.finish]
 
   // The watch begins before the first listing, so that no file can land unseen between the two.
   var watch = file_watch.watch_tree(config.incoming, [])
@@ -99,7 +100,7 @@ pub fn run(config: Config) {
 fn Runner.resume(edit self) {
   _turn = @records.wait_for_turn()
   tasks.uncanceled(forever, () => {
-    finish_interrupted(@records)
+    pending.finish_interrupted(@records)
     @move_window(Clock.now())
     @run_batch(intake.left_in_working(@records, @config.incoming))
   })
@@ -107,8 +108,8 @@ fn Runner.resume(edit self) {
 
 fn Runner.work_on_ready_files(edit self) {
   // It takes a turn, and finishes a decision that was interrupted, before it takes any file.
-  claim before Records.unfinished(_) { Records.wait_for_turn returned _ }
-  claim before intake.take_in(_, _, _) { finish_interrupted returned _ }
+  claim before pending.unfinished(_) { Records.wait_for_turn returned _ }
+  claim before intake.take_in(_, _, _) { pending.finish_interrupted returned _ }
 
   ready = incoming.oldest_first(incoming.ready_files(@config.incoming))
   if ready.is_empty() { return }
@@ -124,7 +125,7 @@ fn Runner.work_on_ready_files(edit self) {
 
   // A signal lets a batch finish, so that its files don't wait in working/ for the next run.
   tasks.uncanceled(forever, () => {
-    finish_interrupted(@records)
+    pending.finish_interrupted(@records)
     @run_batch(intake.take_in(@records, @config.incoming, ready))
   })
 }
@@ -138,14 +139,14 @@ fn Runner.refresh_returns(edit self) {
 // A failure ends the run, because the ledger then holds presentments that weren't saved.
 fn Runner.run_batch(edit self, files: [Text]) {
   // No file is handed over for payment until its verdict has been saved.
-  claim before Records.finish(_, finished) { Records.commit(_, finished) returned _ }
+  claim before pending.finish(_, finished) { pending.commit(_, finished) returned _ }
 
   // What's saved has one verdict for each of these files, and a batch that succeeds is finished.
-  claim before Records.commit(_, saved) {
+  claim before pending.commit(_, saved) {
     saved is :batch(batch) and is_permutation(batch.judged_files(), files)
   }
 
-  claim if succeeds and files.size > 0 { Records.finish returned _ }
+  claim if succeeds and files.size > 0 { pending.finish returned _ }
 
   // The files are compared against the window that ends at the batch's own time.
   claim before workers.compare(job, _, _) { Runner.move_window(_, job.at) returned _ }
@@ -155,14 +156,9 @@ fn Runner.run_batch(edit self, files: [Text]) {
   @move_window(now)
   job = Job { number: @next_number, at: now, folder: @records.working(), files }
   record = Record.batch(workers.compare(job, @returned, @config.worker_count))
-  @records.commit(record)
+  pending.commit(@records, record)
   @next_number += 1
-  @records.finish(record)
-}
-
-// Finishes what an earlier turn saved, if that was interrupted.
-pub fn finish_interrupted(records: Records) {
-  if records.unfinished() is some(record) { records.finish(record) }
+  pending.finish(@records, record)
 }
 
 // Makes the ledger hold the checks that are within the window before `now`, with the decisions that
