@@ -3,11 +3,11 @@ import io
 import tasks
 import ./batch { Batch, Compared, Rejection }
 import ./checks { BadField, Key }
+import ./file_order { FileOrder, Line }
 import ./history { Sighting }
 import ./image_header { BadHeader }
 import ./ledger { Ledger }
 import ./returns_file { Returns }
-import ./turns { Line, Turns }
 
 // A batch that hasn't been compared yet. Its files are in the order that they landed.
 pub data Job { number: Int, at: Moment, folder: Path, files: List<Text> }
@@ -44,7 +44,7 @@ pub fn compare(job: Job, returned: Returns, worker_count: Int) -> Batch {
     every check in result.compared { Ledger.look_up(check.key) returned check.history }
   }
 
-  readings = with Turns = Line.new() {
+  readings = with FileOrder = Line.new() {
     tasks.map_index(job.files.size, max_tasks: worker_count, position => {
       judge_file(job, position, job.files[position], returned)
     })
@@ -81,7 +81,7 @@ fn judge_file(job: Job, position: Int, file: Str, returned: Returns) -> Reading 
     after read_start(_, _) returned start { image_header.parse(start) called }
   }
 
-  // It's presented under the key in its own header, with that check's returns.
+  // It's presented under the key in its own header, with that check's refile_order.
   claim before read_start(folder, name) { folder == job.folder and name == file }
   claim before image_header.parse(start) { read_start returned start }
   claim before ledger.present(key, sighting, notices) {
@@ -97,12 +97,12 @@ fn judge_file(job: Job, position: Int, file: Str, returned: Returns) -> Reading 
   reading = read_file(job.folder, file)
 
   // A copy may be read sooner than the check's first presentment, and mustn't pass in its place.
-  if not turns.wait_for(position) { fail io.error("{job.folder}/{file}", :canceled) }
+  if not file_order.wait_for(position) { fail io.error("{job.folder}/{file}", :canceled) }
   if reading is :check(key) {
     _ = ledger.present(key, Sighting { batch: job.number, file, at: job.at }, returned.of(key))
   }
 
-  Turns.advance()
+  FileOrder.advance()
   reading
 }
 

@@ -1,7 +1,7 @@
-// Lets tasks that get ready in any order go one after another, by their positions from 0 on.
+// Lets workers that get ready in any order go one after another, by their files' positions from 0.
 import tasks
 
-pub shared port Turns = Line { is_next, advance, moved }
+pub shared port FileOrder = Line { is_next, advance, moved }
 
 pub type Line { next: Int, notify: tasks.Notify }
 
@@ -9,13 +9,13 @@ pub fn Line.new() -> Line { Line { next: 0, notify: tasks.Notify.new() } }
 pub fn Line.is_next(self, position: Int) -> Bool { position == @next }
 pub fn Line.moved(self) -> tasks.Notify { @notify }
 
-// Ends the current turn.
+// Lets the next position go.
 pub fn Line.advance(edit self) {
   @next += 1
   @notify.wake_all()
 }
 
-// Waits until all the earlier positions have had their turns. Returns false if it's canceled first.
+// Waits until all the earlier positions have gone. Returns false if it's canceled first.
 pub fn wait_for(position: Int) -> Bool {
-  Turns.moved().wait_until(forever, () => Turns.is_next(position))
+  FileOrder.moved().wait_until(forever, () => FileOrder.is_next(position))
 }
