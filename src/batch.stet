@@ -1,7 +1,8 @@
 // The verdicts on one batch of scans.
 import ./checks { Key }
-import ./history { History, Presentment }
+import ./history { History }
 import ./layout { record_name }
+import ./presentment { Presentment }
 
 pub data Batch { number: Int, at: Moment, compared: List<Compared>, rejected: List<Rejection> }
 

@@ -4,7 +4,7 @@ import io
 import system
 import tasks
 import time
-import ./history { Denial }
+import ./denial { ImageGone }
 import ./images
 import ./journal_record { Record }
 import ./ledger { Histories }
@@ -60,7 +60,7 @@ pub fn Desk.decide(self, request: Request) {
   _turn = records.wait_for_turn()
   decided = @read_books(records).decide(request)
   if request.choice is :paid and not images.is_in_flagged(records.top, decided.item) {
-    fail Denial.image_gone
+    fail ImageGone {}
   }
 
   record = Record.decision(decided)

@@ -1,3 +1,7 @@
+import time
+import ./presentment { Choice }
+import ./return_rule { ReturnReason }
+
 const unreturned: Verdict = :flagged(:not_returned)
 
 fn hour(n: Int) -> Moment { Moment.epoch() + 1h * n }

@@ -1,7 +1,7 @@
 // Where an image is kept once it has a verdict. The moves and the reports both go by this.
 import ./batch { Batch, Item, Outcome, outcome_of }
-import ./history { Presentment }
 import ./layout { record_name }
+import ./presentment { Presentment }
 
 // `record` is the name of the batch or the decision that put the image there.
 pub data ImagePlace { outcome: Outcome, record: Text, file: Text }

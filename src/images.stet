@@ -3,11 +3,11 @@
 import file_details
 import io
 import ./batch { Batch, Item, Outcome }
-import ./history { Presentment }
 import ./image_place { current_place, first_place, sorted_place }
 import ./journal_record { Record }
 import ./layout
 import ./moves { finish_move }
+import ./presentment { Presentment }
 
 // Returns the images that this record pays, at the paths that they have before it's carried out.
 pub fn to_be_paid(top: Path, record: Record) -> List<Path> {

@@ -3,8 +3,9 @@
 import json { Json }
 import ./batch { Batch, Compared, Rejection }
 import ./checks { Key }
-import ./history { Decision, History, Presentment }
+import ./history { History }
 import ./layout { record_name }
+import ./presentment { Decision, Presentment }
 
 pub type Record = batch(Batch) | decision(DecidedItem)
 

@@ -1,6 +1,8 @@
 // The history of every check that's within the retention window, which the workers share.
 import ./checks { Key }
-import ./history { History, Presentment, ReturnNotice, Sighting, Verdict, is_lawful, may_pass }
+import ./history { History }
+import ./presentment { Presentment, Sighting, Verdict, is_paid, paid_at }
+import ./return_rule { ReturnNotice, is_lawful, may_pass }
 
 pub shared port Ledger = Histories { look_up, record, forget_before, clear }
 
@@ -46,8 +48,7 @@ pub fn Histories.forget_before(edit self, cutoff: Moment) {
 }
 
 spec fn is_within(presentment: Presentment, cutoff: Moment) -> Bool {
-  presentment.sighting.at >= cutoff
-    or (history.is_paid(presentment) and history.paid_at(presentment) >= cutoff)
+  presentment.sighting.at >= cutoff or (is_paid(presentment) and paid_at(presentment) >= cutoff)
 }
 
 pub fn Histories.clear(edit self) { @by_key.clear() }

@@ -1,5 +1,5 @@
 import tasks
-import ./history { Choice, Decision }
+import ./presentment { Choice, Decision }
 
 const rent = Key { routing: "021000021", account: "12345", serial: "70", amount: 950.00 }
 

@@ -10,9 +10,9 @@ import system
 import tasks
 import unicode
 import ./desk { Desk, path_in_cell }
-import ./history { Choice }
 import ./incoming
 import ./open_items { Request }
+import ./presentment { Choice }
 import ./runner { Config }
 
 // Watches a folder of check images, and flags the checks that have been presented before.

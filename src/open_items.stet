@@ -1,9 +1,12 @@
 // The flagged items that are still waiting for a clerk.
 import ./checks { Key }
-import ./history { Choice, Decision, Denial, History, Presentment, is_lawful, is_paid, may_pass }
+import ./denial { Denial }
+import ./history { History }
 import ./image_place { current_place, first_place }
 import ./journal_record { DecidedItem }
 import ./ledger { Histories }
+import ./presentment { Choice, Decision, Presentment, is_paid }
+import ./return_rule { is_lawful, may_pass }
 import ./returns_file { Returns }
 
 // `payments` is how many times its check has been paid.
@@ -44,8 +47,10 @@ fn Books.items_of(self, key: Key, known: History) -> List<OpenItem> {
   undecided =
     known.presentments.filter(each => each.is_flagged_since(@cutoff) and each.decision is none)
   undecided.map(presentment => {
-    proof history.only_payments_matter(known.presentments, notices, presentment.sighting.at, @now)
-    is_payable = history.obstacle(paid, notices, presentment.sighting.at, @now) is none
+    proof return_rule.only_payments_matter(
+      known.presentments, notices, presentment.sighting.at, @now,
+    )
+    is_payable = return_rule.obstacle(paid, notices, presentment.sighting.at, @now) is none
     OpenItem { key, presentment, payments: paid.size, is_payable }
   })
 }

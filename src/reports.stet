@@ -4,10 +4,10 @@ import csv
 import time
 import ./batch { Batch, Compared, outcome_of, presented_in }
 import ./checks { Key }
-import ./history { Presentment }
 import ./image_place { ImagePlace, current_place, first_place }
 import ./journal_record { DecidedItem }
 import ./open_items { OpenItem }
+import ./presentment { Presentment, is_paid }
 
 pub table Report | columns: Str {
   review         | "batch,routing,account,serial,amount,status,seen_at,file,reason"
@@ -212,6 +212,6 @@ spec fn shows(row: [Text], batch: Batch, key: Key, presentment: Presentment) -> 
     and row[3] == key.serial
     and row[4] == fixed_point_text(key.amount.units, 2)
     and is_marked(row) == is_flagged_by(batch, presentment)
-    and row[7].starts_with(if history.is_paid(presentment) { "passed/" } else { "flagged/" })
+    and row[7].starts_with(if is_paid(presentment) { "passed/" } else { "flagged/" })
     and row[7].ends_with("/{presentment.sighting.file}")
 }

@@ -1,5 +1,7 @@
 import ./batch { Rejection }
-import ./history { History, ReturnNotice, Sighting }
+import ./history { History }
+import ./presentment { Sighting }
+import ./return_rule { ReturnNotice }
 
 fn hour(n: Int) -> Moment { Moment.epoch() + 1h * n }
 

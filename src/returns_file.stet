@@ -3,7 +3,7 @@ import csv
 import system
 import time
 import ./checks { Key }
-import ./history { ReturnNotice, ReturnReason, ReturnTime }
+import ./return_rule { ReturnNotice, ReturnReason, ReturnTime }
 import ./returns_rows
 
 const columns = "routing,account,serial,amount,reason,returned_at"

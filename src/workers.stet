@@ -4,9 +4,9 @@ import tasks
 import ./batch { Batch, Compared, Rejection }
 import ./checks { BadField, Key }
 import ./file_order { FileOrder, Line }
-import ./history { Sighting }
 import ./image_header { BadHeader }
 import ./ledger { Ledger }
+import ./presentment { Sighting }
 import ./returns_file { Returns }
 
 // A batch that hasn't been compared yet. Its files are in the order that they landed.
