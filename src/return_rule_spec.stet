@@ -38,8 +38,12 @@ spec fn has_come(notice: ReturnNotice, seen_at: Moment, now: Moment) -> Bool {
 // needn't be compared, since no time is both before that payment and after it.
 spec fn is_used(earlier: [Presentment], notices: [ReturnNotice], notice: ReturnNotice) -> Bool {
   (any other in notices { explains_a_payment(other, earlier) }) and every other in notices {
-    if explains_a_payment(other, earlier) { notice.came.shares_date_with(other.came) }
+    if explains_a_payment(other, earlier) { are_one_by_date(notice.came, other.came) }
   }
+}
+
+spec fn are_one_by_date(one: ReturnTime, other: ReturnTime) -> Bool {
+  (one is :on(_) or other is :on(_)) and not are_two_returns(one, other)
 }
 
 spec fn explains_a_payment(notice: ReturnNotice, earlier: [Presentment]) -> Bool {
