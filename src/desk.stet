@@ -6,6 +6,7 @@ import tasks
 import time
 import ./denial { ImageGone }
 import ./images
+import ./journal
 import ./journal_record { Record }
 import ./ledger { Histories }
 import ./open_items { Books, Request }
@@ -40,7 +41,7 @@ pub fn Desk.list_open(self) {
 pub fn Desk.decide(self, request: Request) {
   // It takes a turn and finishes what was interrupted before it reads the history.
   claim before pending.unfinished(_) { Records.wait_for_turn returned _ }
-  claim before Records.replay(_, _, _, _) { pending.finish_interrupted returned _ }
+  claim before journal.replay(_, _, _, _) { pending.finish_interrupted returned _ }
 
   // It saves just what the rules allow, and moves no image until that has been saved.
   claim before pending.commit(_, saved) {
@@ -86,7 +87,7 @@ fn Desk.read_books(self, records: Records) -> Books {
   now = Clock.now()
   cutoff = now - @retention
   var histories = Histories.new()
-  next_number = records.replay(1, time.date(cutoff), earlier => {
+  next_number = journal.replay(records.top, 1, time.date(cutoff), earlier => {
     claim every check in earlier.compared { Histories.record(_, check.key, check.history) called }
 
     for check in earlier.compared { histories.record(check.key, check.history) }

@@ -3,9 +3,12 @@ import io
 import json
 import system
 import time
+import ./batch { Outcome }
+import ./image_place { outcome_folder }
 import ./journal_record { Record, SavedRecord }
+import ./layout
 
-// Going on without a batch's record could pay its checks again, so that stops the run.
+// Going on without a record could pay its checks again, so that stops the run.
 pub type Damage = unreadable(file: Text, why: Text) | missing(number: Int)
 
 pub Damage is Shown {
@@ -17,7 +20,9 @@ pub Damage is Shown {
   }
 }
 
-data Entry { file: Text, number: Int, date: time.Date }
+// A record that's known by its file, or by a folder of its own. The folder is still there once the
+// file has been archived or lost.
+data KnownRecord { file: Text, number: Int, date: time.Date, has_file: Bool }
 
 pub fn save(path: Path, record: Record) {
   // It's saved durably, in JSON that reads back the same.
@@ -36,49 +41,82 @@ pub fn load(path: Path) -> SavedRecord {
   }
 }
 
-// Passes the window's batches from number `first` on to `restore`, oldest first, and returns the
-// number for the next one. Older batches aren't needed, because a batch has the whole history of
-// each of its checks. `batch_names` are the batches known by their folders, whose records may have
-// been lost or archived.
+// Passes the window's records from number `first_unread` on to `restore`, in order, and returns the
+// number for the next one. Older records aren't needed, because a record has the whole history of
+// each of its checks.
 pub fn replay(
-  folder: Path,
-  first: Int,
+  top: Path,
+  first_unread: Int,
   since: time.Date,
-  batch_names: [Text],
   restore: fn(take SavedRecord),
 ) -> Int {
-  recorded = Set.of(io.list_names(folder))
-  known = recorded.union(Set.of(batch_names.map(name => "{name}.json")))
-  entries = known.filter_map(name => parse_name(name)).sorted_by(each => each.number)
-  next_number = max(first, (entries.last()?.number else 0) + 1)
+  known = known_records(top)
+  window = choose_window(known, since, first_unread)
+  lost = first_lost(known, window)
 
-  // Once the clock has been put back, a newer history can have an older date. So the window has the
-  // first batch that's dated `since` or later, and every batch after that.
-  window_start = entries.first_where(each => each.date >= since)?.number else next_number
-
-  // A batch with no file or folder has no date, so the one just before those could be among them.
-  var expected = max(window_start, 2) - 1
-  for entry in entries {
-    if entry.number > expected { break }
-    expected = max(expected, entry.number + 1)
-    if entry.number < max(first, window_start) { continue }
-    if not recorded.has(entry.file) { fail Damage.missing(entry.number) }
-
-    path: Path = "{folder}/{entry.file}"
-    earlier = load(path)
-    if "{earlier.name()}.json" != entry.file {
-      fail Damage.unreadable("{path.display()}", "it holds batch {earlier.name()}")
-    }
-
-    restore(earlier)
+  // The records before a lost one are read first, so that the earliest damage is the one that's
+  // named.
+  to_read = Numbers { start: max(window.start, first_unread), end: lost else window.end }
+  for record in known {
+    if to_read.has(record.number) { restore(load_known(top, record)) }
   }
 
-  if expected < next_number { fail Damage.missing(expected) }
-  next_number
+  if lost is some(number) { fail Damage.missing(number) }
+  window.end
 }
 
-// Returns none for a file that isn't a batch's, such as an editor's backup.
-fn parse_name(file: Str) -> Entry? {
+// The numbers from `start` up to `end`, which isn't one of them.
+data Numbers { start: Int, end: Int }
+
+fn Numbers.has(self, number: Int) -> Bool { @start <= number < @end }
+
+// Once the clock has been put back, a newer history can have an older date. So the window has the
+// first record that's dated `since` or later, and every record after that. Those include any that
+// the caller has already read, even if nothing is left of them.
+fn choose_window(known: [KnownRecord], since: time.Date, first_unread: Int) -> Numbers {
+  end = max(first_unread, (known.last()?.number else 0) + 1)
+  Numbers { start: known.first_where(record => record.date >= since)?.number else end, end }
+}
+
+// Returns the lowest number that the window may need, and that has neither a file nor a folder.
+fn first_lost(known: [KnownRecord], window: Numbers) -> Int? {
+  // A lost record has no date, so the one just before the window could belong in it.
+  var number = if window.start > 1 { window.start - 1 } else { 1 }
+  for record in known {
+    if record.number == number { number += 1 }
+  }
+
+  if number < window.end { number } else { none }
+}
+
+fn load_known(top: Path, record: KnownRecord) -> SavedRecord {
+  if not record.has_file { fail Damage.missing(record.number) }
+  path: Path = "{layout.journal(top)}/{record.file}"
+  saved = load(path)
+  if "{saved.name()}.json" != record.file {
+    fail Damage.unreadable("{path.display()}", "it holds batch {saved.name()}")
+  }
+
+  saved
+}
+
+// Returns them in order of number.
+fn known_records(top: Path) -> List<KnownRecord> {
+  by_folder = folder_names(top).map(name => "{name}.json")
+  files = Set.of(io.list_names(layout.journal(top)))
+  files.union(Set.of(by_folder))
+    .filter_map(file => parse_name(file, files.has(file)))
+    .sorted_by(record => record.number)
+}
+
+// Returns the names of the records' folders, for every verdict and for refusals.
+fn folder_names(top: Path) -> List<Text> {
+  parents = Outcome.all.map(outcome => outcome_folder(top, outcome)) + [layout.refusals(top)]
+  parents.flat_map(parent => io.list_names(parent) catch io.Error { reason: :missing, .. } { [] })
+}
+
+// Returns none for a file that isn't a record's, such as an editor's backup.
+fn parse_name(file: Str, has_file: Bool) -> KnownRecord? {
   (date, some(digits)) = (try file.strip_suffix(".json")).cut('_') else return none
-  Entry { file, number: try digits.to_int(), date: try time.Date.parse(date) }
+  KnownRecord { file, number: try digits.to_int(), date: try time.Date.parse(date), has_file }
 }

@@ -1,11 +1,6 @@
 // Opening the records folder, and the locks by which commands share it.
 import io
 import system
-import time
-import ./batch { Outcome }
-import ./image_place { outcome_folder }
-import ./journal
-import ./journal_record { SavedRecord }
 import ./layout
 
 // A watch's locks keep out a second one. A clerk's command has none, and only takes a turn.
@@ -119,16 +114,3 @@ pub fn Records.require_locked(self) {
 }
 
 pub fn Records.working(self) -> Path { layout.working(@top) }
-
-// Reads the journal as `journal.replay` does, and returns the number for the next batch.
-pub fn Records.replay(self, first: Int, since: time.Date, restore: fn(take SavedRecord)) -> Int {
-  journal.replay(layout.journal(@top), first, since, @sorted_batches(), restore)
-}
-
-// Returns the names of the batches' folders, for every verdict and for refusals.
-fn Records.sorted_batches(self) -> List<Text> {
-  parents = Outcome.all.map(outcome => outcome_folder(@top, outcome)) + [layout.refusals(@top)]
-  parents.flat_map(parent => {
-    io.list_names(parent) catch io.Error { reason: :missing, .. } { [] }
-  })
-}

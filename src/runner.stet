@@ -7,6 +7,7 @@ import tasks
 import time
 import ./incoming
 import ./intake
+import ./journal
 import ./journal_record { Record }
 import ./ledger { Histories, Ledger }
 import ./pending
@@ -165,7 +166,7 @@ fn Runner.run_batch(edit self, files: [Text]) {
 // clerks have saved since the last turn.
 fn Runner.move_window(edit self, now: Moment) {
   claim before Ledger.forget_before(start) { start == now - (old @config).retention }
-  claim if succeeds { Ledger.forget_before called and Records.replay returned _ }
+  claim if succeeds { Ledger.forget_before called and journal.replay returned _ }
 
   cutoff = now - @config.retention
 
@@ -181,7 +182,7 @@ fn Runner.move_window(edit self, now: Moment) {
 }
 
 fn Runner.load_new_records(edit self, since: time.Date) {
-  @next_number = @records.replay(@next_number, since, earlier => {
+  @next_number = journal.replay(@records.top, @next_number, since, earlier => {
     claim every check in earlier.compared { Ledger.record(check.key, check.history) called }
 
     for check in earlier.compared { Ledger.record(check.key, check.history) }
