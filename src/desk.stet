@@ -4,6 +4,7 @@ import io
 import system
 import tasks
 import time
+import ./config { Config }
 import ./denial { ImageGone }
 import ./images
 import ./journal
@@ -16,8 +17,6 @@ import ./reports
 import ./returns_file
 import ./runner
 
-pub data Desk { records: Path, returns_path: Path, retention: Duration }
-
 // A clerk who took this for a denial might go on to pay the check some other way.
 pub data Interrupted { cause: io.Error }
 
@@ -28,17 +27,17 @@ pub Interrupted is Shown {
 }
 
 // The list is printed after the turn, so that a slow reader holds nobody up.
-pub fn Desk.list_open(self) {
-  records = Records.visit(@records)
+pub fn list_open(config: Config) {
+  records = Records.visit(config.records)
   books = {
     _turn = records.wait_for_turn()
-    @read_books(records)
+    read_books(config, records)
   }
 
   io.write_stdout(reports.open_list(books.list()))
 }
 
-pub fn Desk.decide(self, request: Request) {
+pub fn decide(config: Config, request: Request) {
   // It takes a turn and finishes what was interrupted before it reads the history.
   claim before pending.unfinished(_) { Records.wait_for_turn returned _ }
   claim before journal.replay(_, _, _, _) { pending.finish_interrupted returned _ }
@@ -57,9 +56,9 @@ pub fn Desk.decide(self, request: Request) {
     any pending.commit(_, saved) returned _ { pending.finish(_, saved) returned _ }
   }
 
-  records = Records.visit(@records)
+  records = Records.visit(config.records)
   _turn = records.wait_for_turn()
-  decided = @read_books(records).decide(request)
+  decided = read_books(config, records).decide(request)
   if request.choice is :paid and not images.is_in_flagged(records.top, decided.item) {
     fail ImageGone {}
   }
@@ -79,13 +78,13 @@ pub fn path_in_cell(argument: Str) -> Text {
   csv.unescape_formula(system.raw_name_bytes(argument).utf8() else argument)
 }
 
-fn Desk.read_books(self, records: Records) -> Books {
-  returned = returns_file.parse(io.read(@returns_path))
+fn read_books(config: Config, records: Records) -> Books {
+  returned = returns_file.parse(io.read(config.returns_path))
   runner.log_skipped(returned)
   tasks.uncanceled(forever, () => pending.finish_interrupted(records))
 
   now = Clock.now()
-  cutoff = now - @retention
+  cutoff = now - config.retention
   var histories = Histories.new()
   next_number = journal.replay(records.top, 1, time.date(cutoff), earlier => {
     claim every check in earlier.compared { Histories.record(_, check.key, check.history) called }

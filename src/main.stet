@@ -9,11 +9,12 @@ import sockets
 import system
 import tasks
 import unicode
-import ./desk { Desk, path_in_cell }
+import ./config { Config }
+import ./desk { path_in_cell }
 import ./incoming
 import ./open_items { Request }
 import ./presentment { Choice }
-import ./runner { Config }
+import ./runner { Watch }
 
 // Watches a folder of check images, and flags the checks that have been presented before.
 data Options {
@@ -49,26 +50,24 @@ type Positive = Int where it >= 1
 const grace = 30s
 
 // What the command line asks for. A decision also has its ITEM as that was typed.
-type Form = watch(Config) | list_open | decide(Request, Text)
+type Form = watch(Watch) | list_open | decide(Request, Text)
 
 fn main() -> u8 {
   options = cli.read<Options>("checkwatch") catch e { return cli.report(e) }
   form = options.form() catch e { return cli.report(e) }
-  desk = Desk {
+  config = Config {
     records: options.records.path(),
     returns_path: options.returns_path.path(),
-    retention: options.retention(),
+    retention: 24h * options.retention_days,
   }
 
   (exit_code, received) = sockets.until_signal([:int, :term, :hup], grace, () => {
-    run(form, desk) catch e { io.report(1, "checkwatch: {e}") }
+    run(form, config) catch e { io.report(1, "checkwatch: {e}") }
   })
 
   if received is some(signal) { Signals.exit_with_signal(signal) }
   exit_code
 }
-
-fn Options.retention(self) -> Duration { 24h * @retention_days }
 
 fn Options.form(self) -> Form {
   forms = [@incoming is not none, @list_open, @pay is not none, @refuse is not none]
@@ -82,12 +81,9 @@ fn Options.form(self) -> Form {
   }
 
   if @incoming is some(folder) {
-    return :watch(Config {
+    return :watch(Watch {
       incoming: folder.path(),
-      returns_path: @returns_path.path(),
-      records: @records.path(),
       new_records: @new_records,
-      retention: @retention(),
       worker_count: @workers,
       once: @once,
     })
@@ -112,12 +108,12 @@ fn names_two_items() -> Bool {
 
 fn misuse(message: LogLine) -> cli.Error { cli.invalid("checkwatch", message) }
 
-fn run(form: Form, desk: Desk) -> u8 {
+fn run(form: Form, config: Config) -> u8 {
   match form {
-    :watch(config) => return watch(config)
-    :list_open => desk.list_open()
+    :watch(watch) => return run_watch(config, watch)
+    :list_open => desk.list_open(config)
     :decide(request, item) => {
-      desk.decide(request)
+      desk.decide(config, request)
 
       // It has been made, so a signal mustn't keep the clerk from hearing that.
       line = system.raw_name_bytes("{request.choice.name} {item}\n")
@@ -128,12 +124,12 @@ fn run(form: Form, desk: Desk) -> u8 {
   0
 }
 
-fn watch(config: Config) -> u8 {
-  if incoming.overlaps(config.incoming, config.records, config.returns_path) {
+fn run_watch(config: Config, watch: Watch) -> u8 {
+  if incoming.overlaps(watch.incoming, config.records, config.returns_path) {
     return io.report(2, "checkwatch: keep INCOMING apart from the records and the returns file")
   }
 
   // A signal makes a file call fail in this way, which isn't worth reporting.
-  runner.run(config) catch io.Error { reason: :canceled, .. } {}
+  runner.run(config, watch) catch io.Error { reason: :canceled, .. } {}
   0
 }

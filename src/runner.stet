@@ -5,6 +5,7 @@ import io
 import logging
 import tasks
 import time
+import ./config { Config }
 import ./incoming
 import ./intake
 import ./journal
@@ -19,18 +20,12 @@ import ./workers { Job }
 // often.
 const poll_interval = 30s
 
-pub data Config {
-  incoming: Path,
-  returns_path: Path,
-  records: Path,
-  new_records: Bool,
-  retention: Duration,
-  worker_count: Int,
-  once: Bool,
-}
+// The options that only the watch has.
+pub data Watch { incoming: Path, new_records: Bool, worker_count: Int, once: Bool }
 
 type Runner {
   config: Config,
+  watch: Watch,
   records: Records,
   returned: Returns,
   next_number: Int = 1,
@@ -39,7 +34,7 @@ type Runner {
 }
 
 // Runs until the task is canceled, or with `once`, for the files that are there now.
-pub fn run(config: Config) {
+pub fn run(config: Config, watch: Watch) {
   // A history changes only by a presentment, or when the window moves and the journal is read.
   claim never uses Ledger except [Ledger.look_up, ledger.present, Runner.move_window]
 
@@ -48,7 +43,7 @@ pub fn run(config: Config) {
   claim never uses pending.commit except [Runner.run_batch]
 
   // Nothing is compared until the folder that was named has been opened in the way that was asked.
-  claim before Records.open(top, is_new) { top == config.records and is_new == config.new_records }
+  claim before Records.open(top, is_new) { top == config.records and is_new == watch.new_records }
   claim before workers.compare(_, _, _) { Records.open returned _ }
 
   // Only a record that this run saved, or found saved, is carried out.
@@ -73,12 +68,13 @@ pub fn run(config: Config) {
   claim never uses io.rename except [pending.finish]
 
   // The watch begins before the first listing, so that no file can land unseen between the two.
-  var watch = file_watch.watch_tree(config.incoming, [])
+  var watcher = file_watch.watch_tree(watch.incoming, [])
   returned = returns_file.parse(io.read(config.returns_path))
   log_skipped(returned)
   var runner = Runner {
     config,
-    records: Records.open(config.records, config.new_records),
+    watch,
+    records: Records.open(config.records, watch.new_records),
     returned,
   }
 
@@ -86,12 +82,12 @@ pub fn run(config: Config) {
     runner.resume()
     while not tasks.is_canceled() {
       runner.work_on_ready_files()
-      if config.once { return log_files_left(config.incoming) }
+      if watch.once { return log_files_left(watch.incoming) }
 
       // Whatever changed, the next round lists the folder, so lost events do no harm.
-      changes = tasks.limit_waits(poll_interval, () => watch.next()) else []
+      changes = tasks.limit_waits(poll_interval, () => watcher.next()) else []
       if changes.any(change => change.kind is :watch_ended) {
-        fail io.error(config.incoming, :missing)
+        fail io.error(watch.incoming, :missing)
       }
     }
   }
@@ -103,7 +99,7 @@ fn Runner.resume(edit self) {
   tasks.uncanceled(forever, () => {
     pending.finish_interrupted(@records)
     @move_window(Clock.now())
-    @run_batch(intake.left_in_working(@records, @config.incoming))
+    @run_batch(intake.left_in_working(@records, @watch.incoming))
   })
 }
 
@@ -112,7 +108,7 @@ fn Runner.work_on_ready_files(edit self) {
   claim before pending.unfinished(_) { Records.wait_for_turn returned _ }
   claim before intake.take_in(_, _, _) { pending.finish_interrupted returned _ }
 
-  ready = incoming.oldest_first(incoming.ready_files(@config.incoming))
+  ready = incoming.oldest_first(incoming.ready_files(@watch.incoming))
   if ready.is_empty() { return }
 
   // The wait may be long, so it comes before the returns are read.
@@ -120,14 +116,14 @@ fn Runner.work_on_ready_files(edit self) {
 
   // The file may be in the middle of being replaced. Going on without it would flag lawful checks.
   @refresh_returns() catch e {
-    if @config.once or tasks.is_canceled() { fail e }
+    if @watch.once or tasks.is_canceled() { fail e }
     return logging.warn("waiting for the returns file", [("problem", "{e}")])
   }
 
   // A signal lets a batch finish, so that its files don't wait in working/ for the next run.
   tasks.uncanceled(forever, () => {
     pending.finish_interrupted(@records)
-    @run_batch(intake.take_in(@records, @config.incoming, ready))
+    @run_batch(intake.take_in(@records, @watch.incoming, ready))
   })
 }
 
@@ -156,7 +152,7 @@ fn Runner.run_batch(edit self, files: [Text]) {
   now = Clock.now()
   @move_window(now)
   job = Job { number: @next_number, at: now, folder: @records.working(), files }
-  record = Record.batch(workers.compare(job, @returned, @config.worker_count))
+  record = Record.batch(workers.compare(job, @returned, @watch.worker_count))
   pending.commit(@records, record)
   @next_number += 1
   pending.finish(@records, record)
