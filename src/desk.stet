@@ -3,19 +3,17 @@ import csv
 import io
 import system
 import tasks
-import time
 import ./config { Config }
 import ./denial { ImageGone }
 import ./images
 import ./journal
 import ./journal_record { Record }
-import ./ledger { Histories }
+import ./ledger { Histories, Ledger }
 import ./open_items { Books, Request }
 import ./pending
 import ./records { Records }
 import ./reports
 import ./returns_file
-import ./runner
 
 // A clerk who took this for a denial might go on to pay the check some other way.
 pub data Interrupted { cause: io.Error }
@@ -80,17 +78,13 @@ pub fn path_in_cell(argument: Str) -> Text {
 
 fn read_books(config: Config, records: Records) -> Books {
   returned = returns_file.parse(io.read(config.returns_path))
-  runner.log_skipped(returned)
+  returned.log_skipped()
   tasks.uncanceled(forever, () => pending.finish_interrupted(records))
 
   now = Clock.now()
   cutoff = now - config.retention
-  var histories = Histories.new()
-  next_number = journal.replay(records.top, 1, time.date(cutoff), earlier => {
-    claim every check in earlier.compared { Histories.record(_, check.key, check.history) called }
-
-    for check in earlier.compared { histories.record(check.key, check.history) }
-  })
-
-  Books { histories, returned, now, cutoff, next_number }
+  with Ledger = Histories.new() {
+    next_number = ledger.read_journal(records.top, 1, cutoff)
+    Books { histories: Ledger.take_all(), returned, now, cutoff, next_number }
+  }
 }

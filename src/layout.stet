@@ -1,4 +1,5 @@
-// The names of things in the records folder, `top`. src/image_place.stet has those of the images.
+// The names in the records folder, `top`, that several modules use. src/image_place.stet has those
+// of the images.
 import time
 
 pub fn working(top: Path) -> Path { "{top}/working" }

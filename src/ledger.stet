@@ -1,10 +1,12 @@
 // The history of every check that's within the retention window, which the workers share.
+import time
 import ./checks { Key }
 import ./history { History }
+import ./journal
 import ./presentment { Presentment, Sighting, Verdict, is_paid, paid_at }
 import ./return_rule { ReturnNotice, is_lawful, may_pass }
 
-pub shared port Ledger = Histories { look_up, record, forget_before, clear }
+pub shared port Ledger = Histories { look_up, record, forget_before, clear, take_all }
 
 pub type Histories { pub readonly by_key: Map<Key, History> }
 
@@ -52,6 +54,27 @@ spec fn is_within(presentment: Presentment, cutoff: Moment) -> Bool {
 }
 
 pub fn Histories.clear(edit self) { @by_key.clear() }
+
+// Leaves the ledger empty, for a caller that has no workers to share it with.
+pub fn Histories.take_all(edit self) -> Histories {
+  claim result.by_key == old @by_key
+
+  Histories { by_key: replace(edit @by_key, Map()) }
+}
+
+// Adds the histories that the journal has for the window that starts at `cutoff`, from record
+// `first_unread` on. Returns the number for the next record.
+pub fn read_journal(top: Path, first_unread: Int, cutoff: Moment) -> Int {
+  claim if succeeds {
+    journal.replay(top, first_unread, time.date(cutoff)) returned result
+  }
+
+  journal.replay(top, first_unread, time.date(cutoff), saved => {
+    claim every check in saved.compared { Ledger.record(check.key, check.history) called }
+
+    for check in saved.compared { Ledger.record(check.key, check.history) }
+  })
+}
 
 // Looks up the key and records its new presentment as one step, so that no other worker can act on
 // the same history.

@@ -1,5 +1,6 @@
 // The returns file: a CSV with a row for each time that a check was returned unpaid.
 import csv
+import logging
 import system
 import time
 import ./checks { Key }
@@ -70,6 +71,12 @@ pub fn Returns.of(self, key: Key) -> List<ReturnNotice> {
   claim result == if @by_key.get(key) is some(notices) { notices } else { [] }
 
   @by_key.get(key) else []
+}
+
+pub fn Returns.log_skipped(self) {
+  for line in @skipped {
+    logging.log(:warn, "skipped a return", [("problem", "{line.problem}")], [("line", line.number)])
+  }
 }
 
 // `positions` says where each of `columns` is in the row.

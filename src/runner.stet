@@ -4,11 +4,9 @@ import file_watch
 import io
 import logging
 import tasks
-import time
 import ./config { Config }
 import ./incoming
 import ./intake
-import ./journal
 import ./journal_record { Record }
 import ./ledger { Histories, Ledger }
 import ./pending
@@ -70,7 +68,7 @@ pub fn run(config: Config, watch: Watch) {
   // The watch begins before the first listing, so that no file can land unseen between the two.
   var watcher = file_watch.watch_tree(watch.incoming, [])
   returned = returns_file.parse(io.read(config.returns_path))
-  log_skipped(returned)
+  returned.log_skipped()
   var runner = Runner {
     config,
     watch,
@@ -129,7 +127,7 @@ fn Runner.work_on_ready_files(edit self) {
 
 fn Runner.refresh_returns(edit self) {
   latest = returns_file.parse(io.read(@config.returns_path))
-  if latest.skipped != @returned.skipped { log_skipped(latest) }
+  if latest.skipped != @returned.skipped { latest.log_skipped() }
   @returned = latest
 }
 
@@ -162,7 +160,9 @@ fn Runner.run_batch(edit self, files: [Text]) {
 // clerks have saved since the last turn.
 fn Runner.move_window(edit self, now: Moment) {
   claim before Ledger.forget_before(start) { start == now - (old @config).retention }
-  claim if succeeds { Ledger.forget_before called and journal.replay returned _ }
+  claim if succeeds {
+    Ledger.forget_before called and ledger.read_journal returned _
+  }
 
   cutoff = now - @config.retention
 
@@ -172,28 +172,14 @@ fn Runner.move_window(edit self, now: Moment) {
     @next_number = 1
   }
 
-  @load_new_records(time.date(cutoff))
+  @next_number = ledger.read_journal(@records.top, @next_number, cutoff)
   Ledger.forget_before(cutoff)
   @cutoff = cutoff
-}
-
-fn Runner.load_new_records(edit self, since: time.Date) {
-  @next_number = journal.replay(@records.top, @next_number, since, earlier => {
-    claim every check in earlier.compared { Ledger.record(check.key, check.history) called }
-
-    for check in earlier.compared { Ledger.record(check.key, check.history) }
-  })
 }
 
 fn log_files_left(folder: Path) {
   count = incoming.waiting_count(folder)
   if count > 0 {
     logging.log(:warn, "files weren't ready yet", numbers: [("left", count)])
-  }
-}
-
-pub fn log_skipped(returned: Returns) {
-  for line in returned.skipped {
-    logging.log(:warn, "skipped a return", [("problem", "{line.problem}")], [("line", line.number)])
   }
 }
