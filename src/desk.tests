@@ -7,19 +7,12 @@ import system
 import tasks
 import time
 import server/scenarios {
-  CommandResult, main_host, move_clock, power_loss, read_file, remove_file, run_command,
-  start_command, wait, write_file,
+  CommandResult, move_clock, power_loss, read_file, remove_file, run_command, start_command, wait,
+  write_file,
 }
-import ./main
 import ./office {
-  column, everything_in, item, names_in, open_list, paths_in, run_form, run_once, scan, send_back,
-}
-
-fn in_office(scene: fn()) {
-  scenarios.run(main.main, autostart: false, () => {
-    office.set_up()
-    scene()
-  })
+  column, everything_in, in_office, item, key_in_return, names_in, on_machine, open_list, paths_in,
+  run_form, run_once, scan, send_back,
 }
 
 // Compares these copies of one check, in one batch.
@@ -326,10 +319,10 @@ test "a folder or a link isn't paid in an image's place" with scenarios {
     path = system.any_path("out/{b}")
     remove_file("out/{b}")
     is_link = each(true, false)
-    main_host().run_function(() => {
-      (if is_link { file_details.make_symlink("c", path) } else { io.make_folders(path) }) catch e {
-        panic("not made: {e}")
-      }
+    on_machine(() => if is_link {
+      file_details.make_symlink("c", path)
+    } else {
+      io.make_folders(path)
     })
 
     expect_denied("image", () => pay(b))
@@ -440,7 +433,7 @@ fn write_old_records() {
 
   write_records(days.map(day => "2026-06-{day}T09:00:00Z"), seen)
   for (serial, day) in [(72, "03"), (72, "07"), (72, "11"), (70, "03"), (71, "06")] {
-    office.key_in("021000021,12345,{serial},950.00,NSF,2026-06-{day}T09:00:00Z\n")
+    key_in_return(serial, "2026-06-{day}T09:00:00Z")
   }
 }
 
@@ -476,9 +469,7 @@ const century = "--retention-days 36500"
 
 // Each is a reason and a time. The first is for serial number 70, the next for 71, and so on.
 fn key_in_from_70(returns: [Str]) {
-  for index, cells in returns {
-    office.key_in("021000021,12345,{70 + index},950.00,{cells}\n")
-  }
+  for index, cells in returns { office.key_in("{office.check_cells(70 + index)},{cells}\n") }
 }
 
 test "a check that passed on June 1 passes again by a date or by R01" with scenarios {
@@ -571,7 +562,7 @@ test "records that were written while the clock was put back keep all three paym
       (3, 70, "c", passed_json),
       (4, 70, "d", passed_json),
     ])
-    for year in [1983, 1984] { key_in_from_70(["NSF,{year}-05-28T12:00:00Z"]) }
+    for year in [1983, 1984] { key_in_return(70, "{year}-05-28T12:00:00Z") }
     window = "--retention-days 14600"
     expect open_list(window) == ["b 3 no"]
     expect_denied("three times", () => run_form("--pay {item("b")} --by 'desk 1' {window}"))
@@ -594,7 +585,7 @@ test "a last return that may be cut in its offset or its reason waits for its li
       ("reason,returned_at", "NSF,2026-06-01T14:15:00+05", ":30"),
       ("returned_at,reason", "2026-06-03T10:00:00Z,NSF", " fee refund"),
     )
-    rows = [71, 70].map(serial => "021000021,12345,{serial},950.00,{cells}").join("\n")
+    rows = [71, 70].map(serial => "{office.check_cells(serial)},{cells}").join("\n")
     write_file("returns.csv", "routing,account,serial,amount,{names}\n{rows}")
     expect open_list(century) == ["b70 1 no", "b71 1 yes"]
 
@@ -614,7 +605,7 @@ test "a dated return that's keyed twice allows one more payment" with scenarios 
     move_clock(24h)
     today = time.date(Clock.now())
     for returned_at in ["{today}", each("{today}", time.format(Clock.now()))] {
-      key_in_from_70(["NSF,{returned_at}"])
+      key_in_return(70, returned_at)
     }
 
     for name in ["b", "c"] { present(name) }
@@ -634,24 +625,24 @@ test "a third payment needs a row of another day, or two rows with times" with s
     names = List.filled_by(7, index => "c{70 + index}")
     for index, name in names { seen.push((3, 70 + index, name, unreturned_json)) }
     write_records(["01", "05", "08"].map(day => "2026-06-{day}T09:00:00Z"), seen)
-    for (serial, cells) in [
-      (70, "NSF,2026-06-05"),
-      (70, "R01,2026-06-05"),
-      (71, "NSF,2026-06-05"),
-      (71, "NSF,2026-06-05T08:00:00Z"),
-      (72, "NSF,2026-06-05"),
-      (72, "NSF,2026-06-05T15:00:00Z"),
-      (73, "NSF,2026-06-04T23:30:00-05:00"),
-      (73, "NSF,2026-06-05"),
-      (74, "NSF,2026-06-04"),
-      (74, "NSF,2026-06-05"),
-      (75, "NSF,2026-06-05T08:00:00Z"),
-      (75, "NSF,2026-06-05"),
-      (75, "NSF,2026-06-05T15:00:00Z"),
-      (76, "NSF,2026-06-01"),
-      (76, "NSF,2026-06-01T08:00:00Z"),
+    for (serial, reason, returned_at) in [
+      (70, "NSF", "2026-06-05"),
+      (70, "R01", "2026-06-05"),
+      (71, "NSF", "2026-06-05"),
+      (71, "NSF", "2026-06-05T08:00:00Z"),
+      (72, "NSF", "2026-06-05"),
+      (72, "NSF", "2026-06-05T15:00:00Z"),
+      (73, "NSF", "2026-06-04T23:30:00-05:00"),
+      (73, "NSF", "2026-06-05"),
+      (74, "NSF", "2026-06-04"),
+      (74, "NSF", "2026-06-05"),
+      (75, "NSF", "2026-06-05T08:00:00Z"),
+      (75, "NSF", "2026-06-05"),
+      (75, "NSF", "2026-06-05T15:00:00Z"),
+      (76, "NSF", "2026-06-01"),
+      (76, "NSF", "2026-06-01T08:00:00Z"),
     ] {
-      office.key_in("021000021,12345,{serial},950.00,{cells}\n")
+      key_in_return(serial, returned_at, reason)
     }
 
     expect open_list(century)
@@ -667,7 +658,7 @@ test "a clerk can't use a date before its day, even if the clock has been put ba
     present("a")
     move_clock(24h * 3)
     present("b")
-    key_in_from_70(["R01,{time.date(Clock.now())}"])
+    key_in_return(70, "{time.date(Clock.now())}", "R01")
     move_clock(-24h)
     expect open_list() == ["b 1 no"]
     expect_denied("no return", () => pay(item("b")))
@@ -681,7 +672,7 @@ test "clerks and a watch that act at once use one date once" with scenarios {
   in_office(() => {
     for name in ["a", "b", "c"] { present(name) }
     today = time.date(Clock.now())
-    key_in_from_70(["R01,{today}"])
+    key_in_return(70, "{today}", "R01")
     _ = start_command(office.arguments)
     wait(5s)
 
@@ -812,7 +803,7 @@ test "an image that has been collected isn't handed over again when its payment 
   with_two_payable((b, _) => {
     expect pay(b).exit_code == 0 and collect().size == 2
     office.move_file(paths_in("out/journal")[2], "out/pending.json")
-    main_host().run_function(() => io.remove_tree("out/flagged") catch e { panic("kept: {e}") })
+    on_machine(() => io.remove_tree("out/flagged"))
     expect run_once() == CommandResult {}
     expect collect() == [] and column("decisions", "item") == [b]
   })
@@ -824,9 +815,7 @@ test "an image that a power cut left in both folders is only in passed/ once tha
     expect pay(b).exit_code == 0
     office.move_file(paths_in("out/journal")[2], "out/pending.json")
     (moved, original) = (system.any_path(paths_in("out/passed")[1]), system.any_path("out/{b}"))
-    main_host().run_function(() => {
-      file_details.make_hard_link(moved, original) catch e { panic("not linked: {e}") }
-    })
+    on_machine(() => file_details.make_hard_link(moved, original))
 
     expect run_once().exit_code == 0
     expect names_in("out/passed") == "a b" and names_in("out/flagged") == "c"
@@ -837,9 +826,7 @@ test "a paid image survives a power cut, even if the scanner never synced it" wi
   in_office(() => {
     present("a")
     row = office.return_keyed_late(70)
-    main_host().run_function(() => {
-      io.save("in/b", office.image(70), durable: false) catch e { panic("not saved: {e}") }
-    })
+    on_machine(() => io.save("in/b", office.image(70), durable: false))
 
     expect run_once().exit_code == 0
     office.key_in(row)

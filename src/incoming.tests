@@ -1,33 +1,20 @@
 // These tests run the real main, and send a scan again while it's at work.
+import io
 import sim
-import server/scenarios { main_host, read_file, run_command, start_command, wait, write_file }
-import ./main
-import ./office { image, names_in, paths_in, scan }
-
-fn in_office(scene: fn()) {
-  scenarios.run(main.main, autostart: false, () => {
-    office.set_up()
-    scene()
-  })
-}
+import server/scenarios { read_file, run_command, start_command, wait, write_file }
+import ./office { image, in_office, names_in, on_machine, paths_in, scan }
 
 // The scanner opens the file anew, and writes the first 20 bytes.
 fn begin_again(name: Str, serial: Int) -> io.File {
-  main_host().run_function(() => {
-    {
-      var file = io.open_to_write("in/{name}")
-      file.resize(0)
-      file.add(image(serial)[..20])
-      file
-    } catch e {
-      panic("not begun: {e}")
-    }
+  on_machine(() => {
+    var file = io.open_to_write("in/{name}")
+    file.resize(0)
+    file.add(image(serial)[..20])
+    file
   })
 }
 
-fn write_rest(take file: io.File, serial: Int) {
-  main_host().run_function(() => file.add(image(serial)[20..]) catch e { panic("not added: {e}") })
-}
+fn write_rest(take file: io.File, serial: Int) { on_machine(() => file.add(image(serial)[20..])) }
 
 test "a scan that's sent again while the watch waits for its turn waits until it's whole"
     with scenarios {
@@ -64,8 +51,7 @@ test "a scan that's changed or opened during the wait settles again, and holds u
           write_file("in/a", image(70)[..20])
           none
         }
-        :only_opened => some(main_host()
-          .run_function(() => io.open_to_write("in/a") catch e { panic("shut: {e}") }))
+        :only_opened => some(on_machine(() => io.open_to_write("in/a")))
       }
     })
 

@@ -1,19 +1,14 @@
 // These tests run the real main on journals whose dates are out of order, or that have lost files.
 import io
 import system
-import server/scenarios { CommandResult, main_host, move_clock, remove_file, start_command, wait }
-import ./main
-import ./office { item, names_in, open_list, paths_in, run_form, run_once, scan }
+import time
+import server/scenarios { CommandResult, move_clock, remove_file, start_command, wait }
+import ./office {
+  in_office, item, names_in, on_machine, open_list, paths_in, run_form, run_once, scan,
+}
 
 const window_days = 6
 const window = "--retention-days {window_days}"
-
-fn in_office(scene: fn()) {
-  scenarios.run(main.main, autostart: false, () => {
-    office.set_up()
-    scene()
-  })
-}
 
 // A copy comes in while the clock shows this day. They're all within one window.
 type Day = Int where 0 <= it <= 5
@@ -81,7 +76,7 @@ test "however the clock has moved, a check that's in the window has all of its p
 fn lose(record: Str) {
   remove_file(record)
   folder = system.any_path(record.replace("journal", "passed").trim_suffix(".json"))
-  main_host().run_function(() => io.remove_tree(folder) catch e { panic("kept: {e}") })
+  on_machine(() => io.remove_tree(folder))
 }
 
 fn no_record_of(number: Int) -> Text { "checkwatch: the journal has no record of batch {number}\n" }

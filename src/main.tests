@@ -2,16 +2,11 @@
 import io
 import time
 import server/scenarios {
-  CommandResult, HostProcess, main_host, read_file, remove_file, run_command, start_command,
-  write_file, wait, move_clock,
+  CommandResult, HostProcess, move_clock, read_file, remove_file, run_command, start_command, wait,
+  write_file,
 }
-import ./office { column, image, no_returns, names_in, paths_in, run_once, scan, send_back }
-
-fn in_office(scene: fn()) {
-  scenarios.run(main, autostart: false, () => {
-    office.set_up()
-    scene()
-  })
+import ./office {
+  column, image, in_office, names_in, no_returns, on_machine, paths_in, run_once, scan, send_back,
 }
 
 test "a batch's counts are logged" with scenarios {
@@ -135,7 +130,7 @@ test "half of one check's return doesn't let another check be paid again" with s
 const with_notes = "routing,account,serial,amount,reason,returned_at,note\n"
 
 fn return_now(serial: Int) -> Text {
-  "021000021,12345,{serial},950.00,NSF,{time.format(Clock.now())}"
+  office.return_row(serial, time.format(Clock.now())).trim_end()
 }
 
 test "a row with a note of several lines is one return" with scenarios {
@@ -251,7 +246,7 @@ test "records are replayed by number, even if the clock put their dates out of o
 
 test "a gap in the journal stops the run, even once the paid files are gone" with scenarios {
   with_copies_waiting(journal => {
-    main_host().run_function(() => io.remove_tree("out/passed") catch e { panic("kept: {e}") })
+    on_machine(() => io.remove_tree("out/passed"))
     remove_file(journal[1])
     expect run_once().stderr == "checkwatch: the journal has no record of batch 2\n"
   })
@@ -561,7 +556,7 @@ type LockChange = kept | removed | replaced | restored_with_folder
 
 // Moves the records folder away, and puts a copy of its files in its place.
 fn restore_records() {
-  main_host().run_function(() => io.rename("out", "old") catch e { panic("not moved: {e}") })
+  on_machine(() => io.rename("out", "old"))
   for path in paths_in("old") {
     write_file("out/{path.trim_prefix("old/")}", read_file(path) else panic("it was listed"))
   }
@@ -575,9 +570,7 @@ test "whatever is done to a watch's lock, it and a second run pay a check once" 
     match change {
       :kept => {}
       :removed => remove_file("out/lock")
-      :replaced => main_host().run_function(() => {
-        io.save("out/lock", "") catch e { panic("not saved: {e}") }
-      })
+      :replaced => on_machine(() => io.save("out/lock", ""))
       :restored_with_folder => restore_records()
     }
 
@@ -618,7 +611,7 @@ test "the run ends if the incoming folder goes away" with scenarios {
   in_office(() => {
     process = start_command(office.arguments)
     wait(5s)
-    main_host().run_function(() => io.rename("in", "gone") catch e { panic("not moved: {e}") })
+    on_machine(() => io.rename("in", "gone"))
     expect process.wait_for_exit(1m) == 1
     expect process.stderr() == "checkwatch: \"in\": no such file or folder\n"
   })
@@ -628,7 +621,7 @@ test "a watch whose working folder has been removed says so, and stops" with sce
   in_office(() => {
     process = start_command(office.arguments)
     wait(5s)
-    main_host().run_function(() => io.remove("out/working") catch e { panic("kept: {e}") })
+    on_machine(() => io.remove("out/working"))
     scan("a", 70)
     expect process.wait_for_exit(1m) == 1
     expect process.stderr() == "checkwatch: \"out/working\": no such file or folder\n"
@@ -640,7 +633,7 @@ test "a watch whose records folder has been moved says so" with scenarios {
   in_office(() => {
     process = start_command(office.arguments)
     wait(5s)
-    main_host().run_function(() => io.rename("out", "old") catch e { panic("not moved: {e}") })
+    on_machine(() => io.rename("out", "old"))
     scan("a", 70)
     expect process.wait_for_exit(1m) == 1 and process.stderr().contains("moved or replaced")
   })
@@ -651,11 +644,7 @@ test "whichever folder is removed, a watch compares the next file or says why no
     process = start_command(office.arguments)
     scan_and_wait("a", 70)
     folder = each("passed", "reports", "journal", "working", "")
-    main_host().run_function(() => {
-      io.remove_tree(if folder == "" { "out" } else { "out/{folder}" }) catch e {
-        panic("kept: {e}")
-      }
-    })
+    on_machine(() => io.remove_tree(if folder == "" { "out" } else { "out/{folder}" }))
 
     scan_and_wait("b", 71)
     if folder is "passed" | "reports" {

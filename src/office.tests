@@ -6,6 +6,7 @@ import time
 import server/scenarios {
   CommandResult, main_host, read_file, remove_file, run_command, wait, write_file,
 }
+import ./main
 
 pub const shared_arguments = "--returns returns.csv --records out"
 pub const arguments = "in {shared_arguments}"
@@ -18,16 +19,22 @@ pub fn image(serial: Int, routing: Str = "021000021") -> Text {
 
 pub fn scan(name: Str, serial: Int) { write_file("in/{name}", image(serial)) }
 
-// The records folder has a history, with nothing in it yet.
-pub fn set_up() {
-  write_file("returns.csv", no_returns)
-  make_folder("in")
-  make_folder("out/journal")
+// Runs the scene with no scans, no returns, and a records folder whose history is empty.
+pub fn in_office(scene: fn()) {
+  scenarios.run(main.main, autostart: false, () => {
+    write_file("returns.csv", no_returns)
+    make_folder("in")
+    make_folder("out/journal")
+    scene()
+  })
 }
 
-pub fn make_folder(path: Path) {
-  main_host().run_function(() => io.make_folders(path) catch e { panic("no folder: {e}") })
+// Makes file calls on the office's machine, as another program there would. They have to succeed.
+pub fn on_machine<T: Owned, E: Shown>(calls: fn() -> T fails E) -> T {
+  main_host().run_function(() => calls() catch e { panic("a test's own call failed: {e}") })
 }
+
+pub fn make_folder(path: Path) { on_machine(() => io.make_folders(path)) }
 
 pub fn move_file(from: Str, to: Str) {
   write_file(to, read_file(from) else panic("it was listed"))
@@ -64,30 +71,39 @@ pub fn open_list(more: Str = "") -> List<Text> {
 // Adds a return of this check, with a pause before and after it.
 pub fn send_back(serial: Int, reason: Str = "NSF", pause: Duration = 1h) {
   wait(pause)
-  key_in(return_row(serial, reason))
+  key_in(return_row(serial, time.format(Clock.now()), reason))
   wait(pause)
 }
 
 // The check is returned now, but nobody has put this row in the returns file yet.
 pub fn return_keyed_late(serial: Int) -> Text {
   wait(1s)
-  row = return_row(serial, "NSF")
+  row = return_row(serial, time.format(Clock.now()))
   wait(1s)
   row
 }
 
-fn return_row(serial: Int, reason: Str) -> Text {
-  "021000021,12345,{serial},950.00,{reason},{time.format(Clock.now())}\n"
+// A row of the returns file, with its line ending.
+pub fn return_row(serial: Int, returned_at: Str, reason: Str = "NSF") -> Text {
+  "{check_cells(serial)},{reason},{returned_at}\n"
 }
 
+// The first four cells of a return's row.
+pub fn check_cells(serial: Int) -> Text { "021000021,12345,{serial},950.00" }
+
 pub fn key_in(row: Str) {
-  write_file("returns.csv", ((read_file("returns.csv") else panic("set_up made it")).bytes) + row)
+  rows = read_file("returns.csv") else panic("in_office made it")
+  write_file("returns.csv", rows + row)
+}
+
+pub fn key_in_return(serial: Int, returned_at: Str, reason: Str = "NSF") {
+  key_in(return_row(serial, returned_at, reason))
 }
 
 // Runs the scene while something else has one of the two locks that make a turn.
 pub fn during_another_turn<T: Owned>(scene: fn() -> T) -> T {
   path: Path = if each(true, false) { "out/journal/" } else { "out/turn" }
-  _lock = main_host().run_function(() => io.lock(path) catch e { panic("not locked: {e}") })
+  _lock = on_machine(() => io.lock(path))
   scene()
 }
 
@@ -115,11 +131,7 @@ pub fn files_in(folder: Str) -> List<(Text, Text?)> {
 
 // Returns all that's below a folder, of any kind, to tell whether a run has touched it.
 pub fn everything_in(folder: Path) -> List<(Text, system.Stat)> {
-  entries = main_host().run_function(() => {
-    io.walk(folder, _ => true) catch e { panic("not listed: {e}") }
-  })
-
-  entries.map(entry => (entry.name, entry.stat))
+  on_machine(() => io.walk(folder, _ => true)).map(entry => (entry.name, entry.stat))
 }
 
 // Returns one column of a report, over all days.

@@ -1,8 +1,7 @@
 // Compares the real main with a simple model of the rules for paying and refusing.
 import time
 import server/scenarios { move_clock, start_command, wait }
-import ./main
-import ./office { column, names_in, open_list, run_form, scan }
+import ./office { column, in_office, names_in, open_list, run_form, scan }
 
 const window_days = 6
 const window = "--retention-days {window_days}"
@@ -132,8 +131,7 @@ fn opening(is_dated: Bool) -> List<Event> {
 test "any day's work beside a watch matches a simple model" (events: Events, is_dated: Bool)
     with scenarios {
   set_time_limit(120s)
-  scenarios.run(main.main, autostart: false, () => {
-    office.set_up()
+  in_office(() => {
     command = "{office.arguments} {window}"
     var watch = start_command(command), model = Model {}, unkeyed = List<(Int, Text)>()
     wait(5s)
@@ -154,7 +152,7 @@ test "any day's work beside a watch matches a simple model" (events: Events, is_
           model.keyed_returns.push(ModelReturn { first: step, last: step })
         }
         :todays_date_keyed_in => {
-          office.key_in("021000021,12345,70,950.00,R01,{time.date(Clock.now())}\n")
+          office.key_in_return(70, "{time.date(Clock.now())}", "R01")
           first = model.day * steps_per_day
           model.keyed_returns.push(ModelReturn { first, last: first + steps_per_day - 1 })
         }

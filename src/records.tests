@@ -1,21 +1,21 @@
 // These tests run the real main, and crash it or fail its disk at each step of a batch.
 import file_details
+import io
 import tasks
 import server/scenarios {
   CommandResult, main_host, power_loss, read_file, run_command, start_command, wait, write_file,
 }
 import ./incoming { scans_in }
 import ./intake
-import ./main
 import ./office {
-  column, everything_in, image, make_folder, names_in, paths_in, run_once, scan, send_back,
+  column, everything_in, image, in_office, make_folder, names_in, on_machine, paths_in, run_once,
+  scan, send_back,
 }
 
 // One check has passed. A copy of it, two copies of another and a misread one are waiting. Of those
 // two, the older has the later name.
 fn with_files_waiting(scene: fn()) {
-  scenarios.run(main.main, autostart: false, () => {
-    office.set_up()
+  in_office(() => {
     scan("a70", 70)
     _ = run_once()
     scan("d71", 71)
@@ -75,8 +75,7 @@ test "a file that has been passed stays passed, whatever fails next" with scenar
 
 test "whatever fails, and fails again in recovery, one return allows one payment" with scenarios {
   set_time_limit(120s)
-  scenarios.run(main.main, autostart: false, () => {
-    office.set_up()
+  in_office(() => {
     scan("a", 70)
     _ = run_once()
     send_back(70)
@@ -95,8 +94,7 @@ test "whatever fails, and fails again in recovery, one return allows one payment
 
 test "files that a crash left in working/ are taken up in the order that they landed"
     with scenarios {
-  scenarios.run(main.main, autostart: false, () => {
-    office.set_up()
+  in_office(() => {
     for name in ["b", "a"] {
       write_file("out/working/{name}", image(70))
       wait(1h)
@@ -109,8 +107,7 @@ test "files that a crash left in working/ are taken up in the order that they la
 
 test "the older copy passes even if a power cut undid its move, and kept the newer one's"
     with scenarios {
-  scenarios.run(main.main, autostart: false, () => {
-    office.set_up()
+  in_office(() => {
     scan("b", 70)
     wait(1h)
     write_file("out/working/a", image(70))
@@ -121,8 +118,7 @@ test "the older copy passes even if a power cut undid its move, and kept the new
 }
 
 test "a file that waits in working/ isn't replaced by another of its name" with scenarios {
-  scenarios.run(main.main, autostart: false, () => {
-    office.set_up()
+  in_office(() => {
     scan("a", 70)
     wait(1h)
     write_file("out/working/a", image(71))
@@ -133,11 +129,8 @@ test "a file that waits in working/ isn't replaced by another of its name" with 
 }
 
 test "a passed image survives a power cut, even if the scanner never synced it" with scenarios {
-  scenarios.run(main.main, autostart: false, () => {
-    office.set_up()
-    main_host().run_function(() => {
-      io.save("in/a", image(70), durable: false) catch e { panic("not saved: {e}") }
-    })
+  in_office(() => {
+    on_machine(() => io.save("in/a", image(70), durable: false))
 
     expect run_once().exit_code == 0
     simulate(only: [], () => power_loss())
@@ -147,14 +140,10 @@ test "a passed image survives a power cut, even if the scanner never synced it" 
 
 test "a file that's removed after it was listed is left out of the batch" with scenarios {
   with_files_waiting(() => {
-    taken = main_host().run_function(() => {
-      {
-        listed = scans_in("in").filter(entry => entry.name is "b70" | "c71")
-        io.remove("in/c71")
-        intake.take_in(Records.open("out", is_new: false), "in", listed.reversed())
-      } catch e {
-        panic("not moved: {e}")
-      }
+    taken = on_machine(() => {
+      listed = scans_in("in").filter(entry => entry.name is "b70" | "c71")
+      io.remove("in/c71")
+      intake.take_in(Records.open("out", is_new: false), "in", listed.reversed())
     })
 
     expect taken == ["b70"] and names_in("out/working") == "b70"
@@ -222,8 +211,7 @@ fn Found.put_in_share(self) {
 const on_share = "in --returns returns.csv --records share/books"
 
 test "a history is begun only on request, and a refusal changes nothing" with scenarios {
-  scenarios.run(main.main, autostart: false, () => {
-    office.set_up()
+  in_office(() => {
     found: Found = each(Found.all)
     found.put_in_share()
     is_waiting = each(true, false)
@@ -255,8 +243,7 @@ test "a history is begun only on request, and a refusal changes nothing" with sc
 test "however a first run is interrupted, the next works with the option or without it"
     with scenarios {
   set_time_limit(120s)
-  scenarios.run(main.main, autostart: false, () => {
-    office.set_up()
+  in_office(() => {
     scan("a", 70)
     _ = simulate(() => run_command("{on_share} --once --new-records"))
     if run_command("{on_share} --once").exit_code != 0 {
@@ -272,8 +259,7 @@ test "however a first run is interrupted, the next works with the option or with
 }
 
 test "of two runs that both ask for a new history, one begins it" with scenarios {
-  scenarios.run(main.main, autostart: false, () => {
-    office.set_up()
+  in_office(() => {
     results = simulate(only: [], () => {
       tasks.map_index(2, _ => run_command("{on_share} --once --new-records"))
     })
@@ -284,7 +270,7 @@ test "of two runs that both ask for a new history, one begins it" with scenarios
 
 test "asking for a new history doesn't get round a lost journal" with scenarios {
   with_files_waiting(() => {
-    main_host().run_function(() => io.remove_tree("out/journal") catch e { panic("kept: {e}") })
+    on_machine(() => io.remove_tree("out/journal"))
     expect run_once().stderr.contains("no history")
     for option in ["--new-records", ""] {
       expect run_once(option) == CommandResult {
@@ -302,20 +288,13 @@ type Stray = folder | pipe | broken_link | link_to_scan | link_to_returns
 fn Stray.put_in_working(self, name: Str) {
   make_folder("out/working")
   path: Path = "out/working/{name}"
-  main_host()
-    .run_function(
-      () => {
-        match self {
-          :folder => io.make_folders("{path}/thumbs")
-          :pipe => file_details.make_pipe(path, 0x180)
-          :broken_link => file_details.make_symlink("nowhere", path)
-          :link_to_scan => file_details.make_symlink("../../in/a", path)
-          :link_to_returns => file_details.make_symlink("../../returns.csv", path)
-        }
-      } catch e {
-        panic("not made: {e}")
-      }
-    )
+  on_machine(() => match self {
+    :folder => io.make_folders("{path}/thumbs")
+    :pipe => file_details.make_pipe(path, 0x180)
+    :broken_link => file_details.make_symlink("nowhere", path)
+    :link_to_scan => file_details.make_symlink("../../in/a", path)
+    :link_to_returns => file_details.make_symlink("../../returns.csv", path)
+  })
 }
 
 // Copies of one check, which can be told apart whatever they're called.
@@ -335,8 +314,7 @@ type Stage = waiting | watched | taken_in | sorted_and_pending
 
 test "whatever is in working/, and whenever it came, each scan gets one verdict" with scenarios {
   set_time_limit(120s)
-  scenarios.run(main.main, autostart: false, () => {
-    office.set_up()
+  in_office(() => {
     stage: Stage = each(Stage.all)
     (first, second) = each(("a", "b"), ("a".repeat(255), "b".repeat(255)))
     watch = if stage is :watched { some(start_command(office.arguments)) } else { none }
@@ -373,8 +351,7 @@ test "whatever is in working/, and whenever it came, each scan gets one verdict"
 
 test "whatever fails, a scan whose name a stray has gets one verdict" with scenarios {
   set_time_limit(120s)
-  scenarios.run(main.main, autostart: false, () => {
-    office.set_up()
+  in_office(() => {
     Stray.folder.put_in_working("b")
     write_file("in/b", marked("first"))
     wait(1s)
@@ -389,19 +366,12 @@ test "whatever fails, a scan whose name a stray has gets one verdict" with scena
 
 test "a scan that a power cut left under both its own name and a spare one is compared once"
     with scenarios {
-  scenarios.run(main.main, autostart: false, () => {
-    office.set_up()
+  in_office(() => {
     make_folder("out/working")
     name = each("a", "a_b", "a".repeat(255))
     scan(name, 70)
-    main_host().run_function(() => {
-      file_details.make_hard_link(
-        "in/{name}",
-        "out/working/renamed12_{name.last_bytes(220)}",
-      ) catch e {
-        panic("not linked: {e}")
-      }
-    })
+    spare = "renamed12_{name.last_bytes(220)}"
+    on_machine(() => file_details.make_hard_link("in/{name}", "out/working/{spare}"))
 
     expect run_once().stderr == "info: batch done batch=1 read=1 passed=1 flagged=0 rejected=0\n"
     expect names_in("in") == ""
@@ -410,8 +380,7 @@ test "a scan that a power cut left under both its own name and a spare one is co
 
 test "a scan takes the first spare name that's free, and another scan may have that"
     with scenarios {
-  scenarios.run(main.main, autostart: false, () => {
-    office.set_up()
+  in_office(() => {
     main_host().edit_disk(disk => disk.supports_new_renames = each(true, false))
     for name in ["a", "renamed1_a"] { Stray.folder.put_in_working(name) }
     scan("a", 70)

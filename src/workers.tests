@@ -67,7 +67,7 @@ test "in any mix of files and order of workers, each gets its one verdict" (pile
     Fs.files["working/{files[index]}"] = paper.contents().into_bytes()
   }
 
-  bounce = "{no_returns}021000021,12345,72,950.00,NSF,1970-01-01T01:30:00Z\n"
+  bounce = no_returns + office.return_row(72, "1970-01-01T01:30:00Z")
   items = simulate(only: [], () => compare_files(files, 2, bounce)).items()
 
   expect items.map(item => item.file).sorted() == files.sorted()
