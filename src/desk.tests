@@ -14,6 +14,7 @@ import ./office {
   column, everything_in, in_office, item, key_in_return, names_in, on_machine, open_list, paths_in,
   run_form, run_once, scan, send_back,
 }
+import ./saved_records { batch_at, century, flagged, passed, write_records }
 
 // Compares these copies of one check, in one batch.
 fn present(names: Str, serial: Int = 70) {
@@ -27,7 +28,8 @@ fn refuse(path: Str, more: Str = "") -> CommandResult {
   run_form("--refuse {path} --by Ann {more}".trim())
 }
 
-// The command exits with 1, has just these of the ticket's words, and leaves all as it was.
+// The command exits with 1, has just these of the words that scripts go by, and leaves all as it
+// was.
 fn expect_denied(words: Str, command: fn() -> CommandResult) {
   before = office.files_in("out")
   denied = command()
@@ -198,12 +200,12 @@ test "nothing but an item that was flagged within the window is open" with scena
     move_clock(24h * 179)
     present("d")
     move_clock(24h * 2)
-    passed = paths_in("out/passed")[0].trim_prefix("out/")
+    first = paths_in("out/passed")[0].trim_prefix("out/")
     path = each(
       item("b"),
       item("c"),
-      passed,
-      passed.replace("passed", "flagged"),
+      first,
+      first.replace("passed", "flagged"),
       "d",
       "out/{item("d")}",
       "''",
@@ -379,69 +381,30 @@ test "payments from after the clock was put back count while their check is in t
   })
 }
 
-const passed_json = `"passed"`
-const unreturned_json = `{"flagged":"not_returned"}`
+// Check 70 has two payable copies, 71 was returned only after its copy, and 72 has passed three
+// times.
+fn write_june_records() {
+  write_records([
+    batch_at("2026-06-01T09:00:00Z", [passed("a70", 70), passed("a71", 71), passed("a72", 72)]),
+    batch_at("2026-06-05T09:00:00Z", [
+      flagged("b70", 70),
+      flagged("c70", 70),
+      flagged("b71", 71),
+      passed("b72", 72),
+    ]),
+    batch_at("2026-06-09T09:00:00Z", [passed("c72", 72)]),
+    batch_at("2026-06-13T09:00:00Z", [flagged("again72", 72, "limit_reached")]),
+  ])
 
-// Writes a batch for each time. Each of `seen` has its batch, serial number, file and verdict.
-fn write_records(times: [Text], seen: [(Int, Int, Str, Str)]) {
-  for number in 1..=times.size {
-    name = "{times[number - 1].cut('T').0}_00000{number}"
-    var serials = List<Int>()
-    for (_, serial, file, verdict) in seen.filter(each => each.0 == number) {
-      folder = if verdict == passed_json { "passed" } else { "flagged" }
-      write_file("out/{folder}/{name}/{file}", office.image(serial))
-      serials.push_unique(serial)
-    }
-
-    compared = serials.map(serial => {
-      history = seen
-        .filter(each => each.1 == serial and each.0 <= number)
-        .map(((batch, _, file, verdict)) => {
-          at = times[batch - 1]
-          "\{\"sighting\":\{\"batch\":{batch},\"file\":\"{file}\",\"at\":\"{at}\"},\"verdict\":{verdict}}"
-        })
-
-      key = `{"routing":"021000021","account":"12345","serial":"N","amount":950.00}`.replace(
-        "N",
-        "{serial}",
-      )
-      "\{\"key\":{key},\"history\":\{\"presentments\":[{history.join(",")}]}}"
-    })
-
-    start = "\"number\":{number},\"at\":\"{times[number - 1]}\""
-    write_file(
-      "out/journal/{name}.json",
-      "\{{start},\"compared\":[{compared.join(",")}],\"rejected\":[]}",
-    )
-  }
-}
-
-// The ticket's cases begin with these records, which the release before it wrote.
-fn write_old_records() {
-  days = ["01", "05", "09", "13"]
-  seen: List<(Int, Int, Str, Str)> = [
-    (1, 70, "a70", passed_json),
-    (1, 71, "a71", passed_json),
-    (1, 72, "a72", passed_json),
-    (2, 70, "b70", unreturned_json),
-    (2, 70, "c70", unreturned_json),
-    (2, 71, "b71", unreturned_json),
-    (2, 72, "b72", passed_json),
-    (3, 72, "c72", passed_json),
-    (4, 72, "again72", `{"flagged":"limit_reached"}`),
-  ]
-
-  write_records(days.map(day => "2026-06-{day}T09:00:00Z"), seen)
   for (serial, day) in [(72, "03"), (72, "07"), (72, "11"), (70, "03"), (71, "06")] {
     key_in_return(serial, "2026-06-{day}T09:00:00Z")
   }
 }
 
-test "items from before this change are listed, paid and refused" with scenarios {
+test "saved items that have no decision are listed, paid and refused" with scenarios {
   in_office(() => {
-    write_old_records()
-    window = "--retention-days 36500"
-    expect run_form("--list-open {window}").stdout == heading + """
+    write_june_records()
+    expect run_form("--list-open {century}").stdout == heading + """
       "flagged/2026-06-05_000002/b70","'021000021","12345","70","950.00","2026-06-05T09:00:00.000Z","1","yes"
       "flagged/2026-06-05_000002/b71","'021000021","12345","71","950.00","2026-06-05T09:00:00.000Z","1","no"
       "flagged/2026-06-05_000002/c70","'021000021","12345","70","950.00","2026-06-05T09:00:00.000Z","1","yes"
@@ -450,22 +413,20 @@ test "items from before this change are listed, paid and refused" with scenarios
       """
 
     (b71, c70) = (item("b71"), item("c70"))
-    (desk1, desk2) = ("--by 'desk 1' {window}", "--by 'desk 2' {window}")
+    (desk1, desk2) = ("--by 'desk 1' {century}", "--by 'desk 2' {century}")
     expect_denied("no return", () => run_form("--pay {b71} {desk1}"))
     expect_denied("three times", () => run_form("--pay {item("again72")} {desk1}"))
     expect run_form("--pay {c70} {desk1} --note 'the return was keyed late'")
       == CommandResult { stdout: "paid {c70}\n" }
     expect_denied("already paid", () => run_form("--refuse {c70} {desk2}"))
     expect run_form("--refuse {b71} {desk2}") == CommandResult { stdout: "refused {b71}\n" }
-    expect open_list(window) == ["b70 2 no", "again72 3 no"]
+    expect open_list(century) == ["b70 2 no", "again72 3 no"]
 
     for serial in [70, 71] { scan("d{serial}", serial) }
-    expect run_once(window).stderr.contains("read=2 passed=1 flagged=1 rejected=0")
-    expect open_list(window) == ["b70 2 no", "again72 3 no", "d70 2 no"]
+    expect run_once(century).stderr.contains("read=2 passed=1 flagged=1 rejected=0")
+    expect open_list(century) == ["b70 2 no", "again72 3 no", "d70 2 no"]
   })
 }
-
-const century = "--retention-days 36500"
 
 // Each is a reason and a time. The first is for serial number 70, the next for 71, and so on.
 fn key_in_from_70(returns: [Str]) {
@@ -491,37 +452,27 @@ test "a check that passed on June 1 passes again by a date or by R01" with scena
         "b70 b71",
       ),
     )
-    names = List.filled_by(returns.size, index => "a{70 + index}")
-    write_records(
-      ["2026-06-01T09:00:00Z"],
-      List.filled_by(returns.size, index => (1, 70 + index, names[index][..], passed_json[..])),
-    )
+    firsts = List.filled_by(returns.size, index => passed("a{70 + index}", 70 + index))
+    write_records([batch_at("2026-06-01T09:00:00Z", firsts)])
     key_in_from_70(returns)
     for serial in 70..70 + returns.size { scan("b{serial}", serial) }
 
     count = passed_again.words().count()
     counts = "read={returns.size} passed={count} flagged={returns.size - count} rejected=0"
     expect run_once(century) == CommandResult { stderr: "info: batch done batch=2 {counts}\n" }
-    expect names_in("out/passed") == "{names.join(" ")} {passed_again}".trim()
+    expect names_in("out/passed")
+      == "{firsts.map(each => each.file).join(" ")} {passed_again}".trim()
   })
 }
 
 test "a day that doesn't exist, a date with slashes and a time with no zone are skipped"
     with scenarios {
   in_office(() => {
-    write_records(
-      ["2026-06-01T09:00:00Z", "2026-07-05T09:00:00Z"],
-      [
-        (1, 70, "a70", passed_json),
-        (1, 71, "a71", passed_json),
-        (1, 72, "a72", passed_json),
-        (1, 73, "a73", passed_json),
-        (2, 70, "b70", unreturned_json),
-        (2, 71, "b71", unreturned_json),
-        (2, 72, "b72", unreturned_json),
-        (2, 73, "b73", unreturned_json),
-      ],
-    )
+    serials = [70, 71, 72, 73]
+    write_records([
+      batch_at("2026-06-01T09:00:00Z", serials.map(serial => passed("a{serial}", serial))),
+      batch_at("2026-07-05T09:00:00Z", serials.map(serial => flagged("b{serial}", serial))),
+    ])
     key_in_from_70([
       "NSF,2026-06-31", "NSF,06/03/2026", "NSF,2026-06-03T10:00:00", "NSF,2026-06-30",
     ])
@@ -530,18 +481,17 @@ test "a day that doesn't exist, a date with slashes and a time with no zone are 
   })
 }
 
-test "an item from before dates counted is payable by one, to the edges of its day" with scenarios {
+test "a saved item is payable by a date, to the edges of its day" with scenarios {
   in_office(() => {
-    times: List<Text> = ["06-01T23:59:59", "06-02T00:00:00", "06-04T23:59:59", "06-05T00:00:00"]
-    write_records(times.map(at => "2026-{at}Z"), [
-      (1, 70, "a70", passed_json),
-      (1, 72, "a72", passed_json),
-      (1, 73, "a73", passed_json),
-      (2, 71, "a71", passed_json),
-      (3, 70, "b70", unreturned_json),
-      (3, 71, "b71", unreturned_json),
-      (3, 72, "b72", unreturned_json),
-      (4, 73, "b73", unreturned_json),
+    write_records([
+      batch_at("2026-06-01T23:59:59Z", [passed("a70", 70), passed("a72", 72), passed("a73", 73)]),
+      batch_at("2026-06-02T00:00:00Z", [passed("a71", 71)]),
+      batch_at("2026-06-04T23:59:59Z", [
+        flagged("b70", 70),
+        flagged("b71", 71),
+        flagged("b72", 72),
+      ]),
+      batch_at("2026-06-05T00:00:00Z", [flagged("b73", 73)]),
     ])
     key_in_from_70(["R01,2026-06-01", "R01,2026-06-01", "R01,2026-06-05", "R01,2026-06-05"])
     expect open_list(century) == ["b70 1 yes", "b71 1 no", "b72 1 no", "b73 1 yes"]
@@ -556,11 +506,11 @@ test "an item from before dates counted is payable by one, to the edges of its d
 test "records that were written while the clock was put back keep all three payments"
     with scenarios {
   in_office(() => {
-    write_records(["1982", "1994", "1983", "1984"].map(year => "{year}-06-01T09:00:00Z"), [
-      (1, 70, "a", passed_json),
-      (2, 70, "b", unreturned_json),
-      (3, 70, "c", passed_json),
-      (4, 70, "d", passed_json),
+    write_records([
+      batch_at("1982-06-01T09:00:00Z", [passed("a", 70)]),
+      batch_at("1994-06-01T09:00:00Z", [flagged("b", 70)]),
+      batch_at("1983-06-01T09:00:00Z", [passed("c", 70)]),
+      batch_at("1984-06-01T09:00:00Z", [passed("d", 70)]),
     ])
     for year in [1983, 1984] { key_in_return(70, "{year}-05-28T12:00:00Z") }
     window = "--retention-days 14600"
@@ -572,15 +522,10 @@ test "records that were written while the clock was put back keep all three paym
 test "a last return that may be cut in its offset or its reason waits for its line ending"
     with scenarios {
   in_office(() => {
-    write_records(
-      ["2026-06-01T09:00:00Z", "2026-06-05T09:00:00Z"],
-      [
-        (1, 70, "a70", passed_json),
-        (1, 71, "a71", passed_json),
-        (2, 70, "b70", unreturned_json),
-        (2, 71, "b71", unreturned_json),
-      ],
-    )
+    write_records([
+      batch_at("2026-06-01T09:00:00Z", [passed("a70", 70), passed("a71", 71)]),
+      batch_at("2026-06-05T09:00:00Z", [flagged("b70", 70), flagged("b71", 71)]),
+    ])
     (names, cells, rest) = each(
       ("reason,returned_at", "NSF,2026-06-01T14:15:00+05", ":30"),
       ("returned_at,reason", "2026-06-03T10:00:00Z,NSF", " fee refund"),
@@ -616,15 +561,13 @@ test "a dated return that's keyed twice allows one more payment" with scenarios 
 
 test "a third payment needs a row of another day, or two rows with times" with scenarios {
   in_office(() => {
-    var seen = List<(Int, Int, Str, Str)>()
-    for serial in 70..=76 {
-      seen.push((1, serial, "a", passed_json))
-      if serial < 76 { seen.push((2, serial, "b", passed_json)) }
-    }
-
-    names = List.filled_by(7, index => "c{70 + index}")
-    for index, name in names { seen.push((3, 70 + index, name, unreturned_json)) }
-    write_records(["01", "05", "08"].map(day => "2026-06-{day}T09:00:00Z"), seen)
+    // Each check has been paid twice, but for 76.
+    serials = [70, 71, 72, 73, 74, 75, 76]
+    write_records([
+      batch_at("2026-06-01T09:00:00Z", serials.map(serial => passed("a", serial))),
+      batch_at("2026-06-05T09:00:00Z", serials[..6].map(serial => passed("b", serial))),
+      batch_at("2026-06-08T09:00:00Z", serials.map(serial => flagged("c{serial}", serial))),
+    ])
     for (serial, reason, returned_at) in [
       (70, "NSF", "2026-06-05"),
       (70, "R01", "2026-06-05"),
