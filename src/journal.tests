@@ -4,7 +4,8 @@ import system
 import time
 import server/scenarios { CommandResult, move_clock, remove_file, start_command, wait }
 import ./office {
-  in_office, item, names_in, on_machine, open_list, paths_in, run_form, run_once, scan,
+  in_office, item, names_in, on_machine, open_list, paths_in, present, present_before_return,
+  refuse, run_form, run_once, scan,
 }
 
 const window_days = 6
@@ -185,5 +186,36 @@ test "a watch stops at the loss of the newest batch, if it has seen that batch" 
     lose(paths_in("out/journal")[1])
     scan("b", 71)
     expect watch.wait_for_exit(5s) == 1 and watch.stderr().ends_with(no_record_of(2))
+  })
+}
+
+test "a refusal whose record is lost stops a watch and a clerk" with scenarios {
+  in_office(() => {
+    present("a b")
+    watch = start_command(office.arguments)
+    wait(5s)
+    expect refuse(item("b")).exit_code == 0
+    remove_file(paths_in("out/journal")[1])
+
+    scan("c", 70)
+    lost = "checkwatch: the journal has no record of batch 2\n"
+    expect watch.wait_for_exit(5s) == 1 and watch.stderr() == lost
+    expect refuse(item("b")) == CommandResult { exit_code: 1, stderr: lost }
+  })
+}
+
+test "a payment keeps its check in the window, once the batches before it are archived"
+    with scenarios {
+  in_office(() => {
+    present("a")
+    present_before_return("b")
+    move_clock(24h * 179)
+    form = each("--pay", "--refuse")
+    expect run_form("{form} {item("b")} --by Ann").exit_code == 0
+
+    move_clock(24h * 179)
+    for path in paths_in("out/journal")[..2] { remove_file(path) }
+    present("c")
+    expect open_list() == if form == "--pay" { ["c 2 no"] } else { [] }
   })
 }

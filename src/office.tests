@@ -147,3 +147,32 @@ pub fn column(report: Str, name: Str) -> List<Text> {
 
   cells
 }
+
+// Compares these copies of one check, in one batch.
+pub fn present(names: Str, serial: Int = 70) {
+  for name in names.words() { scan(name, serial) }
+  expect run_once().exit_code == 0
+}
+
+// These copies come back before the check's return is in the file.
+pub fn present_before_return(names: Str) {
+  row = return_keyed_late(70)
+  present(names)
+  key_in(row)
+}
+
+pub fn pay(path: Str) -> CommandResult { run_form("--pay {path} --by Ann") }
+
+pub fn refuse(path: Str, more: Str = "") -> CommandResult {
+  run_form("--refuse {path} --by Ann {more}".trim())
+}
+
+// The command exits with 1, has just these of the words that scripts go by, and leaves all as it
+// was.
+pub fn expect_denied(words: Str, command: fn() -> CommandResult) {
+  before = files_in("out")
+  denied = command()
+  expect denied.exit_code == 1 and denied.stdout == "" and files_in("out") == before
+  all_words = ["already paid", "already refused", "not open", "three times", "no return", "image"]
+  expect all_words.filter(each => denied.stderr.contains(each)) == [words]
+}
