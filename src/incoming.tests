@@ -1,8 +1,8 @@
-// These tests run the real main, and send a scan again while it's at work.
+// These tests run the real main on what a scanner leaves in the incoming folder, or sends again.
 import io
 import sim
 import server/scenarios { read_file, run_command, start_command, wait, write_file }
-import ./office { image, in_office, names_in, on_machine, paths_in, scan }
+import ./office { image, in_office, names_in, no_returns, on_machine, paths_in, run_once, scan }
 
 // The scanner opens the file anew, and writes the first 20 bytes.
 fn begin_again(name: Str, serial: Int) -> io.File {
@@ -97,5 +97,62 @@ test "wherever a run is paused before it moves a scan, one that's begun again is
 
     // Nothing keeps the scanner out during the move, which opens both folders and then renames.
     expect passed.size > 10 and passed[..passed.size - 3].all(has_passed => has_passed)
+  })
+}
+
+test "temporary files and folders are left where they are" with scenarios {
+  in_office(() => {
+    for name in [".a", "b.part", "c.tmp", "d~", "e/f", "g"] { scan(name, 70) }
+    _ = run_once()
+    expect names_in("in") == ".a b.part c.tmp d~ f" and names_in("out/passed") == "g"
+  })
+}
+
+test "a file that's still growing is left for later" with scenarios {
+  in_office(() => {
+    write_file("in/a", "routing: 021")
+    process = start_command("{office.arguments} --once")
+    wait(500ms)
+    scan("a", 70)
+    expect process.wait_for_exit(1m) == 0 and names_in("in") == "a"
+    expect process.stderr() == "warn: files weren't ready yet left=1\n"
+  })
+}
+
+test "files are taken up in the order that they landed" with scenarios {
+  in_office(() => {
+    for name in ["b", "a"] {
+      scan(name, 70)
+      wait(1s)
+    }
+
+    _ = run_once("--workers 1")
+    expect names_in("out/passed") == "b"
+  })
+}
+
+test "the incoming folder can't hold the records or the returns, or be among them" with scenarios {
+  in_office(() => {
+    write_file("in/returns.csv", no_returns)
+    refused = run_command(
+      each(
+        "in --returns in/returns.csv --records out",
+        "in --returns returns.csv --records in",
+        "in --returns returns.csv --records in/out",
+        "in --returns returns.csv --records .",
+      )
+    )
+    expect refused.exit_code == 2 and refused.stderr.contains("keep INCOMING apart")
+    expect names_in("in") == "returns.csv"
+  })
+}
+
+test "the run ends if the incoming folder goes away" with scenarios {
+  in_office(() => {
+    process = start_command(office.arguments)
+    wait(5s)
+    on_machine(() => io.rename("in", "gone"))
+    expect process.wait_for_exit(1m) == 1
+    expect process.stderr() == "checkwatch: \"in\": no such file or folder\n"
   })
 }

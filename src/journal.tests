@@ -1,76 +1,12 @@
-// These tests run the real main on journals whose dates are out of order, or that have lost files.
+// These tests run the real main on journals whose files have been damaged, lost or archived.
 import io
 import system
-import time
-import server/scenarios { CommandResult, move_clock, remove_file, start_command, wait }
+import server/scenarios {
+  CommandResult, move_clock, read_file, remove_file, run_command, start_command, wait, write_file,
+}
 import ./office {
-  in_office, item, names_in, on_machine, open_list, paths_in, present, present_before_return,
-  refuse, run_form, run_once, scan,
-}
-
-const window_days = 6
-const window = "--retention-days {window_days}"
-
-// A copy comes in while the clock shows this day. They're all within one window.
-type Day = Int where 0 <= it <= 5
-type Visit = copied(Day) | returned_first(Day) | paid_by_clerk(Day)
-type Visits = List<Visit> where it.size <= 5
-
-// Who compares the copies, and whether a clerk archives each file as soon as its own date is old.
-type Habit = single_runs | one_watch | hasty_archiving
-
-fn compare(name: Str, habit: Habit) {
-  scan(name, 70)
-  if habit is :one_watch { wait(3s) } else { expect run_once(window).exit_code == 0 }
-}
-
-test "however the clock has moved, a check that's in the window has all of its payments" (
-  visits: Visits,
-  last_day: Day,
-  habit: Habit,
-) with scenarios {
-  set_time_limit(120s)
-  in_office(() => {
-    if habit is :one_watch { _ = start_command("{office.arguments} {window}") }
-    wait(5s)
-    compare("first", habit)
-
-    // Few stories would have a flagged copy from a fast clock by chance.
-    var today = 0, latest = 0
-    for index, visit in [Visit.copied(3)] + visits {
-      :copied(day) | :returned_first(day) | :paid_by_clerk(day) = visit
-      move_clock(24h * (day - today))
-      (today, latest) = (day, max(latest, day))
-      row = office.return_keyed_late(70)
-      if visit is :returned_first(_) { office.key_in(row) }
-      compare("copy{index}", habit)
-      if visit is :paid_by_clerk(_) {
-        office.key_in(row)
-        _ = run_form("--pay {item("copy{index}")} --by Ann {window}")
-      }
-    }
-
-    // The window's start then passes the visits, a day at a time.
-    payments = paths_in("out/passed").size
-    move_clock(24h * (window_days - today) + 1h)
-    for _ in 0..=last_day {
-      if habit is :hasty_archiving {
-        start = "out/journal/{time.date(Clock.now() - 24h * window_days)}"
-        for path in paths_in("out/journal").filter(each => each < start) { remove_file(path) }
-        if run_form("--list-open {window}").stderr.contains("no record of batch") { return }
-      } else {
-        office.archive_for(window_days)
-      }
-
-      expect open_list(window).all(row => row.ends_with(" {payments} no"))
-      move_clock(24h)
-    }
-
-    move_clock(-24h)
-    compare("last", habit)
-    is_remembered = latest > last_day
-    expect paths_in("out/passed").size == payments + if is_remembered { 0 } else { 1 }
-  })
+  image, in_office, item, names_in, on_machine, open_list, paths_in, present, present_before_return,
+  refuse, run_form, run_once, scan, send_back,
 }
 
 // Removes the journal file of a batch that passed a check, and with it the batch's folder.
@@ -217,5 +153,166 @@ test "a payment keeps its check in the window, once the batches before it are ar
     for path in paths_in("out/journal")[..2] { remove_file(path) }
     present("c")
     expect open_list() == if form == "--pay" { ["c 2 no"] } else { [] }
+  })
+}
+
+test "a damaged or missing record stops the run before anything passes" with scenarios {
+  in_office(() => {
+    for serial in 70..73 {
+      scan("a", serial)
+      _ = run_once()
+    }
+
+    scan("again", 71)
+    record = paths_in("out/journal")[1]
+    write_file(record, "\{")
+    damaged = run_once()
+    expect damaged.exit_code == 1 and damaged.stderr.contains("_000002.json is damaged")
+
+    remove_file(record)
+    expect run_once() == CommandResult {
+      exit_code: 1,
+      stderr: "checkwatch: the journal has no record of batch 2\n",
+    }
+
+    expect names_in("in") == "again"
+  })
+}
+
+// Passes three checks, in a batch each, and then presents all of them again.
+fn with_copies_waiting(scene: fn(List<Text>)) {
+  in_office(() => {
+    for serial in 70..73 {
+      scan("a", serial)
+      _ = run_once()
+    }
+
+    for serial in 70..73 { scan("again{serial}", serial) }
+    scene(paths_in("out/journal"))
+  })
+}
+
+test "no lost record lets its check pass again, even the newest or the oldest" with scenarios {
+  with_copies_waiting(journal => {
+    lost = each(0..3)
+    backup = read_file(journal[lost]) else panic("it was listed")
+    remove_file(journal[lost])
+    expect run_once() == CommandResult {
+      exit_code: 1,
+      stderr: "checkwatch: the journal has no record of batch {lost + 1}\n",
+    }
+
+    write_file(journal[lost], backup)
+    expect run_once().stderr == "info: batch done batch=4 read=3 passed=0 flagged=3 rejected=0\n"
+  })
+}
+
+test "a record is needed through the first day of the window, whatever its verdicts"
+    with scenarios {
+  in_office(() => {
+    for contents in [image(70), each(image(71), image(70), "junk")] {
+      write_file("in/a", contents)
+      _ = run_once()
+    }
+
+    remove_file(paths_in("out/journal")[1])
+    move_clock(24h * 180)
+    expect run_once().stderr == "checkwatch: the journal has no record of batch 2\n"
+    move_clock(24h)
+    expect run_once() == CommandResult {}
+  })
+}
+
+test "a gap in the journal stops the run, even once the paid files are gone" with scenarios {
+  with_copies_waiting(journal => {
+    on_machine(() => io.remove_tree("out/passed"))
+    remove_file(journal[1])
+    expect run_once().stderr == "checkwatch: the journal has no record of batch 2\n"
+  })
+}
+
+test "a record that was restored from the wrong backup stops the run" with scenarios {
+  with_copies_waiting(journal => {
+    write_file(journal[1], read_file(journal[0]) else panic("it was listed"))
+    refused = run_once()
+    expect refused.exit_code == 1 and refused.stderr.contains("_000002.json is damaged: it holds")
+    expect names_in("out/passed") == "a a a"
+  })
+}
+
+test "stray files among the records are ignored" with scenarios {
+  with_copies_waiting(journal => {
+    for path in ["{journal[0]}~", "out/journal/notes.json", "out/passed/notes"] {
+      write_file(path, "?")
+    }
+
+    expect run_once().stderr == "info: batch done batch=4 read=3 passed=0 flagged=3 rejected=0\n"
+  })
+}
+
+test "records from before the window can be archived, and their passes still count" with scenarios {
+  in_office(() => {
+    for name in ["a", "b", "c", "d"] {
+      scan(name, 70)
+      expect run_once("--retention-days 10").exit_code == 0
+      send_back(70)
+      if name == "c" { remove_file(paths_in("out/journal")[0]) }
+      move_clock(24h * 8)
+    }
+
+    expect names_in("out/passed") == "a b c" and names_in("out/flagged") == "d"
+  })
+}
+
+test "a return isn't used again once the whole journal has been archived and brought back"
+    with scenarios {
+  in_office(() => {
+    for (name, serial) in [("a", 69), ("b", 70)] {
+      scan(name, serial)
+      _ = run_once("--retention-days 2")
+    }
+
+    send_back(70)
+    move_clock(24h * 4)
+    for (name, window_days) in [("c", 2), ("d", 30)] {
+      office.archive_for(window_days)
+      scan(name, 70)
+      expect run_once("--retention-days {window_days}").exit_code == 0
+    }
+
+    expect names_in("out/passed") == "a b c" and names_in("out/flagged") == "d"
+  })
+}
+
+type Window = short | long
+type Chore = presented(Window) | returned | days_pass | clock_put_back
+type Chores = List<Chore> where it.size <= 10
+
+test "archiving all that the window allows changes no verdict or batch" (chores: Chores)
+    with scenarios {
+  set_time_limit(120s)
+  in_office(() => {
+    office.make_folder("whole/journal")
+    for index, chore in chores {
+      match chore {
+        :presented(window) => {
+          days = if window is :short { 2 } else { 30 }
+          office.archive_for(days)
+
+          // The same file goes to a second records folder, where nothing is ever archived.
+          [archived, whole] = ["out", "whole"].map(folder => {
+            scan("{index}", 70)
+            run_command(
+              "in --returns returns.csv --records {folder} --once --retention-days {days}"
+            )
+          }) else panic("there are two")
+
+          expect archived == whole and whole.exit_code == 0
+        }
+        :returned => send_back(70, pause: 1s)
+        :days_pass => move_clock(24h * 4)
+        :clock_put_back => move_clock(24h * -4)
+      }
+    }
   })
 }

@@ -4,7 +4,8 @@ import io
 import system
 import time
 import server/scenarios {
-  CommandResult, main_host, read_file, remove_file, run_command, wait, write_file,
+  CommandResult, HostProcess, main_host, read_file, remove_file, run_command, start_command, wait,
+  write_file,
 }
 import ./main
 
@@ -175,4 +176,40 @@ pub fn expect_denied(words: Str, command: fn() -> CommandResult) {
   expect denied.exit_code == 1 and denied.stdout == "" and files_in("out") == before
   all_words = ["already paid", "already refused", "not open", "three times", "no return", "image"]
   expect all_words.filter(each => denied.stderr.contains(each)) == [words]
+}
+
+// Runs the scene while the command is watching, and then stops it.
+pub fn while_watching(scene: fn(HostProcess)) {
+  in_office(() => {
+    process = start_command(arguments)
+    wait(5s)
+    scene(process)
+    process.signal(:term)
+    expect process.wait_for_exit(1s) == 143
+  })
+}
+
+// This is far less than the time between polls, so only the watch can have noticed the file.
+pub fn scan_and_wait(name: Str, serial: Int) {
+  scan(name, serial)
+  wait(3s)
+}
+
+// One check has passed. A copy of it, two copies of another and a misread one are waiting. Of those
+// two, the older has the later name.
+pub fn with_files_waiting(scene: fn()) {
+  in_office(() => {
+    scan("a70", 70)
+    _ = run_once()
+    scan("d71", 71)
+    wait(1s)
+    for (name, serial) in [("b70", 70), ("c71", 71)] { scan(name, serial) }
+    write_file("in/e", image(72, routing: "021000022"))
+    scene()
+  })
+}
+
+// Adds up one column of batches.csv.
+pub fn total(name: Str) -> Int {
+  column("batches", name).sum(cell => cell.to_int() else panic("a count"))
 }

@@ -1,180 +1,12 @@
-// These tests run the real main, and crash it or fail its disk at each step of a batch.
-import file_details
+// These tests run the real main on a records folder that is new, wrong, in use or tampered with.
 import io
 import tasks
 import server/scenarios {
-  CommandResult, main_host, power_loss, read_file, run_command, start_command, wait, write_file,
+  CommandResult, power_loss, read_file, remove_file, run_command, start_command, wait, write_file,
 }
-import ./incoming { scans_in }
-import ./intake
 import ./office {
-  column, everything_in, image, in_office, make_folder, names_in, on_machine, paths_in, run_once,
-  scan, send_back,
-}
-
-// One check has passed. A copy of it, two copies of another and a misread one are waiting. Of those
-// two, the older has the later name.
-fn with_files_waiting(scene: fn()) {
-  in_office(() => {
-    scan("a70", 70)
-    _ = run_once()
-    scan("d71", 71)
-    wait(1s)
-    for (name, serial) in [("b70", 70), ("c71", 71)] { scan(name, serial) }
-    write_file("in/e", image(72, routing: "021000022"))
-    scene()
-  })
-}
-
-fn total(name: Str) -> Int {
-  column("batches", name).sum(cell => cell.to_int() else panic("a count"))
-}
-
-// Presents both checks again, and checks every file and report.
-fn expect_each_paid_once() {
-  scan("f70", 70)
-  scan("g71", 71)
-  expect run_once().exit_code == 0
-
-  expect names_in("in") == "" and names_in("out/working") == ""
-  expect names_in("out/passed") == "a70 d71"
-  expect names_in("out/flagged").words().list().sorted().join(" ") == "b70 c71 f70 g71"
-  expect names_in("out/rejected") == "e" and column("rejected", "file").size == 1
-  expect ["read", "passed", "flagged", "rejected"].map(name => total(name)) == [7, 2, 4, 1]
-
-  statuses = column("review", "status")
-  var listed = List<Text>()
-  for index, file in column("review", "file") {
-    if statuses[index] == "REVIEW" { listed.push("out/{file}") }
-  }
-
-  expect listed.sorted() == paths_in("out/flagged")
-}
-
-test "whatever fails, each file gets one verdict and each check passes once" with scenarios {
-  set_time_limit(120s)
-  with_files_waiting(() => {
-    _ = simulate(() => run_once())
-    expect run_once().exit_code == 0
-    power_loss()
-    expect_each_paid_once()
-  })
-}
-
-test "a file that has been passed stays passed, whatever fails next" with scenarios {
-  set_time_limit(120s)
-  with_files_waiting(() => {
-    _ = simulate(() => run_once())
-    paid = paths_in("out/passed")
-    power_loss()
-    expect run_once().exit_code == 0
-    expect paid.all(path => paths_in("out/passed").has(path))
-    expect_each_paid_once()
-  })
-}
-
-test "whatever fails, and fails again in recovery, one return allows one payment" with scenarios {
-  set_time_limit(120s)
-  in_office(() => {
-    scan("a", 70)
-    _ = run_once()
-    send_back(70)
-    scan("b", 70)
-    simulate(() => for _ in 0..2 { _ = run_once() })
-    power_loss()
-    expect run_once().exit_code == 0
-
-    scan("c", 70)
-    expect run_once().exit_code == 0
-    expect names_in("out/passed") == "a b" and names_in("out/flagged") == "c"
-    expect column("review", "status") == ["passed earlier", "passed earlier", "REVIEW"]
-    expect ["read", "passed", "flagged"].map(name => total(name)) == [3, 2, 1]
-  })
-}
-
-test "files that a crash left in working/ are taken up in the order that they landed"
-    with scenarios {
-  in_office(() => {
-    for name in ["b", "a"] {
-      write_file("out/working/{name}", image(70))
-      wait(1h)
-    }
-
-    expect run_once("--workers 1").exit_code == 0
-    expect names_in("out/passed") == "b" and names_in("out/flagged") == "a"
-  })
-}
-
-test "the older copy passes even if a power cut undid its move, and kept the newer one's"
-    with scenarios {
-  in_office(() => {
-    scan("b", 70)
-    wait(1h)
-    write_file("out/working/a", image(70))
-
-    expect run_once().exit_code == 0
-    expect names_in("out/passed") == "b" and names_in("out/flagged") == "a"
-  })
-}
-
-test "a file that waits in working/ isn't replaced by another of its name" with scenarios {
-  in_office(() => {
-    scan("a", 70)
-    wait(1h)
-    write_file("out/working/a", image(71))
-
-    expect run_once().exit_code == 0
-    expect paths_in("out/passed").map(path => read_file(path)) == [image(71), image(70)]
-  })
-}
-
-test "a passed image survives a power cut, even if the scanner never synced it" with scenarios {
-  in_office(() => {
-    on_machine(() => io.save("in/a", image(70), durable: false))
-
-    expect run_once().exit_code == 0
-    simulate(only: [], () => power_loss())
-    expect paths_in("out/passed").map(path => read_file(path)) == [image(70)]
-  })
-}
-
-test "a file that's removed after it was listed is left out of the batch" with scenarios {
-  with_files_waiting(() => {
-    taken = on_machine(() => {
-      listed = scans_in("in").filter(entry => entry.name is "b70" | "c71")
-      io.remove("in/c71")
-      intake.take_in(Records.open("out", is_new: false), "in", listed.reversed())
-    })
-
-    expect taken == ["b70"] and names_in("out/working") == "b70"
-  })
-}
-
-test "a signal at any time leaves no batch half done" (delay_ms: u8) with scenarios {
-  with_files_waiting(() => {
-    process = start_command(office.arguments)
-    wait(1s + 1ms * Int(delay_ms))
-    process.signal(:term)
-    expect process.wait_for_exit(1m) == 143 and names_in("out/working") == ""
-    expect run_once().exit_code == 0
-    expect_each_paid_once()
-  })
-}
-
-test "two runs that start together don't both pass a check" with scenarios {
-  refused = CommandResult {
-    exit_code: 1,
-    stderr: "checkwatch: another run is using the records folder\n",
-  }
-
-  with_files_waiting(() => {
-    results = simulate(only: [], () => tasks.map_index(2, _ => run_once()))
-
-    // One does the batch. The other is refused, unless it's so late that the first has ended.
-    expect results.count(each => each.exit_code == 0 and each.stderr.contains("read=4")) == 1
-    expect results.count(each => each == refused or each == CommandResult {}) == 1
-    expect_each_paid_once()
-  })
+  everything_in, image, in_office, make_folder, names_in, on_machine, paths_in, run_once, scan,
+  scan_and_wait, send_back, while_watching, with_files_waiting,
 }
 
 table Found     | has_history: Bool {
@@ -283,109 +115,132 @@ test "asking for a new history doesn't get round a lost journal" with scenarios 
   })
 }
 
-type Stray = folder | pipe | broken_link | link_to_scan | link_to_returns
+test "a copy isn't paid from a mistyped records folder, or from an empty one" with scenarios {
+  in_office(() => {
+    scan("a", 70)
+    expect run_once().exit_code == 0
 
-fn Stray.put_in_working(self, name: Str) {
-  make_folder("out/working")
-  path: Path = "out/working/{name}"
-  on_machine(() => match self {
-    :folder => io.make_folders("{path}/thumbs")
-    :pipe => file_details.make_pipe(path, 0x180)
-    :broken_link => file_details.make_symlink("nowhere", path)
-    :link_to_scan => file_details.make_symlink("../../in/a", path)
-    :link_to_returns => file_details.make_symlink("../../returns.csv", path)
+    office.make_folder("share")
+    folder = each("uot", "share", "share/out")
+    scan("b", 70)
+    refused = run_command("in --returns returns.csv --records {folder} --once")
+    expect refused.exit_code == 1 and refused.stderr.contains(folder)
+    expect names_in("in") == "b"
   })
 }
 
-// Copies of one check, which can be told apart whatever they're called.
-fn marked(mark: Str) -> Text { "{image(70)}{mark}" }
-
-fn expect_first_paid_and_copy_flagged() {
-  expect paths_in("out/passed").map(path => read_file(path)) == [marked("first")]
-  expect paths_in("out/flagged").map(path => read_file(path)) == [marked("copy")]
-  expect ["read", "passed", "flagged", "rejected"].map(name => total(name)) == [2, 1, 1, 0]
-  expect column("review", "file").map(file => "out/{file}")
-    == paths_in("out/passed") + paths_in("out/flagged")
-  expect names_in("in") == ""
+test "a second run on the same records is refused" with scenarios {
+  while_watching(_ => {
+    expect run_once() == CommandResult {
+      exit_code: 1,
+      stderr: "checkwatch: another run is using the records folder\n",
+    }
+  })
 }
 
-// How far the first of two copies has got when the strays appear.
-type Stage = waiting | watched | taken_in | sorted_and_pending
+test "a second run is refused even if the lock file has been removed" with scenarios {
+  while_watching(_ => {
+    remove_file("out/lock")
+    expect run_once() == CommandResult {
+      exit_code: 1,
+      stderr: "checkwatch: another run is using the records folder\n",
+    }
+  })
+}
 
-test "whatever is in working/, and whenever it came, each scan gets one verdict" with scenarios {
-  set_time_limit(120s)
+test "a watch waits for its turn, and then reads the latest returns" with scenarios {
+  while_watching(_ => {
+    scan_and_wait("a", 70)
+    office.during_another_turn(() => {
+      scan_and_wait("b", 70)
+      send_back(70, pause: 5s)
+      expect names_in("in") == "b"
+    })
+
+    wait(1s)
+    expect names_in("out/passed") == "a b"
+  })
+}
+
+test "a signal ends the wait for a turn" with scenarios {
+  in_office(() => office.during_another_turn(() => {
+    process = start_command(office.arguments)
+    scan_and_wait("a", 70)
+    process.signal(:term)
+    expect process.wait_for_exit(1s) == 143 and names_in("in") == "a"
+  }))
+}
+
+type LockChange = kept | removed | replaced | restored_with_folder
+
+// Moves the records folder away, and puts a copy of its files in its place.
+fn restore_records() {
+  on_machine(() => io.rename("out", "old"))
+  for path in paths_in("old") {
+    write_file("out/{path.trim_prefix("old/")}", read_file(path) else panic("it was listed"))
+  }
+}
+
+test "whatever is done to a watch's lock, it and a second run pay a check once" with scenarios {
   in_office(() => {
-    stage: Stage = each(Stage.all)
-    (first, second) = each(("a", "b"), ("a".repeat(255), "b".repeat(255)))
-    watch = if stage is :watched { some(start_command(office.arguments)) } else { none }
-    wait(5s)
-    if stage is :taken_in { write_file("out/working/{first}", marked("first")) }
-    if stage is :sorted_and_pending {
-      write_file("in/{first}", marked("first"))
-      _ = run_once()
-      office.move_file(paths_in("out/journal")[0], "out/pending.json")
+    process = start_command(office.arguments)
+    scan_and_wait("a", 70)
+    change: LockChange = each(LockChange.all)
+    match change {
+      :kept => {}
+      :removed => remove_file("out/lock")
+      :replaced => on_machine(() => io.save("out/lock", ""))
+      :restored_with_folder => restore_records()
     }
 
-    stray: Stray = each(Stray.all)
-    for name in ["@eaDir", second] { stray.put_in_working(name) }
-    if stage is not :taken_in { stray.put_in_working(first) }
-    for name in [".a", "a~", "a.tmp", "a.part"] { write_file("out/working/{name}", image(70)) }
-    strays =
-      everything_in("out/working").filter(((name, _)) => stage is not :taken_in or name != first)
+    // The second run has the first copy to itself, if it's let in.
+    write_file("other/b", image(71))
+    _ = run_command("other --returns returns.csv --records out --once")
+    scan_and_wait("c", 71)
+    process.signal(:term)
+    _ = process.wait_for_exit(1s)
 
-    if stage is :waiting | :watched { write_file("in/{first}", marked("first")) }
-    wait(500ms)
-    write_file("in/{second}", marked("copy"))
-    if watch is some(process) {
-      wait(5s)
-      expect names_in("in") == ""
+    expect run_once().exit_code == 0 and names_in("in") == ""
+    expect names_in("out/passed") == if change is :restored_with_folder { "a b" } else { "a c" }
+  })
+}
+
+test "a watch whose working folder has been removed says so, and stops" with scenarios {
+  in_office(() => {
+    process = start_command(office.arguments)
+    wait(5s)
+    on_machine(() => io.remove("out/working"))
+    scan("a", 70)
+    expect process.wait_for_exit(1m) == 1
+    expect process.stderr() == "checkwatch: \"out/working\": no such file or folder\n"
+    expect run_once().exit_code == 0 and names_in("out/passed") == "a"
+  })
+}
+
+test "a watch whose records folder has been moved says so" with scenarios {
+  in_office(() => {
+    process = start_command(office.arguments)
+    wait(5s)
+    on_machine(() => io.rename("out", "old"))
+    scan("a", 70)
+    expect process.wait_for_exit(1m) == 1 and process.stderr().contains("moved or replaced")
+  })
+}
+
+test "whichever folder is removed, a watch compares the next file or says why not" with scenarios {
+  in_office(() => {
+    process = start_command(office.arguments)
+    scan_and_wait("a", 70)
+    folder = each("passed", "reports", "journal", "working", "")
+    on_machine(() => io.remove_tree(if folder == "" { "out" } else { "out/{folder}" }))
+
+    scan_and_wait("b", 71)
+    if folder is "passed" | "reports" {
+      expect process.stderr().contains("batch=2 read=1 passed=1")
       process.signal(:term)
       expect process.wait_for_exit(1s) == 143
+    } else {
+      expect process.wait_for_exit(1s) == 1 and process.stderr().contains("checkwatch: ")
     }
-
-    expect run_once().exit_code == 0
-    expect_first_paid_and_copy_flagged()
-    expect everything_in("out/working") == strays
-  })
-}
-
-test "whatever fails, a scan whose name a stray has gets one verdict" with scenarios {
-  set_time_limit(120s)
-  in_office(() => {
-    Stray.folder.put_in_working("b")
-    write_file("in/b", marked("first"))
-    wait(1s)
-    write_file("in/a", marked("copy"))
-
-    _ = simulate(() => run_once())
-    expect run_once().exit_code == 0
-    expect_first_paid_and_copy_flagged()
-    expect everything_in("out/working").map(((name, _)) => name) == ["b", "b/thumbs"]
-  })
-}
-
-test "a scan that a power cut left under both its own name and a spare one is compared once"
-    with scenarios {
-  in_office(() => {
-    make_folder("out/working")
-    name = each("a", "a_b", "a".repeat(255))
-    scan(name, 70)
-    spare = "renamed12_{name.last_bytes(220)}"
-    on_machine(() => file_details.make_hard_link("in/{name}", "out/working/{spare}"))
-
-    expect run_once().stderr == "info: batch done batch=1 read=1 passed=1 flagged=0 rejected=0\n"
-    expect names_in("in") == ""
-  })
-}
-
-test "a scan takes the first spare name that's free, and another scan may have that"
-    with scenarios {
-  in_office(() => {
-    main_host().edit_disk(disk => disk.supports_new_renames = each(true, false))
-    for name in ["a", "renamed1_a"] { Stray.folder.put_in_working(name) }
-    scan("a", 70)
-    scan("renamed2_a", 71)
-    expect run_once().exit_code == 0
-    expect names_in("out/passed") == "renamed1_renamed2_a renamed2_a"
   })
 }

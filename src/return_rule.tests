@@ -5,7 +5,7 @@ import time
 import server/scenarios { CommandResult, move_clock, start_command, wait }
 import ./office {
   expect_denied, in_office, item, key_in_return, names_in, open_list, paths_in, pay, present,
-  run_form, run_once, scan,
+  run_form, run_once, scan, send_back,
 }
 import ./saved_records { batch_at, century, flagged, passed, write_records }
 
@@ -169,5 +169,20 @@ test "clerks and a watch that act at once use one date once" with scenarios {
 
     expect paths_in("out/passed").size == 2 and time.date(Clock.now()) == today
     expect open_list().map(row => copy row[2..]) == List.filled(4, "2 no")
+  })
+}
+
+test "a check returned for insufficient funds passes twice more" with scenarios {
+  in_office(() => {
+    for name in ["a", "b", "c", "d"] {
+      scan("{name}70", 70)
+      scan("{name}71", 71)
+      _ = run_once()
+      send_back(70)
+      send_back(71, "stop payment")
+    }
+
+    expect names_in("out/passed") == "a70 a71 b70 c70"
+    expect names_in("out/flagged") == "b71 c71 d70 d71"
   })
 }
