@@ -136,6 +136,56 @@ test "the list waits its turn beside a watch, and includes a batch that was inte
   })
 }
 
+// Check 70 passed on June 1, 2026, and its copy was flagged on June 5. Returns the copy's ITEM.
+fn write_flagged_copy() -> Text {
+  write_records([
+    batch_at("2026-06-01T09:00:00Z", [passed("a70", 70)]),
+    batch_at("2026-06-05T09:00:00Z", [flagged("b70", 70)]),
+  ])
+
+  item("b70")
+}
+
+test "the list sorts and logs a batch that was left pending, whose item can then be paid"
+    with scenarios {
+  in_office(() => {
+    b = write_flagged_copy()
+    office.move_file("out/{b}", "out/working/b70")
+    office.move_file(paths_in("out/journal")[1], "out/pending.json")
+    key_in_return(70, "2026-06-03T10:00:00Z")
+
+    row = `"flagged/2026-06-05_000002/b70","'021000021","12345","70","950.00",`
+      + `"2026-06-05T09:00:00.000Z","1","yes"`
+    expect run_form("--list-open {century}") == CommandResult {
+      stdout: "{heading}{row}\n",
+      stderr: "info: batch done batch=2 read=1 passed=0 flagged=1 rejected=0\n",
+    }
+
+    expect run_form("--pay {b} --by 'desk 1' {century}") == CommandResult { stdout: "paid {b}\n" }
+  })
+}
+
+test "a saved item whose image is gone isn't paid" with scenarios {
+  in_office(() => {
+    b = write_flagged_copy()
+    remove_file("out/{b}")
+    key_in_return(70, "2026-06-03T10:00:00Z")
+    expect open_list(century) == ["b70 1 yes"]
+    expect_denied("image", () => run_form("--pay {b} --by 'desk 1' {century}"))
+  })
+}
+
+test "a form leaves a scan that has no verdict in working/, for the next run" with scenarios {
+  in_office(() => {
+    b = write_flagged_copy()
+    write_file("out/working/c70", office.image(70))
+    window = "--retention-days 30"
+    expect open_list(window) == []
+    expect_denied("not open", () => refuse(b, window))
+    expect run_once(window).stderr.contains("batch=3 read=1 passed=1 flagged=0 rejected=0")
+  })
+}
+
 test "a refusal closes the item, leaves its image, and is on the record" with scenarios {
   in_office(() => {
     present("a b c")

@@ -6,6 +6,7 @@ import ./office {
   column, image, in_office, names_in, paths_in, run_once, scan, scan_and_wait, send_back,
   while_watching,
 }
+import ./saved_records { batch_at, century, write_records }
 
 test "a batch's counts are logged" with scenarios {
   in_office(() => {
@@ -38,6 +39,39 @@ test "each file is moved, unchanged, to the folder for its verdict" with scenari
     expect names_in("in") == "" and names_in("out/working") == ""
     expect ["passed", "flagged", "rejected"].map(kind => names_in("out/{kind}")) == ["a", "b", "c"]
     expect read_file(paths_in("out/passed")[0]) == image(70)
+  })
+}
+
+test "a scan with any one fault is rejected, and never compared with the good one" with scenarios {
+  in_office(() => {
+    scan("good", 70)
+    faulty: List<Text> = [
+      image(70, routing: "021000022"),
+      image(70, routing: "021000022"),
+      image(70).trim_suffix("\nII*\n"),
+      image(70).replace("serial: 70\n", ""),
+      "serial: 71\n{image(70)}",
+      image(72).replace("950.00", "950"),
+      image(73).replace("950.00", "950.005"),
+    ]
+
+    for index, contents in faulty { write_file("in/faulty{index}", contents) }
+    expect run_once()
+      == CommandResult { stderr: "info: batch done batch=1 read=8 passed=1 flagged=0 rejected=7\n" }
+  })
+}
+
+test "a check that's spelled another way is a copy, and one with another amount isn't"
+    with scenarios {
+  in_office(() => {
+    write_records([batch_at("2026-06-01T09:00:00Z", [saved_records.passed("a70", 70)])])
+    header =
+      "AMOUNT:950.0\r\nscanner: 4\r\nSerial: 0070\r\naccount: 00 12-345\r\nrouting: 021000021"
+    write_file("in/respelled", "{header}\r\n\r\nIMAGE")
+    write_file("in/other_amount", image(70).replace("950.00", "950.01"))
+    for name in [".hidden", "c.part", "d.tmp", "e~", "folder/f"] { scan(name, 70) }
+    expect run_once(century).stderr.contains("batch=2 read=2 passed=1 flagged=1 rejected=0")
+    expect names_in("out/flagged") == "respelled"
   })
 }
 
