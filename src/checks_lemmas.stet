@@ -31,6 +31,7 @@ proof fn without_leading_zeros(digits: [u8]) {
   claim decimal(value_of_digits(digits, 10))
     == if digits.find_where(byte => byte != '0') is some(first) { digits[first..] } else { ['0'] }
 
+  // What's left has no leading zero, and a number has only one such spelling.
   first = digits.find_where(byte => byte != '0') else digits.size - 1
   one_decimal(digits[first..])
 }

@@ -27,6 +27,20 @@ pub SavedRecord is Json { is_saved = true }
 pub fn SavedRecord.name(self) -> Text { record_name(@number, @at) }
 
 pub fn Record.to_saved(self) -> SavedRecord {
+  // A later run reads just this form, so it has to have the record's own number and histories.
+  claim if self is :batch(batch) {
+    (result.number, result.at) == (batch.number, batch.at)
+      and result.compared == batch.compared
+      and result.rejected == batch.rejected
+  }
+
+  claim if self is :decision(decided) {
+    (result.number, result.at) == (decided.decision.number, decided.decision.at)
+      and result.compared is [check]
+      and check.key == decided.key
+      and check.history == decided.history
+  }
+
   match self {
     :batch(Batch { number, at, compared, rejected }) => SavedRecord {
       number,
