@@ -28,8 +28,8 @@ pub fn obstacle(
   // 1. The check has been paid fewer than three times.
   if paid.size >= max_payments { return :limit_reached }
 
-  // 2. It has a return that fits this copy. Step 3 implies that, but searches the returns several
-  // times more, which this spares a plain duplicate.
+  // 2. It has a return that fits this copy. This has a search of its own so that a plain duplicate,
+  // which stops here, is spared the several searches of step 3.
   if not notices.any(notice => notice.fits_copy(paid, seen_at, now)) { return :not_returned }
 
   // 3. One that fits hasn't been used.
